@@ -1,0 +1,61 @@
+// Its brokers have the ids 1 to `brokers`.
+fn connected(capacity: Int, brokers: Int) -> Distributor {
+  var distributor = Distributor.new(capacity)
+  for _ in 0..brokers { _ = distributor.connect() }
+  distributor
+}
+
+fn amounts(grants: [Grant]) -> List<(Int, Int)> {
+  grants.map(grant => (grant.broker, grant.amount))
+}
+
+expect Distributor.new(0) fails :bad_capacity
+expect Distributor.new(-1) fails :bad_capacity
+
+test "each quiet broker gets one credit when there's enough for all" {
+  var distributor = connected(10, 3)
+  expect amounts(distributor.refill()) == [(1, 1), (2, 1), (3, 1)]
+  expect distributor.refill().is_empty()
+  expect distributor.usage() == Usage { free: 7, outstanding: 3, unfinished: 0 }
+}
+
+test "a message takes up room until it's finished" {
+  var distributor = connected(1, 1)
+  _ = distributor.refill()
+  distributor.deliver(1, 1)
+  expect distributor.refill().is_empty()
+  distributor.finish(1, 1)
+  expect amounts(distributor.refill()) == [(1, 1)]
+}
+
+test "a disconnect frees credit, but not unfinished messages" {
+  var distributor = connected(2, 2)
+  _ = distributor.refill()
+  distributor.deliver(1, 1)
+  distributor.disconnect(1)
+  distributor.disconnect(2)
+  expect distributor.usage() == Usage { free: 1, outstanding: 0, unfinished: 1 }
+  distributor.finish(1, 1)
+  expect distributor.usage().free == 2 and distributor.unfinished.is_empty()
+}
+
+test "a late report about an old connection can't touch the new one" {
+  var distributor = connected(1, 1)
+  _ = distributor.refill()
+  distributor.disconnect(1)
+  again = distributor.connect()
+  _ = distributor.refill()
+  expect distributor.deliver(1, 1) fails :not_connected
+  expect distributor.disconnect(1) fails :not_connected
+  expect distributor.credit_of(again) == 1
+}
+
+test "reports that can't be true are refused" {
+  var distributor = connected(5, 2)
+  _ = distributor.refill()
+  distributor.deliver(2, 1)
+  expect distributor.deliver(1, each(2, Int.max_value())) fails :exceeds_credit
+  expect distributor.deliver(1, -1) fails :negative_count
+  expect distributor.finish(1, 1) fails :exceeds_unfinished
+  expect distributor.finish(2, Int.min_value()) fails :negative_count
+}
