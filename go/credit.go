@@ -1,0 +1,144 @@
+// Package credit divides a consumer's capacity for messages among brokers, which send only when
+// granted credit. One credit lets a broker send one message.
+//
+// The client owns the connections and the clock. It reports what happens, and is told whose credit
+// to raise or recall. All of the decisions are made in credit.stet, which this package calls.
+package credit
+
+// #include "lib/credit.h"
+import "C"
+
+import (
+	"sync"
+	"unsafe"
+)
+
+// BrokerID names one connection. It's never 0, and a Distributor never uses one twice.
+type BrokerID int64
+
+// Grant tells the client to raise a broker's credit by Amount.
+type Grant struct {
+	Broker BrokerID
+	Amount int
+}
+
+// Usage says where the capacity is. Its three parts always add up to it.
+type Usage struct {
+	Free        int
+	Outstanding int
+	Unfinished  int
+}
+
+// Distributor keeps the credit of one consumer. Any number of goroutines may call it at once.
+type Distributor struct {
+	mutex sync.Mutex
+	state *native // nil once closed
+}
+
+// New makes a Distributor for a consumer that can hold capacity messages. Close it when done.
+func New(capacity int) (*Distributor, error) {
+	d := &Distributor{state: newNative()}
+	var result C.credit_DistributorOrRefusal
+	err := d.call(func(s *native) status {
+		return C.credit_try_Distributor_new(&s.heap, C.int64_t(capacity), &result)
+	})
+	if err == nil && result.kind == C.credit_DistributorOrRefusal_failed {
+		err = refusal(unsafe.Pointer(&result.anon0))
+	}
+	if err != nil {
+		d.Close()
+		return nil, err
+	}
+	d.state.handle = *(*C.credit_Distributor)(unsafe.Pointer(&result.anon0))
+	return d, nil
+}
+
+// Close frees the Distributor's memory, after which its other methods return ErrClosed.
+func (d *Distributor) Close() {
+	d.mutex.Lock()
+	defer d.mutex.Unlock()
+	if d.state != nil {
+		freeNative(d.state)
+		d.state = nil
+	}
+}
+
+// Connect adds a broker, with no credit. Call it for each new connection, even to the same broker.
+func (d *Distributor) Connect() (BrokerID, error) {
+	var id C.int64_t
+	err := d.call(func(s *native) status {
+		return C.credit_try_Distributor_connect(&s.heap, &s.handle, &id)
+	})
+	return BrokerID(id), err
+}
+
+// Disconnect reports that a connection is closed, which frees its credit. Its unfinished messages
+// count until they're finished, and any that turn up later are refused.
+func (d *Distributor) Disconnect(broker BrokerID) error {
+	return d.report(func(s *native, result *C.credit_NothingOrRefusal) status {
+		return C.credit_try_Distributor_disconnect(&s.heap, &s.handle, C.int64_t(broker), result)
+	})
+}
+
+// Deliver reports that count messages arrived. If it returns an error there's no room for them, so
+// the client mustn't keep them.
+func (d *Distributor) Deliver(broker BrokerID, count int) error {
+	return d.report(func(s *native, result *C.credit_NothingOrRefusal) status {
+		return C.credit_try_Distributor_deliver(
+			&s.heap, &s.handle, C.int64_t(broker), C.int64_t(count), result)
+	})
+}
+
+// Finish reports that count of a broker's messages have left memory. It may have disconnected since.
+func (d *Distributor) Finish(broker BrokerID, count int) error {
+	return d.report(func(s *native, result *C.credit_NothingOrRefusal) status {
+		return C.credit_try_Distributor_finish(
+			&s.heap, &s.handle, C.int64_t(broker), C.int64_t(count), result)
+	})
+}
+
+// Refill hands out free credit. Call it after a report, or a batch of them. The grants count as
+// outstanding at once, so send each one, or else disconnect its broker.
+func (d *Distributor) Refill() ([]Grant, error) {
+	var grants []Grant
+	err := d.call(func(s *native) status {
+		var list C.credit_GrantList
+		ended := C.credit_try_Distributor_refill(&s.heap, &s.handle, &list)
+		if ended != C.credit_RETURNED {
+			return ended
+		}
+		grants = copyGrants(list)
+		return C.credit_try_drop_GrantList(&s.heap, &list)
+	})
+	return grants, err
+}
+
+// Usage says how much of the capacity is free, out with brokers, and taken by unfinished messages.
+func (d *Distributor) Usage() (Usage, error) {
+	var usage C.credit_Usage
+	err := d.call(func(s *native) status {
+		return C.credit_try_Distributor_usage(&s.heap, &s.handle, &usage)
+	})
+	return Usage{
+		Free:        int(usage.free),
+		Outstanding: int(usage.outstanding),
+		Unfinished:  int(usage.unfinished),
+	}, err
+}
+
+// CreditOf returns a broker's outstanding credit, which is 0 once it has disconnected.
+func (d *Distributor) CreditOf(broker BrokerID) (int, error) {
+	var credit C.int64_t
+	err := d.call(func(s *native) status {
+		return C.credit_try_Distributor_credit_of(&s.heap, &s.handle, C.int64_t(broker), &credit)
+	})
+	return int(credit), err
+}
+
+func copyGrants(list C.credit_GrantList) []Grant {
+	grants := make([]Grant, list.size)
+	for i, grant := range unsafe.Slice(list.data, list.size) {
+		grants[i] = Grant{Broker: BrokerID(grant.broker), Amount: int(grant.amount)}
+	}
+	return grants
+}

@@ -1,0 +1,3 @@
+module credit
+
+go 1.22
