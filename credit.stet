@@ -5,10 +5,16 @@
 
 must only panic explicitly
 
-import ./broker { Broker, BrokerId, Count }
+import ./broker { Broker, BrokerId, Count, RecallId }
 
 // Tells the client to raise a broker's credit by `amount`.
 pub data Grant { broker: BrokerId, amount: Count }
+
+// Tells the client to ask a broker to give up `amount` of its credit, or as much as it has left.
+pub data Recall { broker: BrokerId, id: RecallId, amount: Count }
+
+// What the client has to send at the start of a rotation.
+pub data Rotation { grants: List<Grant>, recalls: List<Recall> }
 
 // Where the capacity is. The three parts always add up to it.
 pub data Usage { free: Count, outstanding: Count, unfinished: Count }
@@ -20,6 +26,7 @@ pub type Refusal =
   | not_connected
   | exceeds_credit
   | exceeds_unfinished
+  | no_such_recall
 
 // The credit of one consumer.
 pub type Distributor {
@@ -31,12 +38,22 @@ pub type Distributor {
   unfinished: Map<BrokerId, Count> = Map(),
   last_id: BrokerId = 0,
   last_ticket: Size = 0,
+  rotation: Size = 0,
 }
   // The consumer is never flooded, and no credit is lost.
   claim @outstanding == @brokers.values().sum(broker => broker.credit)
   claim @outstanding + @unfinished.values().sum() + @free == @capacity
   claim every id, broker in @brokers { id <= @last_id and broker.ticket <= @last_ticket }
-  claim every method { @capacity == old @capacity and @last_id >= old @last_id }
+  claim every method { @capacity == old @capacity }
+  claim every method { @last_id >= old @last_id and @rotation >= old @rotation }
+
+  // Only a rotation starts a recall, or makes credit open to one.
+  claim every pub method except [rotate] {
+    every id: BrokerId {
+      @unused_of(id) <= (old self).unused_of(id)
+        and (@recall_of(id) is none or @recall_of(id) == (old self).recall_of(id))
+    }
+  }
 
 // Makes a distributor for a consumer that can hold `capacity` messages.
 export fn Distributor.new(capacity: Int) -> Distributor fails Refusal {
@@ -85,7 +102,7 @@ export fn Distributor.deliver(edit self, id: BrokerId, count: Int) fails Refusal
   if count > broker.credit { fail :exceeds_credit }
   if count == 0 { return }
 
-  broker.credit -= count
+  broker.spend(count)
   @outstanding -= count
   @unfinished.get_or_insert(id, 0) += count
 }
@@ -102,6 +119,29 @@ export fn Distributor.finish(edit self, id: BrokerId, count: Int) fails Refusal 
   if left < 0 { fail :exceeds_unfinished }
   if left == 0 { _ = @unfinished.swap_remove(id) } else { @unfinished[id] = left }
   @free += count
+}
+
+// Reports that a broker answered a recall by giving up `returned` credits, which may be more or
+// less than it was asked for. The rest of its credit stays reserved, as it may be messages on their
+// way.
+export fn Distributor.confirm(edit self, id: BrokerId, recall: RecallId, returned: Int)
+    fails Refusal {
+  claim succeeds
+    == ((old self).recall_of(id) == recall and 0 <= returned <= (old self).credit_of(id))
+  claim if fails { identical(self, old self) }
+  claim if succeeds { @credit_of(id) == (old self).credit_of(id) - returned }
+  claim if succeeds { @free == old @free + returned and @recall_of(id) is none }
+  claim @leaves_others_alone(old self, id) and identical(@unfinished, old @unfinished)
+
+  if returned < 0 { fail :negative_count }
+  edit broker = @brokers.get(id) else fail :not_connected
+  if broker.recall != recall { fail :no_such_recall }
+  if returned > broker.credit { fail :exceeds_credit }
+
+  broker.spend(returned)
+  broker.recall = none
+  @outstanding -= returned
+  @free += returned
 }
 
 // Hands out free credit. The grants count as outstanding at once, so the client has to send them.
@@ -125,6 +165,33 @@ export fn Distributor.refill(edit self) -> List<Grant> {
   grants
 }
 
+// Starts a new rotation, which hands out free credit and recalls unused credit that others need.
+// Call it on a timer, with a period of a few round trips to a broker.
+export fn Distributor.rotate(edit self) -> Rotation {
+  // A recall frees nothing.
+  claim every id: BrokerId {
+    @credit_of(id) == (old self).credit_of(id) + granted(result.grants, id)
+  }
+
+  claim identical(@unfinished, old @unfinished) and @rotation == old @rotation + 1
+
+  // A recall has a new id, can be confirmed, and is for credit that was held for a whole rotation.
+  claim every recall in result.recalls {
+    recall.id == @rotation
+      and @recall_of(recall.broker) == recall.id
+      and 1 <= recall.amount <= (old self).unused_of(recall.broker)
+  }
+
+  claim every id: BrokerId { @unused_of(id) == @credit_of(id) }
+  claim @keeps_recalls(old self)
+
+  @rotation += 1
+  grants = @refill()
+  recalls = @recall_unused()
+  for _, edit broker in @brokers { broker.unused = broker.credit }
+  Rotation { grants, recalls }
+}
+
 // Says how much of the capacity is free, out with brokers, and taken by unfinished messages.
 export fn Distributor.usage(self) -> Usage {
   claim result.outstanding == @brokers.values().sum(broker => broker.credit)
@@ -138,6 +205,19 @@ export fn Distributor.usage(self) -> Usage {
 export fn Distributor.credit_of(self, id: BrokerId) -> Count { @brokers.get(id)?.credit else 0 }
 
 fn Distributor.unfinished_of(self, id: BrokerId) -> Count { @unfinished.get(id) else 0 }
+
+fn Distributor.recall_unused(edit self) -> List<Recall> {
+  if @next_in_line() is none { return [] }
+
+  var recalls = List<Recall>()
+  for id, edit broker in @brokers {
+    if broker.unused == 0 or broker.recall is not none { continue }
+    broker.recall = @rotation
+    recalls.push(Recall { broker: id, id: @rotation, amount: broker.unused })
+  }
+
+  recalls
+}
 
 // Of the brokers that have no credit, returns the one whose last grant is the oldest.
 fn Distributor.next_in_line(self) -> BrokerId? {
@@ -162,6 +242,16 @@ fn Distributor.grant(edit self, id: BrokerId, amount: Count) -> Grant {
   broker.credit += amount
   broker.ticket = @last_ticket
   Grant { broker: id, amount }
+}
+
+spec fn Distributor.unused_of(self, id: BrokerId) -> Int { @brokers.get(id)?.unused else 0 }
+
+spec fn Distributor.recall_of(self, id: BrokerId) -> RecallId? { (try @brokers.get(id)).recall }
+
+spec fn Distributor.keeps_recalls(self, before: Distributor) -> Bool {
+  every id: BrokerId {
+    before.recall_of(id) is none or @recall_of(id) == before.recall_of(id)
+  }
 }
 
 spec fn granted(grants: [Grant], id: BrokerId) -> Int {

@@ -59,3 +59,72 @@ test "reports that can't be true are refused" {
   expect distributor.finish(1, 1) fails :exceeds_unfinished
   expect distributor.finish(2, Int.min_value()) fails :negative_count
 }
+
+// Broker 1 has the only credit, which recall 2 asks for, and broker 2 is waiting.
+fn recalling() -> Distributor {
+  var distributor = connected(1, 2)
+  _ = distributor.rotate()
+  expect distributor.rotate().recalls == [Recall { broker: 1, id: 2, amount: 1 }]
+  distributor
+}
+
+test "recalled credit is reused only after a confirmation or a disconnect" {
+  var distributor = recalling()
+  for _ in 0..20 {
+    expect distributor.rotate() == Rotation { grants: [], recalls: [] }
+  }
+
+  if each(true, false) { distributor.confirm(1, 2, 1) } else { distributor.disconnect(1) }
+  expect amounts(distributor.refill()) == [(2, 1)]
+}
+
+test "a message that crosses a recall has room, before the confirmation or after it" {
+  var distributor = recalling()
+  is_message_first = each(true, false)
+  if is_message_first { distributor.deliver(1, 1) }
+  distributor.confirm(1, 2, 0)
+  expect distributor.refill().is_empty()
+  if not is_message_first { distributor.deliver(1, 1) }
+  expect distributor.usage() == Usage { free: 0, outstanding: 0, unfinished: 1 }
+}
+
+test "a broker can't give up credit that it has used" {
+  var distributor = recalling()
+  distributor.deliver(1, 1)
+  expect distributor.confirm(1, 2, 1) fails :exceeds_credit
+  expect distributor.confirm(1, 2, -1) fails :negative_count
+  distributor.confirm(1, 2, 0)
+}
+
+test "a repeated confirmation doesn't answer a later recall" {
+  var distributor = recalling()
+  distributor.confirm(1, 2, 0)
+  expect distributor.rotate().recalls == [Recall { broker: 1, id: 3, amount: 1 }]
+  expect distributor.confirm(1, 2, 0) fails :no_such_recall
+}
+
+test "a turn that begins just before a rotation lasts until the next" {
+  var distributor = connected(1, 2)
+  _ = distributor.refill()
+  expect distributor.rotate().recalls.is_empty()
+  expect distributor.rotate().recalls.size == 1
+}
+
+test "quiet brokers keep their credit when there's enough for all" {
+  var distributor = connected(each(3, 100), 3)
+  _ = distributor.rotate()
+  for _ in 0..20 {
+    expect distributor.rotate() == Rotation { grants: [], recalls: [] }
+  }
+}
+
+test "quiet brokers take turns when there isn't" {
+  var distributor = connected(2, 5), turns = List<Grant>()
+  for _ in 0..10 {
+    rotation = distributor.rotate()
+    for recall in rotation.recalls { distributor.confirm(recall.broker, recall.id, recall.amount) }
+    turns += rotation.grants + distributor.refill()
+  }
+
+  expect turns.map(grant => grant.broker) == [1, 2, 3, 4, 5, 1, 2, 3, 4, 5, 1, 2]
+}

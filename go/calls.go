@@ -29,6 +29,7 @@ var (
 	ErrNotConnected      = errors.New("credit: the broker isn't connected")
 	ErrExceedsCredit     = errors.New("credit: the broker doesn't have that much credit")
 	ErrExceedsUnfinished = errors.New("credit: the broker doesn't have that many unfinished messages")
+	ErrNoSuchRecall      = errors.New("credit: that recall isn't waiting to be confirmed")
 	ErrClosed            = errors.New("credit: the distributor is closed")
 )
 
@@ -99,6 +100,8 @@ func refusal(union unsafe.Pointer) error {
 		return ErrExceedsCredit
 	case C.credit_Refusal_exceeds_unfinished:
 		return ErrExceedsUnfinished
+	case C.credit_Refusal_no_such_recall:
+		return ErrNoSuchRecall
 	default:
 		panic(fmt.Sprintf("credit: refusal %d has no Go error", code))
 	}

@@ -22,6 +22,23 @@ type Grant struct {
 	Amount int
 }
 
+// RecallID tells a broker's recalls apart, so that a repeated answer can't free credit twice.
+type RecallID int64
+
+// Recall tells the client to ask a broker to give up Amount of its credit, or as much as it has
+// left. Pass the broker's answer to Confirm.
+type Recall struct {
+	Broker BrokerID
+	ID     RecallID
+	Amount int
+}
+
+// Rotation is what the client has to send at the start of a rotation.
+type Rotation struct {
+	Grants  []Grant
+	Recalls []Recall
+}
+
 // Usage says where the capacity is. Its three parts always add up to it.
 type Usage struct {
 	Free        int
@@ -97,6 +114,16 @@ func (d *Distributor) Finish(broker BrokerID, count int) error {
 	})
 }
 
+// Confirm reports that a broker answered a recall by giving up returned credits, which may be more
+// or less than it was asked for. Pass the broker's own number, and never the recall's Amount, since
+// the difference may be messages on their way. Those can be reported before this call or after it.
+func (d *Distributor) Confirm(broker BrokerID, recall RecallID, returned int) error {
+	return d.report(func(s *native, result *C.credit_NothingOrRefusal) status {
+		return C.credit_try_Distributor_confirm(
+			&s.heap, &s.handle, C.int64_t(broker), C.int64_t(recall), C.int64_t(returned), result)
+	})
+}
+
 // Refill hands out free credit. Call it after a report, or a batch of them. The grants count as
 // outstanding at once, so send each one, or else disconnect its broker.
 func (d *Distributor) Refill() ([]Grant, error) {
@@ -111,6 +138,22 @@ func (d *Distributor) Refill() ([]Grant, error) {
 		return C.credit_try_drop_GrantList(&s.heap, &list)
 	})
 	return grants, err
+}
+
+// Rotate starts a new rotation, which hands out free credit and recalls unused credit that others
+// need. Call it on a timer, with a period of a few round trips to a broker.
+func (d *Distributor) Rotate() (Rotation, error) {
+	var rotation Rotation
+	err := d.call(func(s *native) status {
+		var lists C.credit_Rotation
+		ended := C.credit_try_Distributor_rotate(&s.heap, &s.handle, &lists)
+		if ended != C.credit_RETURNED {
+			return ended
+		}
+		rotation = Rotation{Grants: copyGrants(lists.grants), Recalls: copyRecalls(lists.recalls)}
+		return C.credit_try_drop_Rotation(&s.heap, &lists)
+	})
+	return rotation, err
 }
 
 // Usage says how much of the capacity is free, out with brokers, and taken by unfinished messages.
@@ -141,4 +184,16 @@ func copyGrants(list C.credit_GrantList) []Grant {
 		grants[i] = Grant{Broker: BrokerID(grant.broker), Amount: int(grant.amount)}
 	}
 	return grants
+}
+
+func copyRecalls(list C.credit_RecallList) []Recall {
+	recalls := make([]Recall, list.size)
+	for i, recall := range unsafe.Slice(list.data, list.size) {
+		recalls[i] = Recall{
+			Broker: BrokerID(recall.broker),
+			ID:     RecallID(recall.id),
+			Amount: int(recall.amount),
+		}
+	}
+	return recalls
 }

@@ -68,3 +68,16 @@ func TestCallsAfterCloseAreRefused(t *testing.T) {
 	_, err := d.Refill()
 	expectError(t, err, credit.ErrClosed)
 }
+
+func TestRecalledCreditWaitsForItsConfirmation(t *testing.T) {
+	d := must(credit.New(2))
+	defer d.Close()
+	a, b, c := must(d.Connect()), must(d.Connect()), must(d.Connect())
+	expectEqual(t, must(d.Rotate()).Grants, []credit.Grant{{a, 1}, {b, 1}})
+	expectEqual(t, must(d.Rotate()).Recalls, []credit.Recall{{a, 2, 1}, {b, 2, 1}})
+	expectEqual(t, len(must(d.Refill())), 0)
+
+	expectError(t, d.Confirm(a, 2, 1), nil)
+	expectError(t, d.Confirm(a, 2, 1), credit.ErrNoSuchRecall)
+	expectEqual(t, must(d.Refill()), []credit.Grant{{c, 1}})
+}
