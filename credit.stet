@@ -6,6 +6,7 @@
 must only panic explicitly
 
 import ./broker { Broker, BrokerId, Count, RecallId }
+import ./policy { Policy }
 
 // Tells the client to raise a broker's credit by `amount`.
 pub data Grant { broker: BrokerId, amount: Count }
@@ -103,6 +104,7 @@ export fn Distributor.deliver(edit self, id: BrokerId, count: Int) fails Refusal
   if count == 0 { return }
 
   broker.spend(count)
+  broker.note_delivery(count, @capacity)
   @outstanding -= count
   @unfinished.get_or_insert(id, 0) += count
 }
@@ -119,6 +121,19 @@ export fn Distributor.finish(edit self, id: BrokerId, count: Int) fails Refusal 
   if left < 0 { fail :exceeds_unfinished }
   if left == 0 { _ = @unfinished.swap_remove(id) } else { @unfinished[id] = left }
   @free += count
+}
+
+// Reports how many messages a broker has waiting for this consumer. Hints are optional, and a wrong
+// one can only cost throughput.
+export fn Distributor.hint(edit self, id: BrokerId, backlog: Int) fails Refusal {
+  claim succeeds == ((old @brokers).has(id) and backlog >= 0)
+  claim if fails { identical(self, old self) }
+  claim @credit_of(id) == (old self).credit_of(id) and @keeps_recalls(old self)
+  claim @leaves_others_alone(old self, id) and identical(@unfinished, old @unfinished)
+
+  if backlog < 0 { fail :negative_count }
+  edit broker = @brokers.get(id) else fail :not_connected
+  broker.note_hint(backlog)
 }
 
 // Reports that a broker answered a recall by giving up `returned` credits, which may be more or
@@ -150,16 +165,18 @@ export fn Distributor.refill(edit self) -> List<Grant> {
     @credit_of(id) == (old self).credit_of(id) + granted(result, id)
   }
 
-  claim identical(@unfinished, old @unfinished)
+  claim identical(@unfinished, old @unfinished) and @keeps_recalls(old self)
+
+  if @free == 0 { return [] }
 
   var grants = List<Grant>()
-  while @free > 0 {
-    invariant every id: BrokerId {
-      @credit_of(id) == (old self).credit_of(id) + granted(grants, id)
+  for (id, wanted) in @policy().requests(@brokers, @unfinished) {
+    invariant every each: BrokerId {
+      @credit_of(each) == (old self).credit_of(each) + granted(grants, each)
     }
 
-    id = @next_in_line() else break
-    grants.push(@grant(id, 1))
+    if @free == 0 { break }
+    grants.push(@grant(id, min(wanted, @free)))
   }
 
   grants
@@ -186,9 +203,13 @@ export fn Distributor.rotate(edit self) -> Rotation {
   claim @keeps_recalls(old self)
 
   @rotation += 1
+  for _, edit broker in @brokers { broker.end_rotation() }
+  prove @keeps_recalls(old self)
   grants = @refill()
+  prove @keeps_recalls(old self)
   recalls = @recall_unused()
-  for _, edit broker in @brokers { broker.unused = broker.credit }
+  prove @keeps_recalls(old self)
+  for _, edit broker in @brokers { broker.begin_rotation() }
   Rotation { grants, recalls }
 }
 
@@ -206,34 +227,31 @@ export fn Distributor.credit_of(self, id: BrokerId) -> Count { @brokers.get(id)?
 
 fn Distributor.unfinished_of(self, id: BrokerId) -> Count { @unfinished.get(id) else 0 }
 
+fn Distributor.policy(self) -> Policy {
+  Policy.new(@capacity, @free + @outstanding, @brokers, @unfinished)
+}
+
 fn Distributor.recall_unused(edit self) -> List<Recall> {
-  if @next_in_line() is none { return [] }
+  claim @keeps_recalls(old self)
+
+  policy = @policy()
+  is_any_shut_out = @brokers.any((id, broker) => broker.credit == 0 and @unfinished_of(id) == 0)
 
   var recalls = List<Recall>()
   for id, edit broker in @brokers {
-    if broker.unused == 0 or broker.recall is not none { continue }
+    if broker.recall is not none { continue }
+    amount = policy.surplus(broker, @unfinished.get(id) else 0, is_any_shut_out)
+    if amount == 0 { continue }
     broker.recall = @rotation
-    recalls.push(Recall { broker: id, id: @rotation, amount: broker.unused })
+    recalls.push(Recall { broker: id, id: @rotation, amount })
   }
 
   recalls
 }
 
-// Of the brokers that have no credit, returns the one whose last grant is the oldest.
-fn Distributor.next_in_line(self) -> BrokerId? {
-  var next: (BrokerId, Size)? = none
-  for id, broker in @brokers {
-    if broker.credit > 0 { continue }
-    if next is some((_, ticket)) and ticket <= broker.ticket { continue }
-    next = (id, broker.ticket)
-  }
-
-  (try next).0
-}
-
 // Gives a broker free credit, and sends it to the back of the line.
 fn Distributor.grant(edit self, id: BrokerId, amount: Count) -> Grant {
-  require 1 <= amount <= @free
+  require amount <= @free
 
   edit broker = @brokers.get(id) else panic("only connected brokers are chosen for a grant")
   @free -= amount

@@ -128,3 +128,77 @@ test "quiet brokers take turns when there isn't" {
 
   expect turns.map(grant => grant.broker) == [1, 2, 3, 4, 5, 1, 2, 3, 4, 5, 1, 2]
 }
+
+test "a broker gets no more than its backlog" {
+  var distributor = connected(100, 2)
+  distributor.hint(1, 7)
+  expect amounts(distributor.refill()) == [(1, 7), (2, 1)]
+}
+
+test "a busy broker leaves a quarter for the quiet ones" {
+  var distributor = connected(8, 30)
+  distributor.hint(30, 1000)
+  expect amounts(distributor.refill()) == [(1, 1), (2, 1), (30, 6)]
+}
+
+test "without hints, credit doubles each time it's used up" {
+  var distributor = connected(20, 1)
+  for credit in [1, 1, 2, 4, 8, 16, 20, 20] {
+    expect amounts(distributor.refill()) == [(1, credit)]
+    distributor.deliver(1, credit)
+    distributor.finish(1, credit)
+  }
+}
+
+test "a broker that sits on its credit loses all but one, whatever it keeps hinting" {
+  var distributor = connected(10, 1)
+  distributor.hint(1, 500)
+  expect amounts(distributor.rotate().grants) == [(1, 10)]
+  distributor.hint(1, 600)
+  expect distributor.rotate().recalls == [Recall { broker: 1, id: 2, amount: 9 }]
+  distributor.confirm(1, 2, 9)
+  distributor.hint(1, 700)
+  expect distributor.refill().is_empty()
+
+  distributor.deliver(1, 1)
+  expect amounts(distributor.refill()) == [(1, 9)]
+}
+
+test "a new backlog wakes a quiet broker" {
+  var distributor = connected(10, 1)
+  for _ in 0..5 { _ = distributor.rotate() }
+  distributor.hint(1, 6)
+  expect amounts(distributor.refill()) == [(1, 5)]
+}
+
+test "a slow broker's surplus goes to a newly busy one, apart from what's on its way" {
+  var distributor = connected(100, 1)
+  distributor.hint(1, 1000)
+  _ = distributor.rotate()
+  distributor.deliver(1, 10)
+  distributor.hint(distributor.connect(), 1000)
+  expect distributor.rotate().recalls == [Recall { broker: 1, id: 2, amount: 50 }]
+
+  distributor.confirm(1, 2, 30)
+  expect amounts(distributor.refill()) == [(2, 30)]
+  distributor.deliver(1, 60)
+  expect distributor.usage() == Usage { free: 0, outstanding: 30, unfinished: 70 }
+}
+
+test "a broker that can only drain may give up more than it was asked for" {
+  var distributor = connected(10, 1)
+  distributor.hint(1, 10)
+  for _ in 0..2 { _ = distributor.rotate() }
+  distributor.confirm(1, 2, 10)
+  expect amounts(distributor.refill()) == [(1, 1)]
+}
+
+test "the largest capacity and hints don't overflow" {
+  var distributor = connected(Int.max_value(), 3)
+  for _ in 0..2 {
+    for id in 1..=3 { distributor.hint(id, Int.max_value()) }
+    for grant in distributor.rotate().grants { distributor.deliver(grant.broker, grant.amount) }
+  }
+
+  expect distributor.usage().unfinished == Int.max_value()
+}

@@ -114,6 +114,15 @@ func (d *Distributor) Finish(broker BrokerID, count int) error {
 	})
 }
 
+// Hint reports how many messages a broker has waiting for this consumer. Hints are optional, and a
+// wrong one can only cost throughput. If one comes with a delivery, report the delivery first.
+func (d *Distributor) Hint(broker BrokerID, backlog int) error {
+	return d.report(func(s *native, result *C.credit_NothingOrRefusal) status {
+		return C.credit_try_Distributor_hint(
+			&s.heap, &s.handle, C.int64_t(broker), C.int64_t(backlog), result)
+	})
+}
+
 // Confirm reports that a broker answered a recall by giving up returned credits, which may be more
 // or less than it was asked for. Pass the broker's own number, and never the recall's Amount, since
 // the difference may be messages on their way. Those can be reported before this call or after it.

@@ -81,3 +81,12 @@ func TestRecalledCreditWaitsForItsConfirmation(t *testing.T) {
 	expectError(t, d.Confirm(a, 2, 1), credit.ErrNoSuchRecall)
 	expectEqual(t, must(d.Refill()), []credit.Grant{{c, 1}})
 }
+
+func TestHintsDecideTheShares(t *testing.T) {
+	d := must(credit.New(101))
+	defer d.Close()
+	quiet, busy, busier := must(d.Connect()), must(d.Connect()), must(d.Connect())
+	expectError(t, d.Hint(busy, 125), nil)
+	expectError(t, d.Hint(busier, 425), nil)
+	expectEqual(t, must(d.Refill()), []credit.Grant{{quiet, 1}, {busy, 35}, {busier, 65}})
+}
