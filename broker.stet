@@ -10,6 +10,9 @@ pub type RecallId = Int
 // A number of messages, or of credits. One credit lets a broker send one message.
 pub type Count = Int where it >= 0
 
+// The size of a grant or a recall, neither of which is ever empty.
+pub type Amount = Int where it >= 1
+
 pub data Broker {
   // Its place in line. It takes a new ticket with each grant, and the lowest is served first.
   ticket: Size,

@@ -3,16 +3,25 @@
 // The client owns the connections and the clock. It reports what happens, and is told whose credit
 // to raise or recall.
 
+part proved
+
 must only panic explicitly
 
-import ./broker { Broker, BrokerId, Count, RecallId }
+import ./broker { Amount, Broker, BrokerId, Count, RecallId }
 import ./policy { Policy }
 
+// The broker at the front of the line waits at most this many rotations before it gets the next
+// free credit, whatever the policy says. A turn can last two, so this leaves busy brokers half of
+// the time even if there's only one credit.
+const turn_interval = 4
+
+type Countdown = Int where 0 <= it <= turn_interval
+
 // Tells the client to raise a broker's credit by `amount`.
-pub data Grant { broker: BrokerId, amount: Count }
+pub data Grant { broker: BrokerId, amount: Amount }
 
 // Tells the client to ask a broker to give up `amount` of its credit, or as much as it has left.
-pub data Recall { broker: BrokerId, id: RecallId, amount: Count }
+pub data Recall { broker: BrokerId, id: RecallId, amount: Amount }
 
 // What the client has to send at the start of a rotation.
 pub data Rotation { grants: List<Grant>, recalls: List<Recall> }
@@ -40,6 +49,7 @@ pub type Distributor {
   last_id: BrokerId = 0,
   last_ticket: Size = 0,
   rotation: Size = 0,
+  rotations_to_turn: Countdown = turn_interval,
 }
   // The consumer is never flooded, and no credit is lost.
   claim @outstanding == @brokers.values().sum(broker => broker.credit)
@@ -54,6 +64,12 @@ pub type Distributor {
       @unused_of(id) <= (old self).unused_of(id)
         and (@recall_of(id) is none or @recall_of(id) == (old self).recall_of(id))
     }
+  }
+
+  // Nothing sets a waiting broker back, and credit that's owed to one is kept for it.
+  claim every pub method { @sets_nobody_back(old self) }
+  claim every pub method except [rotate] {
+    if (old self).can_advance() { @can_advance() }
   }
 
 // Makes a distributor for a consumer that can hold `capacity` messages.
@@ -166,19 +182,26 @@ export fn Distributor.refill(edit self) -> List<Grant> {
   }
 
   claim identical(@unfinished, old @unfinished) and @keeps_recalls(old self)
+  claim if (old self).can_advance() { @rotations_to_turn > 0 }
 
   if @free == 0 { return [] }
 
   var grants = List<Grant>()
+  next = @next_in_line()
+  if next is some(id) and @rotations_to_turn == 0 { grants.push(@grant(id, 1)) }
   for (id, wanted) in @policy().requests(@brokers, @unfinished) {
     invariant every each: BrokerId {
       @credit_of(each) == (old self).credit_of(each) + granted(grants, each)
     }
 
+    invariant @moves_line_up(old self)
+
     if @free == 0 { break }
     grants.push(@grant(id, min(wanted, @free)))
   }
 
+  is_still_waiting = next is some(id) and @credit_of(id) == 0
+  if not is_still_waiting { @rotations_to_turn = turn_interval }
   grants
 }
 
@@ -193,23 +216,31 @@ export fn Distributor.rotate(edit self) -> Rotation {
   claim identical(@unfinished, old @unfinished) and @rotation == old @rotation + 1
 
   // A recall has a new id, can be confirmed, and is for credit that was held for a whole rotation.
-  claim every recall in result.recalls {
-    recall.id == @rotation
-      and @recall_of(recall.broker) == recall.id
-      and 1 <= recall.amount <= (old self).unused_of(recall.broker)
-  }
-
+  claim every recall in result.recalls { @is_new_recall(old self, recall) }
   claim every id: BrokerId { @unused_of(id) == @credit_of(id) }
   claim @keeps_recalls(old self)
 
-  @rotation += 1
-  for _, edit broker in @brokers { broker.end_rotation() }
-  prove @keeps_recalls(old self)
+  // Every waiting broker gets nearer to its turn.
+  claim every id: BrokerId {
+    if (old self).can_advance() and @is_waiting(id) { @wait_left(id) < (old self).wait_left(id) }
+  }
+
+  @end_rotation()
   grants = @refill()
-  prove @keeps_recalls(old self)
+  prove every id: BrokerId {
+    if @is_waiting(id) { (old self).is_waiting(id) }
+  }
+
+  prove @sets_nobody_back(old self)
+  prove every id: BrokerId {
+    if (old self).can_advance() and @is_waiting(id) { @rotations_to_turn > 0 }
+  }
+
+  spec refilled = self
   recalls = @recall_unused()
-  prove @keeps_recalls(old self)
-  for _, edit broker in @brokers { broker.begin_rotation() }
+  @begin_rotation()
+  prove @keeps_line(refilled)
+  if @rotations_to_turn > 0 { @rotations_to_turn -= 1 }
   Rotation { grants, recalls }
 }
 
@@ -231,8 +262,24 @@ fn Distributor.policy(self) -> Policy {
   Policy.new(@capacity, @free + @outstanding, @brokers, @unfinished)
 }
 
+fn Distributor.end_rotation(edit self) {
+  claim @keeps_line(old self) and @keeps_recalls(old self)
+  claim every id: BrokerId { @unused_of(id) == (old self).unused_of(id) }
+
+  for _, edit broker in @brokers { broker.end_rotation() }
+  @rotation += 1
+}
+
+fn Distributor.begin_rotation(edit self) {
+  claim @keeps_line(old self) and @keeps_recalls(old self)
+  claim every id: BrokerId { @unused_of(id) == @credit_of(id) }
+
+  for _, edit broker in @brokers { broker.begin_rotation() }
+}
+
 fn Distributor.recall_unused(edit self) -> List<Recall> {
-  claim @keeps_recalls(old self)
+  claim @keeps_line(old self) and @keeps_recalls(old self)
+  claim every recall in result { @is_new_recall(old self, recall) }
 
   policy = @policy()
   is_any_shut_out = @brokers.any((id, broker) => broker.credit == 0 and @unfinished_of(id) == 0)
@@ -249,9 +296,34 @@ fn Distributor.recall_unused(edit self) -> List<Recall> {
   recalls
 }
 
+// Of the brokers that have no credit, returns the one whose last grant is the oldest.
+fn Distributor.next_in_line(self) -> BrokerId? {
+  claim if result is some(next) { @is_waiting(next) }
+  claim every id: BrokerId {
+    if @is_waiting(id) { result is some(next) and @ticket_of(next) <= @ticket_of(id) }
+  }
+
+  var first: (BrokerId, Size)? = none
+  for id, broker in @brokers {
+    invariant if first is some((next, ticket)) { @is_waiting(next) and @ticket_of(next) == ticket }
+    invariant every seen: BrokerId {
+      if @is_waiting(seen) and not _rest.has(seen) {
+        first is some((_, ticket)) and ticket <= @ticket_of(seen)
+      }
+    }
+
+    if broker.credit > 0 { continue }
+    if first is some((_, ticket)) and ticket <= broker.ticket { continue }
+    first = (id, broker.ticket)
+  }
+
+  (try first).0
+}
+
 // Gives a broker free credit, and sends it to the back of the line.
-fn Distributor.grant(edit self, id: BrokerId, amount: Count) -> Grant {
+fn Distributor.grant(edit self, id: BrokerId, amount: Amount) -> Grant {
   require amount <= @free
+  claim @moves_line_up(old self)
 
   edit broker = @brokers.get(id) else panic("only connected brokers are chosen for a grant")
   @free -= amount
@@ -269,6 +341,64 @@ spec fn Distributor.recall_of(self, id: BrokerId) -> RecallId? { (try @brokers.g
 spec fn Distributor.keeps_recalls(self, before: Distributor) -> Bool {
   every id: BrokerId {
     before.recall_of(id) is none or @recall_of(id) == before.recall_of(id)
+  }
+}
+
+spec fn Distributor.ticket_of(self, id: BrokerId) -> Int { @brokers.get(id)?.ticket else 0 }
+
+spec fn Distributor.is_waiting(self, id: BrokerId) -> Bool {
+  @brokers.has(id) and @credit_of(id) == 0
+}
+
+// The front of the line is place 1.
+spec fn Distributor.place_of(self, id: BrokerId) -> Int {
+  @brokers.values().count(broker => broker.ticket <= @ticket_of(id))
+}
+
+// The most rotations that a waiting broker still has to sit through, if credit keeps coming back.
+spec fn Distributor.wait_left(self, id: BrokerId) -> Int {
+  turn_interval * (@place_of(id) - 1) + @rotations_to_turn
+}
+
+// The line only stands still when a turn is due and there's no credit to give.
+spec fn Distributor.can_advance(self) -> Bool { @free > 0 or @rotations_to_turn > 0 }
+
+spec fn Distributor.is_new_recall(self, before: Distributor, recall: Recall) -> Bool {
+  recall.id == @rotation
+    and @recall_of(recall.broker) == recall.id
+    and recall.amount <= before.unused_of(recall.broker)
+}
+
+spec fn Distributor.keeps_line(self, before: Distributor) -> Bool {
+  every id: BrokerId {
+    @brokers.has(id) == before.brokers.has(id)
+      and @credit_of(id) == before.credit_of(id)
+      and @place_of(id) == before.place_of(id)
+  }
+}
+
+// A waiting broker keeps its place, or gains one if a broker ahead of it was served.
+spec fn Distributor.moves_line_up(self, before: Distributor) -> Bool {
+  keeps_places = every id: BrokerId {
+    if @is_waiting(id) {
+      before.is_waiting(id)
+        and @ticket_of(id) == before.ticket_of(id)
+        and @place_of(id) <= before.place_of(id)
+    }
+  }
+
+  keeps_places and every id: BrokerId {
+    every served: BrokerId {
+      was_served = before.is_waiting(served) and not @is_waiting(served)
+      was_ahead = before.ticket_of(served) <= before.ticket_of(id)
+      if @is_waiting(id) and was_served and was_ahead { @place_of(id) < before.place_of(id) }
+    }
+  }
+}
+
+spec fn Distributor.sets_nobody_back(self, before: Distributor) -> Bool {
+  every id: BrokerId {
+    if before.is_waiting(id) and @is_waiting(id) { @wait_left(id) <= before.wait_left(id) }
   }
 }
 

@@ -202,3 +202,21 @@ test "the largest capacity and hints don't overflow" {
 
   expect distributor.usage().unfinished == Int.max_value()
 }
+
+test "a busy broker that has the only credit at every rotation can't starve the others" {
+  var distributor = connected(1, 4), turns = List<(Int, Int)>()
+  distributor.hint(1, 1_000_000)
+  for rotation in 1..=13 {
+    for recall in distributor.rotate().recalls { distributor.confirm(recall.broker, recall.id, 1) }
+    for _ in 0..3 {
+      sent = distributor.credit_of(1)
+      distributor.deliver(1, sent)
+      distributor.finish(1, sent)
+      for grant in distributor.refill() {
+        if grant.broker != 1 { turns.push((rotation, grant.broker)) }
+      }
+    }
+  }
+
+  expect turns == [(4, 2), (8, 3), (12, 4)]
+}

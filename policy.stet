@@ -3,7 +3,7 @@
 
 must only panic explicitly
 
-import ./broker { Broker, BrokerId, Count }
+import ./broker { Amount, Broker, BrokerId, Count }
 import ./division { Division }
 
 // Busy brokers can't take the last quarter of the capacity from quiet ones that want a turn.
@@ -49,8 +49,8 @@ pub fn Policy.requests(
   self,
   brokers: Map<BrokerId, Broker>,
   unfinished: Map<BrokerId, Count>,
-) -> List<(BrokerId, Count)> {
-  var requests = List<(BrokerId, Count)>()
+) -> List<(BrokerId, Amount)> {
+  var requests = List<(BrokerId, Amount)>()
   var places_taken = brokers.count((_, broker) => broker.is_quiet() and broker.credit > 0)
   var line = brokers.entry_list()
   line.sort_by_int(entry => entry.value.ticket)

@@ -1,0 +1,60 @@
+// The rule that no broker is starved, proved over any run of calls that a client could make.
+
+part of credit
+
+pub type Call =
+  | connect
+  | disconnect(BrokerId)
+  | deliver(BrokerId, Int)
+  | finish(BrokerId, Int)
+  | hint(BrokerId, Int)
+  | confirm(BrokerId, RecallId, Int)
+  | refill
+  | rotate
+
+// Makes the calls for as long as broker `id` is connected and has no credit. Returns how many of
+// the rotations that it sat through had some credit free, if only for a moment.
+pub fn rotations_waited(edit distributor: Distributor, id: BrokerId, calls: [Call]) -> Size {
+  claim result <= 4 * (old distributor).brokers.size
+
+  var waited: Size = 0, had_credit = false
+  if not distributor.brokers.has(id) or distributor.credit_of(id) > 0 { return 0 }
+  for call in calls {
+    invariant distributor.is_waiting(id)
+    invariant waited + distributor.wait_left(id) <= 4 * (old distributor).brokers.size
+    invariant if had_credit { distributor.can_advance() }
+
+    prove distributor.place_of(id) >= 1
+    had_credit = had_credit or distributor.usage().free > 0
+    make(edit distributor, call) catch _ {}  // A client may carry on after a refusal.
+    if not distributor.brokers.has(id) or distributor.credit_of(id) > 0 { return waited }
+    if call is :rotate and had_credit {
+      waited += 1
+      had_credit = false
+    }
+  }
+
+  prove distributor.place_of(id) >= 1
+  waited
+}
+
+fn make(edit distributor: Distributor, call: Call) {
+  claim distributor.sets_nobody_back(old distributor)
+  claim if call is not :rotate and (old distributor).can_advance() { distributor.can_advance() }
+  claim every id: BrokerId {
+    if call is :rotate and (old distributor).can_advance() and distributor.is_waiting(id) {
+      distributor.wait_left(id) < (old distributor).wait_left(id)
+    }
+  }
+
+  match call {
+    :connect => _ = distributor.connect()
+    :disconnect(id) => distributor.disconnect(id)
+    :deliver(id, count) => distributor.deliver(id, count)
+    :finish(id, count) => distributor.finish(id, count)
+    :hint(id, backlog) => distributor.hint(id, backlog)
+    :confirm(id, recall, returned) => distributor.confirm(id, recall, returned)
+    :refill => _ = distributor.refill()
+    :rotate => _ = distributor.rotate()
+  }
+}
