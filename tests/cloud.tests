@@ -1,0 +1,108 @@
+// Brokers that keep their own books, a network and a client, for the other tests to drive.
+
+import ../credit { Distributor, Grant, Recall }
+
+pub data Remote {
+  id: Int,
+  sends_hints: Bool,
+  backlog: Int = 0,
+  credit: Int = 0,
+  turns: Int = 0,
+  delivered: Int = 0,
+}
+
+pub type Packet = grant(Int) | recall(Recall) | message | hint(Int) | confirmation(Recall, Int)
+
+pub data Cloud {
+  capacity: Int,
+  distributor: Distributor,
+  remotes: List<Remote> = [],
+  // Packets on their way to or from a broker, each with that broker's id.
+  wire: List<(Int, Packet)> = [],
+  // The broker of each message that's in the consumer's memory.
+  memory: List<Int> = [],
+}
+
+pub fn Cloud.new(capacity: Int) -> Cloud {
+  Cloud { capacity, distributor: Distributor.new(capacity) }
+}
+
+pub fn Cloud.connect(edit self, sends_hints: Bool) {
+  @remotes.push(Remote { id: @distributor.connect(), sends_hints })
+}
+
+pub fn Cloud.disconnect(edit self, at: Int) {
+  id = @remotes.remove(at).id
+  @wire.retain(((broker, _)) => broker != id)
+  @distributor.disconnect(id)
+}
+
+pub fn Cloud.publish(edit self, at: Int, count: Int) {
+  edit remote = @remotes[at]
+  remote.backlog += count
+  send_messages(edit remote, edit @wire)
+}
+
+pub fn Cloud.finish(edit self, at: Int) { @distributor.finish(@memory.remove(at), 1) }
+
+pub fn Cloud.refill(edit self) { @send_grants(@distributor.refill()) }
+
+pub fn Cloud.rotate(edit self) {
+  rotation = @distributor.rotate()
+  @send_grants(rotation.grants)
+  for recall in rotation.recalls {
+    expect not rotation.grants.any(grant => grant.broker == recall.broker)
+    @wire.push((recall.broker, :recall(recall)))
+  }
+}
+
+// The brokers are honest, so if any report is refused, that fails the test.
+pub fn Cloud.receive(edit self, at: Int) {
+  (id, packet) = @wire.remove(at)
+  edit remote = @remotes.first_where(each => each.id == id) else panic("a packet for nobody")
+  match packet {
+    :grant(amount) => {
+      remote.credit += amount
+      remote.turns += 1
+      send_messages(edit remote, edit @wire)
+    }
+    :recall(recall) => {
+      returned = min(recall.amount, remote.credit)
+      remote.credit -= returned
+      @wire.push((id, :confirmation(recall, returned)))
+    }
+    :message => {
+      @distributor.deliver(id, 1)
+      @memory.push(id)
+      remote.delivered += 1
+    }
+    :hint(backlog) => @distributor.hint(id, backlog)
+    :confirmation(recall, returned) => @distributor.confirm(id, recall.id, returned)
+  }
+}
+
+// Adds up all that could yet become a message in memory, and compares it with the books.
+pub fn Cloud.audit(self) {
+  on_wire = @wire.sum(((_, packet)) => match packet {
+    :grant(amount) | :confirmation(_, amount) => amount
+    :message => 1
+    :recall(_) | :hint(_) => 0
+  })
+
+  outstanding = on_wire + @remotes.sum(remote => remote.credit)
+  expect outstanding + @memory.size <= @capacity
+  expect @distributor.usage().outstanding == outstanding
+  expect @distributor.usage().unfinished == @memory.size
+}
+
+fn Cloud.send_grants(edit self, grants: [Grant]) {
+  for grant in grants { @wire.push((grant.broker, :grant(grant.amount))) }
+}
+
+fn send_messages(edit remote: Remote, edit wire: List<(Int, Packet)>) {
+  count = min(remote.backlog, remote.credit)
+  remote.backlog -= count
+  remote.credit -= count
+  for _ in 0..count { wire.push((remote.id, :message)) }
+  if remote.sends_hints { wire.push((remote.id, :hint(remote.backlog))) }
+}

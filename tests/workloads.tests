@@ -1,0 +1,87 @@
+// How well the credit is used over long, steady runs. A packet takes one tick to arrive.
+
+import ./cloud { Cloud }
+
+const ticks_per_rotation = 10
+const endless = 1_000_000
+
+// The first brokers start with these backlogs, and the rest are empty.
+fn cloud_of(capacity: Int, brokers: Int, backlogs: [Int], sends_hints: Bool) -> Cloud {
+  var cloud = Cloud.new(capacity)
+  for _ in 0..brokers { cloud.connect(sends_hints) }
+  for at, backlog in backlogs { cloud.publish(at, backlog) }
+  cloud
+}
+
+// The consumer finishes up to `speed` messages in each tick.
+fn run(edit cloud: Cloud, rotations: Int, speed: Int = endless) {
+  for _ in 0..rotations {
+    cloud.rotate()
+    for _ in 0..ticks_per_rotation {
+      arriving = cloud.wire.size
+      for _ in 0..arriving { cloud.receive(0) }
+      finishing = min(speed, cloud.memory.size)
+      for _ in 0..finishing { cloud.finish(0) }
+      cloud.refill()
+    }
+
+    cloud.audit()
+  }
+}
+
+// Compares the deliveries with the most possible, which is one for each credit in each round trip.
+fn percent_used(cloud: Cloud, rotations: Int) -> Int {
+  most = cloud.capacity * rotations * ticks_per_rotation / 2
+  100 * cloud.remotes.sum(remote => remote.delivered) / most
+}
+
+test "one busy broker among 50 uses most of the capacity, and the rest all get turns" {
+  var cloud = cloud_of(each(2, 3, 4, 7, 16, 100), 50, [endless], each(true, false))
+  run(edit cloud, 200)
+  expect percent_used(cloud, 200) >= 70
+  expect cloud.remotes.all(remote => remote.turns > 0)
+}
+
+test "a busy broker has even a single credit for nearly half of the time" {
+  var cloud = cloud_of(1, 50, [endless], each(true, false))
+  run(edit cloud, 200)
+  expect percent_used(cloud, 200) >= 40
+  expect cloud.remotes.all(remote => remote.turns > 0)
+}
+
+test "quiet brokers are visited much sooner than the worst case" {
+  var cloud = cloud_of(40, 51, [endless], each(true, false))
+  run(edit cloud, 100)
+
+  // There are 10 places for 50 brokers, and a turn lasts two rotations.
+  expect cloud.remotes.all(remote => remote.turns >= 10)
+}
+
+test "a slow consumer still favors the larger backlog" {
+  var cloud = cloud_of(100, 2, [9 * endless, endless], true)
+  run(edit cloud, 200, speed: 1)
+  expect 68
+    <= 100 * cloud.remotes[0].delivered / cloud.remotes.sum(remote => remote.delivered)
+    <= 72
+}
+
+test "equally busy brokers get equal service, even if they outnumber the credits" {
+  var cloud = cloud_of(each(3, 50), 12, [endless; 12], each(true, false))
+
+  // Without hints, a broker isn't known to be busy until its first turn.
+  run(edit cloud, 4 * 12)
+  for edit remote in cloud.remotes { remote.delivered = 0 }
+
+  run(edit cloud, 200, speed: each(1, endless))
+  mean = cloud.remotes.sum(remote => remote.delivered) / 12
+  expect cloud.remotes.all(remote => (remote.delivered - mean).abs() <= mean / 10)
+}
+
+test "a broker without hints isn't crowded out by a huge backlog" {
+  var cloud = cloud_of(100, 1, [endless], true)
+  run(edit cloud, 5)
+  cloud.connect(sends_hints: false)
+  cloud.publish(1, 1000)
+  run(edit cloud, 10)
+  expect cloud.remotes[1].backlog == 0
+}
