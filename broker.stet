@@ -23,14 +23,16 @@ pub data Broker {
   unused: Count = 0,
   // The recall that it has yet to confirm.
   recall: RecallId? = none,
-  // Its latest hint, less what it has delivered since.
-  backlog: Count = 0,
+  // Its latest hint, less what it has delivered since. It's none once it has delivered more.
+  backlog: Count? = none,
   // Its recent deliveries. They stand in for hints, and double its credit with each round trip.
   pace: Count = 0,
   // Whether it has delivered anything in this rotation.
   has_delivered: Bool = false,
   // Whether it held credit for a whole rotation and sent nothing, and has shown no life since.
   is_silent: Bool = false,
+  // How many past rotations it has delivered in, since it was last quiet for a whole one.
+  active_rotations: Size = 0,
 }
 
 // Takes away credit that was used or given up, oldest first.
@@ -43,16 +45,23 @@ pub fn Broker.spend(edit self, count: Count) {
 
 // Estimates how many messages it would send, given the credit.
 pub fn Broker.expected(self) -> Count {
-  if @is_silent { 0 } else { max(@backlog, @pace) }
+  if @is_silent { return 0 }
+  backlog = @backlog else return @pace
+
+  // A steady flow needs credit even though it never builds up a backlog.
+  if @is_steady() { max(backlog, @pace) } else { backlog }
 }
 
 pub fn Broker.is_quiet(self) -> Bool { @expected() == 0 }
 
+// Whether it has delivered for longer than a burst takes, such as the few messages that it had
+// saved up for its turn.
+pub fn Broker.is_steady(self) -> Bool { @active_rotations >= 2 }
+
 pub fn Broker.note_delivery(edit self, count: Count, capacity: Count) {
   require count <= capacity
 
-  // More messages may have come than the hint knew of.
-  @backlog -= min(count, @backlog)
+  if @backlog is some(backlog) { @backlog = Count.of(backlog - count) }
 
   // A pace above the capacity couldn't be met, and would only take longer to wear off.
   @pace = min(@pace, capacity - count) + count
@@ -63,17 +72,24 @@ pub fn Broker.note_delivery(edit self, count: Count, capacity: Count) {
 pub fn Broker.note_hint(edit self, backlog: Count) {
   // Only a new backlog is believed from a silent broker. Otherwise one that keeps reporting
   // messages that it can't send would keep a large share idle.
-  if @backlog == 0 and backlog > 0 { @is_silent = false }
+  if (@backlog is none or @backlog == 0) and backlog > 0 { @is_silent = false }
   @backlog = backlog
 }
 
 // Lowers the estimate if it left credit unused for the whole of the rotation that's ending. A
 // broker that ran out of credit has shown nothing about how many messages it has.
 pub fn Broker.end_rotation(edit self) {
-  if @unused == 0 { return }
+  if @unused > 0 {
+    @pace /= 2
+    if not @has_delivered { @is_silent = true }
+  }
 
-  @pace /= 2
-  if not @has_delivered { @is_silent = true }
+  if @has_delivered {
+    @active_rotations += 1
+  } else if @is_quiet() {
+    @active_rotations = 0
+    @pace = 0
+  }
 }
 
 pub fn Broker.begin_rotation(edit self) {

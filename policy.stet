@@ -51,7 +51,7 @@ pub fn Policy.requests(
   unfinished: Map<BrokerId, Count>,
 ) -> List<(BrokerId, Amount)> {
   var requests = List<(BrokerId, Amount)>()
-  var places_taken = brokers.count((_, broker) => broker.is_quiet() and broker.credit > 0)
+  var open_places = @open_places(brokers)
   var line = brokers.entry_list()
   line.sort_by_int(entry => entry.value.ticket)
   for entry in line {
@@ -63,8 +63,8 @@ pub fn Policy.requests(
     if not broker.is_quiet() {
       allowance = @allowance(broker, unfinished.get(id) else 0)
       if allowance > broker.credit { requests.push((id, allowance - broker.credit)) }
-    } else if broker.credit == 0 and places_taken < @quiet_places {
-      places_taken += 1
+    } else if broker.credit == 0 and open_places > 0 {
+      open_places -= 1
       requests.push((id, 1))
     }
   }
@@ -86,6 +86,22 @@ pub fn Policy.surplus(self, broker: Broker, unfinished: Count, is_any_shut_out: 
   }
 
   if broker.credit > kept { min(broker.credit - kept, broker.unused) } else { 0 }
+}
+
+// Returns how many more quiet brokers may start a turn.
+fn Policy.open_places(self, brokers: Map<BrokerId, Broker>) -> Count {
+  if @has_place_for_all { return @quiet_places }
+
+  // A burst's credit counts against the places. Otherwise each turn that found a message would open
+  // its place at once, until brokers with nothing more to send were holding all of the credit.
+  var open = @quiet_places
+  for _, broker in brokers {
+    if broker.is_steady() and not broker.is_quiet() { continue }
+    taken = if broker.is_quiet() { min(broker.credit, 1) } else { broker.credit }
+    open -= min(taken, open)
+  }
+
+  open
 }
 
 // Returns the credit that a busy broker should have.

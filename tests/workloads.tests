@@ -85,3 +85,18 @@ test "a broker without hints isn't crowded out by a huge backlog" {
   run(edit cloud, 10)
   expect cloud.remotes[1].backlog == 0
 }
+
+test "brokers with a trickle of messages keep up, and don't tie up the credit" {
+  (capacity, least_percent) = each((8, 35), (16, 50), (64, 60), (256, 80))
+  var cloud = cloud_of(capacity, 40, [endless], each(true, false))
+  for rotation in 0..200 {
+    for at in 1..40 {
+      if (at + rotation) % 10 == 0 { cloud.publish(at, 1) }
+    }
+
+    run(edit cloud, 1)
+  }
+
+  expect percent_used(cloud, 200) >= least_percent
+  expect cloud.remotes[1..].all(remote => remote.backlog <= 5)
+}
