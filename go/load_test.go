@@ -1,0 +1,109 @@
+package credit_test
+
+import (
+	"fmt"
+	"runtime"
+	"sync"
+	"sync/atomic"
+	"testing"
+
+	"credit"
+)
+
+// Each goroutine plays one broker and its share of the client, and they all refill and rotate.
+func TestGoroutinesShareOneCapacity(t *testing.T) {
+	const capacity, brokers = 5, 12
+	d := must(credit.New(capacity))
+	defer d.Close()
+
+	type remote struct {
+		sync.Mutex
+		balance  int
+		recall   *credit.Recall
+		isClosed bool
+	}
+	remotes := map[credit.BrokerID]*remote{}
+	for range brokers {
+		remotes[must(d.Connect())] = &remote{}
+	}
+
+	// The credit that brokers hold, plus the messages in memory, counted without the library.
+	var inUse atomic.Int64
+	send := func(rotation credit.Rotation) {
+		for _, grant := range rotation.Grants {
+			r := remotes[grant.Broker]
+			r.Lock()
+			if !r.isClosed {
+				r.balance += grant.Amount
+				if total := inUse.Add(int64(grant.Amount)); total > capacity {
+					t.Errorf("%d in use", total)
+				}
+			}
+			r.Unlock()
+		}
+		for _, recall := range rotation.Recalls {
+			r := remotes[recall.Broker]
+			r.Lock()
+			r.recall = &recall
+			r.Unlock()
+		}
+	}
+
+	var running sync.WaitGroup
+	for id, r := range remotes {
+		running.Add(1)
+		go func() {
+			defer running.Done()
+			for backlog := 20 * int(id); backlog > 0; runtime.Gosched() {
+				r.Lock()
+				if r.balance > 0 {
+					r.balance--
+					backlog--
+					expectError(t, d.Deliver(id, 1), nil)
+					expectError(t, d.Hint(id, backlog), nil)
+					inUse.Add(-1)
+					expectError(t, d.Finish(id, 1), nil)
+				}
+				if r.recall != nil {
+					returned := min(r.recall.Amount, r.balance)
+					r.balance -= returned
+					inUse.Add(-int64(returned))
+					expectError(t, d.Confirm(id, r.recall.ID, returned), nil)
+					r.recall = nil
+				}
+				r.Unlock()
+				send(credit.Rotation{Grants: must(d.Refill())})
+				send(must(d.Rotate()))
+			}
+
+			r.Lock()
+			defer r.Unlock()
+			r.isClosed = true
+			inUse.Add(-int64(r.balance))
+			expectError(t, d.Disconnect(id), nil)
+		}()
+	}
+	running.Wait()
+	expectEqual(t, must(d.Usage()), credit.Usage{Free: capacity})
+}
+
+// One operation is a message's Deliver and Finish, and then a Refill, with every broker busy.
+func BenchmarkMessage(b *testing.B) {
+	for _, brokers := range []int{50, 1000, 100_000} {
+		b.Run(fmt.Sprint(brokers, " brokers"), func(b *testing.B) {
+			d := must(credit.New(20 * brokers))
+			defer d.Close()
+			for range brokers {
+				must(0, d.Hint(must(d.Connect()), 1<<30))
+			}
+			grants := must(d.Refill())
+			b.ResetTimer()
+			for range b.N {
+				id := grants[0].Broker
+				must(0, d.Deliver(id, 1))
+				must(0, d.Finish(id, 1))
+				grants = append(grants[1:], must(d.Refill())...)
+			}
+		})
+	}
+}
