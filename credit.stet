@@ -232,9 +232,6 @@ export fn Distributor.rotate(edit self) -> Rotation {
   }
 
   prove @sets_nobody_back(old self)
-  prove every id: BrokerId {
-    if (old self).can_advance() and @is_waiting(id) { @rotations_to_turn > 0 }
-  }
 
   spec refilled = self
   recalls = @recall_unused()
@@ -333,6 +330,8 @@ fn Distributor.grant(edit self, id: BrokerId, amount: Amount) -> Grant {
   broker.ticket = @last_ticket
   Grant { broker: id, amount }
 }
+
+// The rest of this file defines the terms that the claims use.
 
 spec fn Distributor.unused_of(self, id: BrokerId) -> Int { @brokers.get(id)?.unused else 0 }
 

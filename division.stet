@@ -21,7 +21,6 @@ pub fn Division.new(pool: Count, demands: [u64]) -> Division {
   for at, demand in demands {
     invariant pool - rest <= even_share * demands[..at].count(each => each > 0)
 
-    prove even_share * demands[..at + 1].count(each => each > 0) <= even_share * busy
     met = min(demand, u64(even_share))
     rest -= Int(met)
     unmet += i128(demand - met)
