@@ -55,8 +55,17 @@ pub type Distributor {
   claim @outstanding == @brokers.values().sum(broker => broker.credit)
   claim @outstanding + @unfinished.values().sum() + @free == @capacity
   claim every id, broker in @brokers { id <= @last_id and broker.ticket <= @last_ticket }
+  claim every _, broker in @brokers { broker.unused <= broker.credit }
   claim every method { @capacity == old @capacity }
-  claim every method { @last_id >= old @last_id and @rotation >= old @rotation }
+  claim every method { @last_id >= old @last_id }
+  claim every method except [rotate, end_rotation] { @rotation == old @rotation }
+
+  // A broker is never forgotten while it's connected.
+  claim every pub method except [disconnect] {
+    every id: BrokerId {
+      if (old @brokers).has(id) { @brokers.has(id) }
+    }
+  }
 
   // Only a rotation starts a recall, or makes credit open to one.
   claim every pub method except [rotate] {
@@ -112,7 +121,7 @@ export fn Distributor.deliver(edit self, id: BrokerId, count: Int) fails Refusal
   claim if fails { identical(self, old self) }
   claim if succeeds { @credit_of(id) == (old self).credit_of(id) - count }
   claim if succeeds { @unfinished_of(id) == (old self).unfinished_of(id) + count }
-  claim @free == old @free and @leaves_others_alone(old self, id)
+  claim @free == old @free and @leaves_others_alone(old self, id) and @keeps_recalls(old self)
 
   if count < 0 { fail :negative_count }
   edit broker = @brokers.get(id) else fail :not_connected
@@ -183,6 +192,9 @@ export fn Distributor.refill(edit self) -> List<Grant> {
 
   claim identical(@unfinished, old @unfinished) and @keeps_recalls(old self)
   claim if (old self).can_advance() { @rotations_to_turn > 0 }
+  claim every id: BrokerId {
+    if (old self).has_idle_credit(id) { @has_idle_credit(id) }
+  }
 
   if @free == 0 { return [] }
 
@@ -218,7 +230,13 @@ export fn Distributor.rotate(edit self) -> Rotation {
   // A recall has a new id, can be confirmed, and is for credit that was held for a whole rotation.
   claim every recall in result.recalls { @is_new_recall(old self, recall) }
   claim every id: BrokerId { @unused_of(id) == @credit_of(id) }
+  claim every _, broker in @brokers { not broker.has_delivered }
   claim @keeps_recalls(old self)
+
+  // Nobody is left to sit on credit while another broker has nothing.
+  claim every id: BrokerId {
+    if @is_any_shut_out() and (old self).sat_on_credit(id) { @recall_of(id) is not none }
+  }
 
   // Every waiting broker gets nearer to its turn.
   claim every id: BrokerId {
@@ -237,6 +255,7 @@ export fn Distributor.rotate(edit self) -> Rotation {
   recalls = @recall_unused()
   @begin_rotation()
   prove @keeps_line(refilled)
+  prove if @is_any_shut_out() { refilled.is_any_shut_out() }
   if @rotations_to_turn > 0 { @rotations_to_turn -= 1 }
   Rotation { grants, recalls }
 }
@@ -260,8 +279,12 @@ fn Distributor.policy(self) -> Policy {
 }
 
 fn Distributor.end_rotation(edit self) {
+  claim @rotation == old @rotation + 1
   claim @keeps_line(old self) and @keeps_recalls(old self)
   claim every id: BrokerId { @unused_of(id) == (old self).unused_of(id) }
+  claim every id: BrokerId {
+    if (old self).sat_on_credit(id) { @has_idle_credit(id) }
+  }
 
   for _, edit broker in @brokers { broker.end_rotation() }
   @rotation += 1
@@ -277,6 +300,11 @@ fn Distributor.begin_rotation(edit self) {
 fn Distributor.recall_unused(edit self) -> List<Recall> {
   claim @keeps_line(old self) and @keeps_recalls(old self)
   claim every recall in result { @is_new_recall(old self, recall) }
+  claim every id: BrokerId {
+    if (old self).is_any_shut_out() and (old self).has_idle_credit(id) {
+      @recall_of(id) is not none
+    }
+  }
 
   policy = @policy()
   is_any_shut_out = @brokers.any((id, broker) => broker.credit == 0 and @unfinished_of(id) == 0)
@@ -347,6 +375,18 @@ spec fn Distributor.ticket_of(self, id: BrokerId) -> Int { @brokers.get(id)?.tic
 
 spec fn Distributor.is_waiting(self, id: BrokerId) -> Bool {
   @brokers.has(id) and @credit_of(id) == 0
+}
+
+spec fn Distributor.is_any_shut_out(self) -> Bool {
+  any id: BrokerId { @is_waiting(id) and @unfinished_of(id) == 0 }
+}
+
+spec fn Distributor.sat_on_credit(self, id: BrokerId) -> Bool {
+  @brokers.get(id) is some(broker) and broker.unused > 0 and not broker.has_delivered
+}
+
+spec fn Distributor.has_idle_credit(self, id: BrokerId) -> Bool {
+  @brokers.get(id) is some(broker) and broker.unused > 0 and broker.is_silent
 }
 
 // The front of the line is place 1.

@@ -220,3 +220,31 @@ test "a busy broker that has the only credit at every rotation can't starve the 
 
   expect turns == [(4, 2), (8, 3), (12, 4)]
 }
+
+test "the proved bound on a wait counts real rotations, and can nearly be reached" {
+  var distributor = connected(1, 4), calls = List<Call>()
+  distributor.hint(1, 1_000_000)
+  for _ in 0..20 {
+    calls += [:rotate, :deliver(1, 1), :finish(1, 1), :refill]
+    for id in 2..=3 {
+      calls += [:deliver(id, 1), :hint(id, 0), :finish(id, 1), :refill]
+    }
+  }
+
+  expect rotations_waited(edit distributor, 4, calls) == 12
+  expect distributor.credit_of(4) == 1
+}
+
+test "a broker that never confirms gets no more credit, and the others still take turns" {
+  var distributor = connected(2, 4), turns = List<Grant>()
+  for _ in 0..12 {
+    rotation = distributor.rotate()
+    for recall in rotation.recalls {
+      if recall.broker != 1 { distributor.confirm(recall.broker, recall.id, recall.amount) }
+    }
+
+    turns += rotation.grants + distributor.refill()
+  }
+
+  expect turns.map(grant => grant.broker) == [1, 2, 3, 4, 2, 3, 4, 2]
+}
