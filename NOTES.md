@@ -4,6 +4,8 @@
 - **What is a rotation?** The library has no clock, so it's one call of `rotate`, which the client makes on a timer.
 - **What is a turn?** Holding at least one credit. A broker that hasn't confirmed a recall still holds that credit, so it's still on its turn.
 - **What does a confirmation say?** We take it to say how much credit the broker gave up. The rest stays reserved, since it may be messages on their way.
+- **Can a message arrive after its broker disconnects?** Its credit may have been reused by then, so it's refused, and the client has to drop it. We take it that the broker will send it again.
+- **How strongly are busy brokers favored?** The spec gives no numbers. README.md has ours: a quarter for quiet brokers, and a forced turn after four rotations.
 
 ## Rules that must always hold
 1. **The consumer is never flooded.** Outstanding credit plus unfinished messages never exceeds its capacity.
@@ -12,3 +14,14 @@
 4. **No credit is lost or invented.** The books change by exactly what the client reported or was told to send, and a refused report changes nothing.
 5. **No broker is starved.** While credit keeps coming back, every connected broker gets a turn within a bounded number of rotations, and has a whole rotation to use it.
 6. **Busy brokers are favored.** A busier broker never has a smaller share, and credit that sits unused is recalled for those that need it.
+
+## Other rules
+- The capacity is at least 1, counts messages and not bytes, and is fixed for a distributor's life.
+- A grant adds to a broker's credit. One list may have two for the same broker, and both count.
+- A broker has at most one recall to answer at a time. Until it does, it gets no grants apart from its forced turn.
+- A confirmation may give up more than the recall asked for, as a broker that can only drain would, but not more than the broker has.
+- A negative count is refused. A delivery or a finish of 0 does nothing.
+- A hint replaces the last one, and deliveries count it down. It's dropped once the broker delivers more than it said.
+- A broker that holds credit for a whole rotation and sends nothing is quiet, whatever it hinted. It's believed again once it delivers, or its backlog goes from nothing to something.
+- Until a busy broker has delivered in two rotations, it's offered no more than its hint, if it has one, and its credit counts against the quiet brokers' quarter.
+- A broker whose unfinished messages fill its share gets only forced turns until some of them finish.
