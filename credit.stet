@@ -293,6 +293,7 @@ fn Distributor.end_rotation(edit self) {
 fn Distributor.begin_rotation(edit self) {
   claim @keeps_line(old self) and @keeps_recalls(old self)
   claim every id: BrokerId { @unused_of(id) == @credit_of(id) }
+  claim every _, broker in @brokers { not broker.has_delivered }
 
   for _, edit broker in @brokers { broker.begin_rotation() }
 }
