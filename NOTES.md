@@ -21,6 +21,7 @@
 - A broker has at most one recall to answer at a time. Until it does, it gets no grants apart from its forced turn.
 - A confirmation may give up more than the recall asked for, as a broker that can only drain would, but not more than the broker has.
 - A negative count is refused. A delivery or a finish of 0 does nothing.
+- A report with several faults is refused for the first of these: a negative count, a broker that isn't connected, a recall that isn't awaited, and a count that's too large.
 - A hint replaces the last one, and deliveries count it down. It's dropped once the broker delivers more than it said.
 - A broker that holds credit for a whole rotation and sends nothing is quiet, whatever it hinted. It's believed again once it delivers, or its backlog goes from nothing to something.
 - Until a busy broker has delivered in two rotations, it's offered no more than its hint, if it has one, and its credit counts against the quiet brokers' quarter.

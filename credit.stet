@@ -83,8 +83,9 @@ pub type Distributor {
 
 // Makes a distributor for a consumer that can hold `capacity` messages.
 export fn Distributor.new(capacity: Int) -> Distributor fails Refusal {
-  claim fails == (capacity < 1)
+  claim if capacity < 1 { fails :bad_capacity } else { succeeds }
   claim if succeeds { result.capacity == capacity and result.free == capacity }
+  claim if succeeds { result.brokers.is_empty() }
 
   if capacity < 1 { fail :bad_capacity }
   Distributor { capacity, free: capacity }
@@ -104,7 +105,7 @@ export fn Distributor.connect(edit self) -> BrokerId {
 
 // Reports that a connection is closed, which frees its credit. Its unfinished messages still count.
 export fn Distributor.disconnect(edit self, id: BrokerId) fails Refusal {
-  claim succeeds == (old @brokers).has(id)
+  claim if (old @brokers).has(id) { succeeds } else { fails :not_connected }
   claim if fails { identical(self, old self) }
   claim not @brokers.has(id) and @free == old @free + (old self).credit_of(id)
   claim @leaves_others_alone(old self, id) and identical(@unfinished, old @unfinished)
@@ -118,6 +119,9 @@ export fn Distributor.disconnect(edit self, id: BrokerId) fails Refusal {
 // mustn't keep them.
 export fn Distributor.deliver(edit self, id: BrokerId, count: Int) fails Refusal {
   claim succeeds == ((old @brokers).has(id) and 0 <= count <= (old self).credit_of(id))
+  claim (fails :negative_count) == (count < 0)
+  claim (fails :not_connected) == (count >= 0 and not (old @brokers).has(id))
+  claim (fails :exceeds_credit) == ((old @brokers).has(id) and count > (old self).credit_of(id))
   claim if fails { identical(self, old self) }
   claim if succeeds { @credit_of(id) == (old self).credit_of(id) - count }
   claim if succeeds { @unfinished_of(id) == (old self).unfinished_of(id) + count }
@@ -137,6 +141,8 @@ export fn Distributor.deliver(edit self, id: BrokerId, count: Int) fails Refusal
 // Reports that `count` of a broker's messages have left memory. It may have disconnected since.
 export fn Distributor.finish(edit self, id: BrokerId, count: Int) fails Refusal {
   claim succeeds == (0 <= count <= (old self).unfinished_of(id))
+  claim (fails :negative_count) == (count < 0)
+  claim (fails :exceeds_unfinished) == (count > (old self).unfinished_of(id))
   claim if fails { identical(self, old self) }
   claim if succeeds { @unfinished_of(id) == (old self).unfinished_of(id) - count }
   claim @leaves_others_alone(old self, id) and identical(@brokers, old @brokers)
@@ -152,6 +158,8 @@ export fn Distributor.finish(edit self, id: BrokerId, count: Int) fails Refusal 
 // one can only cost throughput.
 export fn Distributor.hint(edit self, id: BrokerId, backlog: Int) fails Refusal {
   claim succeeds == ((old @brokers).has(id) and backlog >= 0)
+  claim (fails :negative_count) == (backlog < 0)
+  claim (fails :not_connected) == (backlog >= 0 and not (old @brokers).has(id))
   claim if fails { identical(self, old self) }
   claim @credit_of(id) == (old self).credit_of(id) and @keeps_recalls(old self)
   claim @leaves_others_alone(old self, id) and identical(@unfinished, old @unfinished)
@@ -166,8 +174,14 @@ export fn Distributor.hint(edit self, id: BrokerId, backlog: Int) fails Refusal 
 // way.
 export fn Distributor.confirm(edit self, id: BrokerId, recall: RecallId, returned: Int)
     fails Refusal {
-  claim succeeds
-    == ((old self).recall_of(id) == recall and 0 <= returned <= (old self).credit_of(id))
+  spec is_connected = (old @brokers).has(id)
+  spec is_awaited = (old self).recall_of(id) == recall
+
+  claim succeeds == (is_awaited and 0 <= returned <= (old self).credit_of(id))
+  claim (fails :negative_count) == (returned < 0)
+  claim (fails :not_connected) == (returned >= 0 and not is_connected)
+  claim (fails :no_such_recall) == (returned >= 0 and is_connected and not is_awaited)
+  claim (fails :exceeds_credit) == (is_awaited and returned > (old self).credit_of(id))
   claim if fails { identical(self, old self) }
   claim if succeeds { @credit_of(id) == (old self).credit_of(id) - returned }
   claim if succeeds { @free == old @free + returned and @recall_of(id) is none }

@@ -58,6 +58,9 @@ test "reports that can't be true are refused" {
   expect distributor.deliver(1, -1) fails :negative_count
   expect distributor.finish(1, 1) fails :exceeds_unfinished
   expect distributor.finish(2, Int.min_value()) fails :negative_count
+  expect distributor.hint(1, -1) fails :negative_count
+  expect distributor.hint(3, 1) fails :not_connected
+  expect distributor.confirm(3, 1, 0) fails :not_connected
 }
 
 // Broker 1 has the only credit, which recall 2 asks for, and broker 2 is waiting.
