@@ -56,6 +56,7 @@ pub type Distributor {
   claim @outstanding + @unfinished.values().sum() + @free == @capacity
   claim every id, broker in @brokers { id <= @last_id and broker.ticket <= @last_ticket }
   claim every _, broker in @brokers { broker.unused <= broker.credit }
+  claim every _, broker in @brokers { (broker.recall else 0) <= @rotation }
   claim every method { @capacity == old @capacity }
   claim every method { @last_id >= old @last_id }
   claim every method except [rotate, end_rotation] { @rotation == old @rotation }
@@ -243,6 +244,7 @@ export fn Distributor.rotate(edit self) -> Rotation {
 
   // A recall has a new id, can be confirmed, and is for credit that was held for a whole rotation.
   claim every recall in result.recalls { @is_new_recall(old self, recall) }
+  claim @lists_new_recalls(old self, result.recalls)
   claim every id: BrokerId { @unused_of(id) == @credit_of(id) }
   claim every _, broker in @brokers { not broker.has_delivered }
   claim @keeps_recalls(old self)
@@ -294,7 +296,7 @@ fn Distributor.policy(self) -> Policy {
 
 fn Distributor.end_rotation(edit self) {
   claim @rotation == old @rotation + 1
-  claim @keeps_line(old self) and @keeps_recalls(old self)
+  claim @keeps_line(old self) and @has_same_recalls(old self)
   claim every id: BrokerId { @unused_of(id) == (old self).unused_of(id) }
   claim every id: BrokerId {
     if (old self).sat_on_credit(id) { @has_idle_credit(id) }
@@ -305,7 +307,7 @@ fn Distributor.end_rotation(edit self) {
 }
 
 fn Distributor.begin_rotation(edit self) {
-  claim @keeps_line(old self) and @keeps_recalls(old self)
+  claim @keeps_line(old self) and @has_same_recalls(old self)
   claim every id: BrokerId { @unused_of(id) == @credit_of(id) }
   claim every _, broker in @brokers { not broker.has_delivered }
 
@@ -315,6 +317,7 @@ fn Distributor.begin_rotation(edit self) {
 fn Distributor.recall_unused(edit self) -> List<Recall> {
   claim @keeps_line(old self) and @keeps_recalls(old self)
   claim every recall in result { @is_new_recall(old self, recall) }
+  claim @lists_new_recalls(old self, result)
   claim every id: BrokerId {
     if (old self).is_any_shut_out() and (old self).has_idle_credit(id) {
       @recall_of(id) is not none
@@ -383,6 +386,23 @@ spec fn Distributor.recall_of(self, id: BrokerId) -> RecallId? { (try @brokers.g
 spec fn Distributor.keeps_recalls(self, before: Distributor) -> Bool {
   every id: BrokerId {
     before.recall_of(id) is none or @recall_of(id) == before.recall_of(id)
+  }
+}
+
+spec fn Distributor.has_same_recalls(self, before: Distributor) -> Bool {
+  every id: BrokerId { @recall_of(id) == before.recall_of(id) }
+}
+
+// Each recall that was entered in the books is listed once, and there are no others. One that the
+// client never heard of could never be confirmed, so its broker would keep that credit for good.
+spec fn Distributor.lists_new_recalls(self, before: Distributor, recalls: [Recall]) -> Bool {
+  every id: BrokerId {
+    listed = recalls.count(recall => recall.broker == id)
+    if @recall_of(id) == before.recall_of(id) {
+      listed == 0
+    } else {
+      listed == 1 and @recall_of(id) == @rotation
+    }
   }
 }
 

@@ -106,6 +106,16 @@ test "a repeated confirmation doesn't answer a later recall" {
   expect distributor.confirm(1, 2, 0) fails :no_such_recall
 }
 
+test "each of a thousand brokers is sent its recall, and can confirm it" {
+  var distributor = connected(1000, 2000)
+  _ = distributor.rotate()
+  recalls = distributor.rotate().recalls
+  expect recalls == List.filled_by(1000, at => Recall { broker: at + 1, id: 2, amount: 1 })
+
+  for recall in recalls { distributor.confirm(recall.broker, recall.id, recall.amount) }
+  expect amounts(distributor.refill()) == List.filled_by(1000, at => (at + 1001, 1))
+}
+
 test "a turn that begins just before a rotation lasts until the next" {
   var distributor = connected(1, 2)
   _ = distributor.refill()

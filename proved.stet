@@ -1,4 +1,4 @@
-// The rule that no broker is starved, proved over any run of calls that a client could make.
+// The rules that span several calls, proved over any run of calls that a client could make.
 
 part of credit
 
@@ -36,6 +36,27 @@ pub fn rotations_waited(edit distributor: Distributor, id: BrokerId, calls: [Cal
 
   prove distributor.place_of(id) >= 1
   waited
+}
+
+// Confirms a recall, makes the calls, and returns whether that recall can be confirmed again.
+pub fn can_confirm_twice(
+  edit distributor: Distributor,
+  id: BrokerId,
+  recall: RecallId,
+  returned: (Int, Int),
+  calls: [Call],
+) -> Bool {
+  claim not result
+
+  distributor.confirm(id, recall, returned.0) catch _ { return false }
+  for call in calls {
+    invariant recall <= distributor.rotation and distributor.recall_of(id) != recall
+
+    make(edit distributor, call) catch _ {}
+  }
+
+  distributor.confirm(id, recall, returned.1) catch _ { return false }
+  true
 }
 
 fn make(edit distributor: Distributor, call: Call) {
