@@ -206,6 +206,7 @@ export fn Distributor.refill(edit self) -> List<Grant> {
   }
 
   claim identical(@unfinished, old @unfinished) and @keeps_recalls(old self)
+  claim (old self).holds_back_from_recalled(result)
   claim if (old self).can_advance() { @rotations_to_turn > 0 }
   claim every id: BrokerId {
     if (old self).has_idle_credit(id) { @has_idle_credit(id) }
@@ -222,6 +223,7 @@ export fn Distributor.refill(edit self) -> List<Grant> {
     }
 
     invariant @moves_line_up(old self)
+    invariant (old self).holds_back_from_recalled(grants)
 
     if @free == 0 { break }
     grants.push(@grant(id, min(wanted, @free)))
@@ -241,6 +243,7 @@ export fn Distributor.rotate(edit self) -> Rotation {
   }
 
   claim identical(@unfinished, old @unfinished) and @rotation == old @rotation + 1
+  claim (old self).holds_back_from_recalled(result.grants)
 
   // A recall has a new id, can be confirmed, and is for credit that was held for a whole rotation.
   claim every recall in result.recalls { @is_new_recall(old self, recall) }
@@ -298,6 +301,7 @@ fn Distributor.end_rotation(edit self) {
   claim @rotation == old @rotation + 1
   claim @keeps_line(old self) and @has_same_recalls(old self)
   claim every id: BrokerId { @unused_of(id) == (old self).unused_of(id) }
+  claim every id: BrokerId { @ticket_of(id) == (old self).ticket_of(id) }
   claim every id: BrokerId {
     if (old self).sat_on_credit(id) { @has_idle_credit(id) }
   }
@@ -410,6 +414,23 @@ spec fn Distributor.ticket_of(self, id: BrokerId) -> Int { @brokers.get(id)?.tic
 
 spec fn Distributor.is_waiting(self, id: BrokerId) -> Bool {
   @brokers.has(id) and @credit_of(id) == 0
+}
+
+// Whether it's at the front of the line, and the time has come to serve it whatever the policy
+// says.
+spec fn Distributor.is_owed_turn(self, id: BrokerId) -> Bool {
+  @rotations_to_turn == 0 and @is_waiting(id) and every other: BrokerId {
+    if @is_waiting(other) { @ticket_of(id) <= @ticket_of(other) }
+  }
+}
+
+// A broker with a recall to answer gets nothing but the one credit of a forced turn.
+spec fn Distributor.holds_back_from_recalled(self, grants: [Grant]) -> Bool {
+  every id: BrokerId {
+    if @recall_of(id) is not none and granted(grants, id) != 0 {
+      granted(grants, id) == 1 and @is_owed_turn(id)
+    }
+  }
 }
 
 spec fn Distributor.is_any_shut_out(self) -> Bool {

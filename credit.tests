@@ -248,6 +248,25 @@ test "the proved bound on a wait counts real rotations, and can nearly be reache
   expect distributor.credit_of(4) == 1
 }
 
+test "a busy broker with a recall to answer gets only its forced turns" {
+  var distributor = connected(10, 1), grants = List<Grant>()
+  distributor.hint(1, 500)
+  _ = distributor.rotate()
+  expect distributor.rotate().recalls == [Recall { broker: 1, id: 2, amount: 9 }]
+
+  // It turns out to be busy after all, and uses up whatever it has.
+  for _ in 0..9 {
+    sent = distributor.credit_of(1)
+    distributor.deliver(1, sent)
+    distributor.finish(1, sent)
+    grants += distributor.refill() + distributor.rotate().grants
+  }
+
+  expect amounts(grants) == [(1, 1), (1, 1)]
+  distributor.confirm(1, 2, 0)
+  expect amounts(distributor.refill()) == [(1, 10)]
+}
+
 test "a broker that never confirms gets no more credit, and the others still take turns" {
   var distributor = connected(2, 4), turns = List<Grant>()
   for _ in 0..12 {

@@ -50,6 +50,10 @@ pub fn Policy.requests(
   brokers: Map<BrokerId, Broker>,
   unfinished: Map<BrokerId, Count>,
 ) -> List<(BrokerId, Amount)> {
+  claim every request in result {
+    brokers.get(request.0) is some(broker) and broker.recall is none
+  }
+
   var requests = List<(BrokerId, Amount)>()
   var open_places = @open_places(brokers)
   var line = brokers.entry_list()
