@@ -76,6 +76,15 @@ pub type Distributor {
     }
   }
 
+  // Between rotations, only a delivery or a confirmation shows that credit wasn't sat on.
+  claim every pub method except [rotate, deliver, confirm, disconnect] {
+    every id: BrokerId { @unused_of(id) == (old self).unused_of(id) }
+  }
+
+  claim every pub method except [rotate, deliver, disconnect] {
+    every id: BrokerId { @has_delivered(id) == (old self).has_delivered(id) }
+  }
+
   // Nothing sets a waiting broker back, and credit that's owed to one is kept for it.
   claim every pub method { @sets_nobody_back(old self) }
   claim every pub method except [rotate] {
@@ -123,9 +132,11 @@ export fn Distributor.deliver(edit self, id: BrokerId, count: Int) fails Refusal
   claim (fails :negative_count) == (count < 0)
   claim (fails :not_connected) == (count >= 0 and not (old @brokers).has(id))
   claim (fails :exceeds_credit) == ((old @brokers).has(id) and count > (old self).credit_of(id))
-  claim if fails { identical(self, old self) }
+  claim if fails or count == 0 { identical(self, old self) }
   claim if succeeds { @credit_of(id) == (old self).credit_of(id) - count }
   claim if succeeds { @unfinished_of(id) == (old self).unfinished_of(id) + count }
+  claim if succeeds { @unused_of(id) == max((old self).unused_of(id) - count, 0) }
+  claim if succeeds and count > 0 { @has_delivered(id) }
   claim @free == old @free and @leaves_others_alone(old self, id) and @keeps_recalls(old self)
 
   if count < 0 { fail :negative_count }
@@ -185,6 +196,10 @@ export fn Distributor.confirm(edit self, id: BrokerId, recall: RecallId, returne
   claim (fails :exceeds_credit) == (is_awaited and returned > (old self).credit_of(id))
   claim if fails { identical(self, old self) }
   claim if succeeds { @credit_of(id) == (old self).credit_of(id) - returned }
+  claim if succeeds {
+    @unused_of(id) == max((old self).unused_of(id) - returned, 0)
+  }
+
   claim if succeeds { @free == old @free + returned and @recall_of(id) is none }
   claim @leaves_others_alone(old self, id) and identical(@unfinished, old @unfinished)
 
@@ -385,6 +400,10 @@ fn Distributor.grant(edit self, id: BrokerId, amount: Amount) -> Grant {
 
 spec fn Distributor.unused_of(self, id: BrokerId) -> Int { @brokers.get(id)?.unused else 0 }
 
+spec fn Distributor.has_delivered(self, id: BrokerId) -> Bool {
+  @brokers.get(id) is some(broker) and broker.has_delivered
+}
+
 spec fn Distributor.recall_of(self, id: BrokerId) -> RecallId? { (try @brokers.get(id)).recall }
 
 spec fn Distributor.keeps_recalls(self, before: Distributor) -> Bool {
@@ -438,7 +457,7 @@ spec fn Distributor.is_any_shut_out(self) -> Bool {
 }
 
 spec fn Distributor.sat_on_credit(self, id: BrokerId) -> Bool {
-  @brokers.get(id) is some(broker) and broker.unused > 0 and not broker.has_delivered
+  @unused_of(id) > 0 and not @has_delivered(id)
 }
 
 spec fn Distributor.has_idle_credit(self, id: BrokerId) -> Bool {

@@ -177,6 +177,18 @@ test "a broker that sits on its credit loses all but one, whatever it keeps hint
   expect amounts(distributor.refill()) == [(1, 9)]
 }
 
+test "only a real delivery shows that a broker isn't sitting on its credit" {
+  var distributor = connected(4, 1)
+  distributor.hint(1, 500)
+  _ = distributor.refill()
+  report: Call = each(:hint(1, 0), :hint(1, 9), :deliver(1, 0), :deliver(1, 5), :finish(1, 0))
+  expect sits_through_rotation(edit distributor, 1, [:connect, report, :hint(1, 500), :refill])
+
+  // Broker 2 has nothing, so all of the credit is recalled.
+  distributor.confirm(1, 2, 4)
+  expect amounts(distributor.refill()) == [(1, 1), (2, 1)]
+}
+
 test "a new backlog wakes a quiet broker" {
   var distributor = connected(10, 1)
   for _ in 0..5 { _ = distributor.rotate() }

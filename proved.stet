@@ -59,6 +59,49 @@ pub fn can_confirm_twice(
   true
 }
 
+// Makes the calls between two rotations, up to any `rotate` among them. Returns whether broker `id`
+// held credit throughout and sent nothing, going only by what the client could see.
+pub fn sits_through_rotation(edit distributor: Distributor, id: BrokerId, calls: [Call]) -> Bool {
+  claim if result and distributor.is_any_shut_out() { distributor.recall_of(id) is not none }
+
+  _ = distributor.rotate()
+  if distributor.credit_of(id) == 0 { return false }
+  for call in calls {
+    invariant distributor.sat_on_credit(id)
+    invariant if distributor.recall_of(id) is not none {
+      distributor.unused_of(id) == distributor.credit_of(id)
+    }
+
+    if call is :rotate { break }
+    make(edit distributor, call) catch _ { continue }
+    if call is :deliver(sender, count) and sender == id and count > 0 { return false }
+    if distributor.credit_of(id) == 0 { return false }
+  }
+
+  _ = distributor.rotate()
+  true
+}
+
+// Makes the calls between two rotations, up to any `rotate` among them. Returns whether the second
+// recalls more from broker `id` than is left of the credit that it had after the first.
+pub fn recalls_new_credit(edit distributor: Distributor, id: BrokerId, calls: [Call]) -> Bool {
+  claim not result
+
+  _ = distributor.rotate()
+  var left = distributor.credit_of(id)
+  for call in calls {
+    invariant distributor.unused_of(id) <= left
+
+    if call is :rotate { break }
+    make(edit distributor, call) catch _ { continue }
+    if call is :deliver(broker, count) | :confirm(broker, _, count) and broker == id {
+      left -= min(count, left)
+    }
+  }
+
+  distributor.rotate().recalls.any(recall => recall.broker == id and recall.amount > left)
+}
+
 fn make(edit distributor: Distributor, call: Call) {
   claim distributor.sets_nobody_back(old distributor)
   claim if call is not :rotate and (old distributor).can_advance() { distributor.can_advance() }
