@@ -45,6 +45,15 @@ pub fn Broker.spend(edit self, count: Count) {
 
 // Estimates how many messages it would send, given the credit.
 pub fn Broker.expected(self) -> Count {
+  claim if @is_silent { result == 0 }
+
+  // A hint of any size is believed, and is all that counts until it has delivered in two rotations.
+  claim if not @is_silent and @backlog is some(hint) {
+    result == if @active_rotations < 2 { hint } else { max(hint, @pace) }
+  }
+
+  claim if not @is_silent and @backlog is none { result == @pace }
+
   if @is_silent { return 0 }
   backlog = @backlog else return @pace
 
@@ -79,6 +88,8 @@ pub fn Broker.note_hint(edit self, backlog: Count) {
 // Lowers the estimate if it left credit unused for the whole of the rotation that's ending. A
 // broker that ran out of credit has shown nothing about how many messages it has.
 pub fn Broker.end_rotation(edit self) {
+  claim @follows_rotation(old self)
+
   if @unused > 0 {
     @pace /= 2
     if not @has_delivered { @is_silent = true }
@@ -95,4 +106,51 @@ pub fn Broker.end_rotation(edit self) {
 pub fn Broker.begin_rotation(edit self) {
   @unused = @credit
   @has_delivered = false
+}
+
+// The rest of this file says how each event changes the estimate. The distributor claims these of
+// its own calls, so that they also cover the way from a report to its broker.
+
+pub spec fn Broker.keeps_estimate(self, before: Broker) -> Bool {
+  @backlog == before.backlog
+    and @pace == before.pace
+    and @is_silent == before.is_silent
+    and @active_rotations == before.active_rotations
+}
+
+pub spec fn Broker.follows_delivery(self, before: Broker, count: Int, capacity: Int) -> Bool {
+  counts_down = if before.backlog is some(hint) and count <= hint {
+    @backlog is some(left) and left == hint - count
+  } else {
+    @backlog is none
+  }
+
+  counts_down
+    and @pace == min(before.pace + count, capacity)
+    and not @is_silent
+    and @active_rotations == before.active_rotations
+}
+
+pub spec fn Broker.follows_hint(self, before: Broker, backlog: Int) -> Bool {
+  is_new_backlog = (before.backlog else 0) == 0 and backlog > 0
+  @backlog == backlog
+    and @pace == before.pace
+    and @is_silent == (before.is_silent and not is_new_backlog)
+    and @active_rotations == before.active_rotations
+}
+
+pub spec fn Broker.follows_rotation(self, before: Broker) -> Bool {
+  had_too_much = before.unused > 0
+  (pace, active_rotations) = if before.has_delivered {
+    (if had_too_much { before.pace / 2 } else { before.pace }, before.active_rotations + 1)
+  } else if had_too_much or before.expected() == 0 {
+    (0, 0)
+  } else {
+    (before.pace, before.active_rotations)
+  }
+
+  @backlog == before.backlog
+    and @pace == pace
+    and @is_silent == (before.is_silent or (had_too_much and not before.has_delivered))
+    and @active_rotations == active_rotations
 }

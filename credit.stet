@@ -85,6 +85,9 @@ pub type Distributor {
     every id: BrokerId { @has_delivered(id) == (old self).has_delivered(id) }
   }
 
+  // Only these three change how busy a broker is taken to be.
+  claim every pub method except [rotate, deliver, hint] { @keeps_estimates(old self) }
+
   // Nothing sets a waiting broker back, and credit that's owed to one is kept for it.
   claim every pub method { @sets_nobody_back(old self) }
   claim every pub method except [rotate] {
@@ -103,7 +106,7 @@ export fn Distributor.new(capacity: Int) -> Distributor fails Refusal {
 
 // Adds a broker at the back of the line, with no credit, under an id that was never used before.
 export fn Distributor.connect(edit self) -> BrokerId {
-  claim result > old @last_id and @brokers.has(result)
+  claim result > old @last_id and @brokers.has(result) and @expected_of(result) == 0
   claim every id: BrokerId { @credit_of(id) == (old self).credit_of(id) }
   claim identical(@unfinished, old @unfinished)
 
@@ -136,7 +139,10 @@ export fn Distributor.deliver(edit self, id: BrokerId, count: Int) fails Refusal
   claim if succeeds { @credit_of(id) == (old self).credit_of(id) - count }
   claim if succeeds { @unfinished_of(id) == (old self).unfinished_of(id) + count }
   claim if succeeds { @unused_of(id) == max((old self).unused_of(id) - count, 0) }
-  claim if succeeds and count > 0 { @has_delivered(id) }
+  claim if succeeds and count > 0 {
+    @has_delivered(id) and @brokers[id].follows_delivery((old @brokers)[id], count, @capacity)
+  }
+
   claim @free == old @free and @leaves_others_alone(old self, id) and @keeps_recalls(old self)
 
   if count < 0 { fail :negative_count }
@@ -173,6 +179,7 @@ export fn Distributor.hint(edit self, id: BrokerId, backlog: Int) fails Refusal 
   claim (fails :negative_count) == (backlog < 0)
   claim (fails :not_connected) == (backlog >= 0 and not (old @brokers).has(id))
   claim if fails { identical(self, old self) }
+  claim if succeeds { @brokers[id].follows_hint((old @brokers)[id], backlog) }
   claim @credit_of(id) == (old self).credit_of(id) and @keeps_recalls(old self)
   claim @leaves_others_alone(old self, id) and identical(@unfinished, old @unfinished)
 
@@ -237,7 +244,7 @@ export fn Distributor.refill(edit self) -> List<Grant> {
       @credit_of(each) == (old self).credit_of(each) + granted(grants, each)
     }
 
-    invariant @moves_line_up(old self)
+    invariant @moves_line_up(old self) and @keeps_estimates(old self)
     invariant (old self).holds_back_from_recalled(grants)
 
     if @free == 0 { break }
@@ -270,6 +277,16 @@ export fn Distributor.rotate(edit self) -> Rotation {
   // Nobody is left to sit on credit while another broker has nothing.
   claim every id: BrokerId {
     if @is_any_shut_out() and (old self).sat_on_credit(id) { @recall_of(id) is not none }
+  }
+
+  // A broker that sat on its credit is quiet. One that had none to spare is no less busy.
+  claim @ages_estimates(old self)
+  claim every id: BrokerId {
+    if (old self).sat_on_credit(id) { @expected_of(id) == 0 }
+  }
+
+  claim every id: BrokerId {
+    if (old self).unused_of(id) == 0 { @expected_of(id) >= (old self).expected_of(id) }
   }
 
   // Every waiting broker gets nearer to its turn.
@@ -313,7 +330,7 @@ fn Distributor.policy(self) -> Policy {
 }
 
 fn Distributor.end_rotation(edit self) {
-  claim @rotation == old @rotation + 1
+  claim @rotation == old @rotation + 1 and @ages_estimates(old self)
   claim @keeps_line(old self) and @has_same_recalls(old self)
   claim every id: BrokerId { @unused_of(id) == (old self).unused_of(id) }
   claim every id: BrokerId { @ticket_of(id) == (old self).ticket_of(id) }
@@ -326,7 +343,7 @@ fn Distributor.end_rotation(edit self) {
 }
 
 fn Distributor.begin_rotation(edit self) {
-  claim @keeps_line(old self) and @has_same_recalls(old self)
+  claim @keeps_line(old self) and @has_same_recalls(old self) and @keeps_estimates(old self)
   claim every id: BrokerId { @unused_of(id) == @credit_of(id) }
   claim every _, broker in @brokers { not broker.has_delivered }
 
@@ -334,7 +351,7 @@ fn Distributor.begin_rotation(edit self) {
 }
 
 fn Distributor.recall_unused(edit self) -> List<Recall> {
-  claim @keeps_line(old self) and @keeps_recalls(old self)
+  claim @keeps_line(old self) and @keeps_recalls(old self) and @keeps_estimates(old self)
   claim every recall in result { @is_new_recall(old self, recall) }
   claim @lists_new_recalls(old self, result)
   claim every id: BrokerId {
@@ -426,6 +443,22 @@ spec fn Distributor.lists_new_recalls(self, before: Distributor, recalls: [Recal
     } else {
       listed == 1 and @recall_of(id) == @rotation
     }
+  }
+}
+
+spec fn Distributor.expected_of(self, id: BrokerId) -> Int {
+  if @brokers.get(id) is some(broker) { broker.expected() } else { 0 }
+}
+
+spec fn Distributor.keeps_estimates(self, before: Distributor) -> Bool {
+  every id, broker in @brokers {
+    if before.brokers.get(id) is some(was) { broker.keeps_estimate(was) }
+  }
+}
+
+spec fn Distributor.ages_estimates(self, before: Distributor) -> Bool {
+  every id, broker in @brokers {
+    before.brokers.get(id) is some(was) and broker.follows_rotation(was)
   }
 }
 

@@ -163,6 +163,33 @@ test "without hints, credit doubles each time it's used up" {
   }
 }
 
+test "without hints, credit halves with each rotation that leaves some of it unused" {
+  var distributor = connected(64, 1)
+  for _ in 0..8 {
+    sent = distributor.refill()[0].amount
+    distributor.deliver(1, sent)
+    distributor.finish(1, sent)
+  }
+
+  expect amounts(distributor.rotate().grants) == [(1, 64)]
+
+  // From now on it sends one message in each rotation. In the end that uses up its credit, which
+  // then grows again.
+  for credit in [32, 16, 8, 4, 2, 1, 2] {
+    distributor.deliver(1, 1)
+    distributor.finish(1, 1)
+    for recall in distributor.rotate().recalls { distributor.confirm(1, recall.id, recall.amount) }
+    expect distributor.credit_of(1) == credit
+  }
+}
+
+test "a hint of any size is granted, if there's room for it" {
+  backlog = 10.pow(each(0..=18)) * each(1, 5)
+  var distributor = connected(Int.max_value(), 1)
+  distributor.hint(1, backlog)
+  expect amounts(distributor.refill()) == [(1, backlog)]
+}
+
 test "a broker that sits on its credit loses all but one, whatever it keeps hinting" {
   var distributor = connected(10, 1)
   distributor.hint(1, 500)
