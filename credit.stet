@@ -8,7 +8,7 @@ part proved
 must only panic explicitly
 
 import ./broker { Amount, Broker, BrokerId, Count, RecallId }
-import ./policy { Policy }
+import ./policy { Policy, is_in_line_order, total_need }
 
 // The broker at the front of the line waits at most this many rotations before it gets the next
 // free credit, whatever the policy says. A turn can last two, so this leaves busy brokers half of
@@ -228,7 +228,7 @@ export fn Distributor.refill(edit self) -> List<Grant> {
   }
 
   claim identical(@unfinished, old @unfinished) and @keeps_recalls(old self)
-  claim (old self).holds_back_from_recalled(result)
+  claim (old self).holds_back_from_recalled(result) and @follows_shares(old self)
   claim if (old self).can_advance() { @rotations_to_turn > 0 }
   claim every id: BrokerId {
     if (old self).has_idle_credit(id) { @has_idle_credit(id) }
@@ -236,20 +236,26 @@ export fn Distributor.refill(edit self) -> List<Grant> {
 
   if @free == 0 { return [] }
 
+  policy = @policy()
   var grants = List<Grant>()
   next = @next_in_line()
   if next is some(id) and @rotations_to_turn == 0 { grants.push(@grant(id, 1)) }
-  for (id, wanted) in @policy().requests(@brokers, @unfinished) {
-    invariant every each: BrokerId {
-      @credit_of(each) == (old self).credit_of(each) + granted(grants, each)
+  requests = policy.requests(@brokers, @unfinished)
+  prove every id: BrokerId {
+    is_busy = (old self).expected_of(id) > 0 and (old self).recall_of(id) is none
+    if is_busy and @credit_of(id) < (old self).due_to(id) {
+      requests.any(request => request.0 == id)
     }
-
-    invariant @moves_line_up(old self) and @keeps_estimates(old self)
-    invariant (old self).holds_back_from_recalled(grants)
-
-    if @free == 0 { break }
-    grants.push(@grant(id, min(wanted, @free)))
   }
+
+  prove every request in requests {
+    @credit_of(request.0) + request.1 == (old self).due_to(request.0)
+  }
+
+  @serve(requests, edit grants)
+  prove @only_grants(old self)
+  prove @stays_within_shares(old self)
+  prove @fills_shares(old self)
 
   is_still_waiting = next is some(id) and @credit_of(id) == 0
   if not is_still_waiting { @rotations_to_turn = turn_interval }
@@ -266,6 +272,7 @@ export fn Distributor.rotate(edit self) -> Rotation {
 
   claim identical(@unfinished, old @unfinished) and @rotation == old @rotation + 1
   claim (old self).holds_back_from_recalled(result.grants)
+  claim @follows_shares((old self).with_rotation_ended())
 
   // A recall has a new id, can be confirmed, and is for credit that was held for a whole rotation.
   claim every recall in result.recalls { @is_new_recall(old self, recall) }
@@ -399,10 +406,51 @@ fn Distributor.next_in_line(self) -> BrokerId? {
   (try first).0
 }
 
+// Meets the requests in order, for as long as there's free credit, and adds them to `grants`.
+fn Distributor.serve(edit self, requests: [(BrokerId, Amount)], edit grants: List<Grant>) {
+  proved require is_in_line_order(requests, @brokers)
+  claim every id: BrokerId {
+    @credit_of(id) - (old self).credit_of(id) == granted(grants, id) - granted(old grants, id)
+  }
+
+  claim @moves_line_up(old self) and @only_grants(old self)
+  claim every id: BrokerId {
+    @credit_of(id) == (old self).credit_of(id) or requests.any(request => request.0 == id)
+  }
+
+  claim every request in requests {
+    (id, wanted) = request
+    given = @credit_of(id) - (old self).credit_of(id)
+    0 <= given <= wanted and if given < wanted { @ran_out_at(old self, id) }
+  }
+
+  for at, (id, wanted) in requests {
+    invariant every each: BrokerId {
+      @credit_of(each) - (old self).credit_of(each)
+        == granted(grants, each) - granted(old grants, each)
+    }
+
+    invariant @moves_line_up(old self) and @only_grants(old self)
+    invariant every each: BrokerId {
+      @credit_of(each) == (old self).credit_of(each) or any k in 0..at { requests[k].0 == each }
+    }
+
+    invariant every k in 0..at {
+      given = @credit_of(requests[k].0) - (old self).credit_of(requests[k].0)
+      given == requests[k].1 or (0 <= given < requests[k].1 and k == at - 1 and @free == 0)
+    }
+
+    if @free == 0 { break }
+    grants.push(@grant(id, min(wanted, @free)))
+  }
+}
+
 // Gives a broker free credit, and sends it to the back of the line.
 fn Distributor.grant(edit self, id: BrokerId, amount: Amount) -> Grant {
   require amount <= @free
-  claim @moves_line_up(old self)
+  claim @moves_line_up(old self) and @only_grants(old self)
+  claim result == Grant { broker: id, amount } and @free == old @free - amount
+  claim @credit_of(id) == (old self).credit_of(id) + amount and @leaves_others_alone(old self, id)
 
   edit broker = @brokers.get(id) else panic("only connected brokers are chosen for a grant")
   @free -= amount
@@ -485,6 +533,57 @@ spec fn Distributor.holds_back_from_recalled(self, grants: [Grant]) -> Bool {
   }
 }
 
+spec fn Distributor.due_to(self, id: BrokerId) -> Int {
+  broker = @brokers.get(id) else return 0
+  @policy().due_to(broker, @unfinished_of(id))
+}
+
+// The grants since `before` went by the shares as they stood then.
+spec fn Distributor.follows_shares(self, before: Distributor) -> Bool {
+  @stays_within_shares(before) and @fills_shares(before)
+}
+
+// Only a forced turn takes a broker beyond its share.
+spec fn Distributor.stays_within_shares(self, before: Distributor) -> Bool {
+  every id: BrokerId {
+    if @credit_of(id) > before.credit_of(id) {
+      @credit_of(id) <= before.due_to(id) or (@credit_of(id) == 1 and before.is_owed_turn(id))
+    }
+  }
+}
+
+// A busy broker with no recall to answer is left short only if the credit ran out, and then none
+// went to a broker behind it in line, forced turns aside.
+spec fn Distributor.fills_shares(self, before: Distributor) -> Bool {
+  every id: BrokerId {
+    is_busy = before.expected_of(id) > 0 and before.recall_of(id) is none
+    if is_busy and @credit_of(id) < before.due_to(id) {
+      @free == 0 and every other: BrokerId {
+        was_served = @credit_of(other) > before.credit_of(other)
+        if was_served and before.ticket_of(other) > before.ticket_of(id) {
+          before.is_owed_turn(id) or before.is_owed_turn(other)
+        }
+      }
+    }
+  }
+}
+
+// There's no credit left, and none went to a broker behind `id` in line.
+spec fn Distributor.ran_out_at(self, before: Distributor, id: BrokerId) -> Bool {
+  @free == 0 and every other: BrokerId {
+    if before.ticket_of(other) > before.ticket_of(id) {
+      @credit_of(other) == before.credit_of(other)
+    }
+  }
+}
+
+// The state from which a rotation works out its shares.
+fn Distributor.with_rotation_ended(self) -> Distributor {
+  var ended = copy self
+  ended.end_rotation()
+  ended
+}
+
 spec fn Distributor.is_any_shut_out(self) -> Bool {
   any id: BrokerId { @is_waiting(id) and @unfinished_of(id) == 0 }
 }
@@ -514,6 +613,17 @@ spec fn Distributor.is_new_recall(self, before: Distributor, recall: Recall) -> 
   recall.id == @rotation
     and @recall_of(recall.broker) == recall.id
     and recall.amount <= before.unused_of(recall.broker)
+}
+
+// Nothing about any broker has changed but its credit and its ticket.
+spec fn Distributor.only_grants(self, before: Distributor) -> Bool {
+  every id: BrokerId {
+    match (before.brokers.get(id), @brokers.get(id)) {
+      (some(was), some(now)) => now == Broker { ..was, credit: now.credit, ticket: now.ticket }
+      (none, none) => true
+      else => false
+    }
+  }
 }
 
 spec fn Distributor.keeps_line(self, before: Distributor) -> Bool {

@@ -15,11 +15,15 @@ pub type Division { even_share: u64, rest: Count, unmet: Total }
 pub fn Division.new(pool: Count, demands: [u64]) -> Division {
   claim if pool > 0 { result.rest > 0 }
 
+  // If the pool is large enough, every demand is met in full.
+  claim if demands.sum() <= pool { result.has_enough() }
+
   busy = demands.count(demand => demand > 0)
   even_share = if busy == 0 { 0 } else { pool / 2 / busy }
   var rest = pool, unmet: Total = 0
   for at, demand in demands {
     invariant pool - rest <= even_share * demands[..at].count(each => each > 0)
+    invariant pool - rest + unmet == demands[..at].sum()
 
     met = min(demand, u64(even_share))
     rest -= Int(met)
@@ -34,11 +38,14 @@ pub fn Division.new(pool: Count, demands: [u64]) -> Division {
 pub fn Division.share(self, demand: u64) -> u64 {
   claim result <= demand
   claim if demand > 0 and @rest > 0 { result > 0 }
+  claim if @has_enough() { result == demand }
 
   if demand <= @even_share or @unmet <= @rest { return demand }
   weighted = i128(@rest) * i128(demand - @even_share)
   @even_share + u64(-(-weighted).floor_div(@unmet))
 }
+
+pub spec fn Division.has_enough(self) -> Bool { @unmet <= @rest }
 
 pub proof fn more_demand_never_gets_less(division: Division, less: u64, more: u64) {
   require less <= more

@@ -28,8 +28,19 @@ pub fn Policy.new(
 ) -> Policy {
   require room <= capacity
 
+  // If the capacity covers every busy broker's demand and a credit for each quiet one, nobody's
+  // share is cut.
+  claim if total_need(brokers, unfinished) <= capacity { result.has_enough() }
+
+  // However busy the others are, a quarter of the capacity is kept for quiet brokers.
+  spec wanting = brokers.count((_, broker) => broker.is_quiet())
+  claim min(wanting, min(capacity / 4, room)) <= result.quiet_places <= wanting
+
   var demands = List<u64>(), spare = room
   for id, broker in brokers {
+    invariant demands.sum() + busy_demand(_rest.entry_list(), unfinished)
+      == busy_demand(brokers.entry_list(), unfinished)
+
     if broker.is_quiet() { continue }
     demands.push(demand(broker, unfinished.get(id) else 0))
     spare -= min(broker.expected(), spare)
@@ -50,15 +61,39 @@ pub fn Policy.requests(
   brokers: Map<BrokerId, Broker>,
   unfinished: Map<BrokerId, Count>,
 ) -> List<(BrokerId, Amount)> {
-  claim every request in result {
-    brokers.get(request.0) is some(broker) and broker.recall is none
+  claim every request in result { @fills_shortfall(request, brokers, unfinished) }
+  claim is_in_line_order(result, brokers)
+
+  // No busy broker is left out.
+  claim every id, broker in brokers {
+    if @is_short(broker, unfinished.get(id) else 0) { result.any(request => request.0 == id) }
   }
 
   var requests = List<(BrokerId, Amount)>()
   var open_places = @open_places(brokers)
   var line = brokers.entry_list()
   line.sort_by_int(entry => entry.value.ticket)
-  for entry in line {
+  prove every i in 0..line.size {
+    every j in i + 1..line.size {
+      line[i].key != line[j].key and line[i].value.ticket <= line[j].value.ticket
+    }
+  }
+
+  for at, entry in line {
+    invariant every request in requests { @fills_shortfall(request, brokers, unfinished) }
+    invariant is_in_line_order(requests, brokers)
+    invariant every request in requests {
+      every k in at..line.size {
+        request.0 != line[k].key and brokers[request.0].ticket <= line[k].value.ticket
+      }
+    }
+
+    invariant every seen in line[..at] {
+      if @is_short(seen.value, unfinished.get(seen.key) else 0) {
+        requests.any(request => request.0 == seen.key)
+      }
+    }
+
     (id, broker) = (entry.key, entry.value)
 
     // A broker that isn't answering mustn't soak up more credit.
@@ -111,9 +146,75 @@ fn Policy.open_places(self, brokers: Map<BrokerId, Broker>) -> Count {
 // Returns the credit that a busy broker should have.
 fn Policy.allowance(self, broker: Broker, unfinished: Count) -> Count {
   claim result <= broker.expected()
+  claim result == max(@share_of(broker.expected(), unfinished) - unfinished, 0)
 
   share = @busy_shares.share(demand(broker, unfinished))
   if share > u64(unfinished) { Int(share - u64(unfinished)) } else { 0 }
 }
 
 fn demand(broker: Broker, unfinished: Count) -> u64 { u64(broker.expected()) + u64(unfinished) }
+
+// The rest of this file defines the terms that the claims use.
+
+spec fn busy_demand(
+  entries: [MapEntry<BrokerId, Broker>],
+  unfinished: Map<BrokerId, Count>,
+) -> Int {
+  entries.sum(entry => {
+    expected = entry.value.expected()
+    if expected == 0 { 0 } else { expected + (unfinished.get(entry.key) else 0) }
+  })
+}
+
+pub spec fn total_need(brokers: Map<BrokerId, Broker>, unfinished: Map<BrokerId, Count>) -> Int {
+  busy_demand(brokers.entry_list(), unfinished) + brokers.count((_, broker) => broker.is_quiet())
+}
+
+pub spec fn Policy.has_enough(self) -> Bool { @busy_shares.has_enough() }
+
+// What a busy broker's credit and unfinished messages should add up to.
+pub spec fn Policy.share_of(self, expected: Count, unfinished: Count) -> Int {
+  opaque
+
+  claim result <= expected + unfinished
+  claim if @has_enough() { result == expected + unfinished }
+
+  @busy_shares.share(u64(expected) + u64(unfinished))
+}
+
+// The credit that a broker should have, supposing that a quiet one is given a place.
+pub spec fn Policy.due_to(self, broker: Broker, unfinished: Count) -> Int {
+  if broker.expected() == 0 { 1 } else { @share_of(broker.expected(), unfinished) - unfinished }
+}
+
+// Whether a broker is busy, has no recall to answer, and has less than its share.
+pub spec fn Policy.is_short(self, broker: Broker, unfinished: Count) -> Bool {
+  broker.expected() > 0 and broker.recall is none and broker.credit < @due_to(broker, unfinished)
+}
+
+// The request is for just what its broker lacks, and that broker has no recall to answer.
+spec fn Policy.fills_shortfall(
+  self,
+  request: (BrokerId, Amount),
+  brokers: Map<BrokerId, Broker>,
+  unfinished: Map<BrokerId, Count>,
+) -> Bool {
+  (id, amount) = request
+  brokers.get(id) is some(broker)
+    and broker.recall is none
+    and broker.credit + amount == @due_to(broker, unfinished.get(id) else 0)
+}
+
+// No broker is named twice, and the lowest ticket comes first.
+pub spec fn is_in_line_order(
+  requests: [(BrokerId, Amount)],
+  brokers: Map<BrokerId, Broker>,
+) -> Bool {
+  every i in 0..requests.size {
+    every j in i + 1..requests.size {
+      (first, second) = (requests[i].0, requests[j].0)
+      first != second
+        and (brokers.get(first)?.ticket else 0) <= (brokers.get(second)?.ticket else 0)
+    }
+  }
+}

@@ -102,6 +102,23 @@ pub fn recalls_new_credit(edit distributor: Distributor, id: BrokerId, calls: [C
   distributor.rotate().recalls.any(recall => recall.broker == id and recall.amount > left)
 }
 
+// A broker's share is the credit that's due to it plus its unfinished messages.
+pub proof fn busier_is_never_due_less(distributor: Distributor, less: BrokerId, more: BrokerId) {
+  require distributor.expected_of(less) > 0 and distributor.expected_of(more) > 0
+  require distributor.expected_of(less) + distributor.unfinished_of(less)
+    <= distributor.expected_of(more) + distributor.unfinished_of(more)
+
+  claim distributor.due_to(less) + distributor.unfinished_of(less)
+    <= distributor.due_to(more) + distributor.unfinished_of(more)
+}
+
+pub proof fn enough_capacity_meets_every_demand(distributor: Distributor, id: BrokerId) {
+  require distributor.expected_of(id) > 0
+  require total_need(distributor.brokers, distributor.unfinished) <= distributor.capacity
+
+  claim distributor.due_to(id) == distributor.expected_of(id)
+}
+
 fn make(edit distributor: Distributor, call: Call) {
   claim distributor.sets_nobody_back(old distributor)
   claim if call is not :rotate and (old distributor).can_advance() { distributor.can_advance() }
