@@ -286,6 +286,12 @@ export fn Distributor.rotate(edit self) -> Rotation {
     if @is_any_shut_out() and (old self).sat_on_credit(id) { @recall_of(id) is not none }
   }
 
+  claim every recall in result.recalls {
+    if @is_any_shut_out() and (old self).sat_on_credit(recall.broker) {
+      recall.amount == (old self).unused_of(recall.broker)
+    }
+  }
+
   // A broker that sat on its credit is quiet. One that had none to spare is no less busy.
   claim @ages_estimates(old self)
   claim every id: BrokerId {
@@ -361,6 +367,11 @@ fn Distributor.recall_unused(edit self) -> List<Recall> {
   claim @keeps_line(old self) and @keeps_recalls(old self) and @keeps_estimates(old self)
   claim every recall in result { @is_new_recall(old self, recall) }
   claim @lists_new_recalls(old self, result)
+  claim every recall in result { (old self).is_right_recall(recall.broker, recall.amount) }
+  claim every id, broker in @brokers {
+    if broker.recall is none { (old self).is_right_recall(id, 0) }
+  }
+
   claim every id: BrokerId {
     if (old self).is_any_shut_out() and (old self).has_idle_credit(id) {
       @recall_of(id) is not none
@@ -536,6 +547,11 @@ spec fn Distributor.holds_back_from_recalled(self, grants: [Grant]) -> Bool {
 spec fn Distributor.due_to(self, id: BrokerId) -> Int {
   broker = @brokers.get(id) else return 0
   @policy().due_to(broker, @unfinished_of(id))
+}
+
+spec fn Distributor.is_right_recall(self, id: BrokerId, amount: Int) -> Bool {
+  @brokers.get(id) is some(broker)
+    and @policy().is_right_recall(broker, @unfinished_of(id), @is_any_shut_out(), amount)
 }
 
 // The grants since `before` went by the shares as they stood then.

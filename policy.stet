@@ -114,7 +114,9 @@ pub fn Policy.requests(
 // Returns how much credit to recall from a broker. `is_any_shut_out` says that some broker has
 // neither credit nor messages in the consumer.
 pub fn Policy.surplus(self, broker: Broker, unfinished: Count, is_any_shut_out: Bool) -> Count {
+  proved require broker.unused <= broker.credit
   claim result <= broker.unused and result <= broker.credit
+  claim @is_right_recall(broker, unfinished, is_any_shut_out, result)
 
   kept = if not broker.is_quiet() {
     @allowance(broker, unfinished)
@@ -190,6 +192,23 @@ pub spec fn Policy.due_to(self, broker: Broker, unfinished: Count) -> Int {
 // Whether a broker is busy, has no recall to answer, and has less than its share.
 pub spec fn Policy.is_short(self, broker: Broker, unfinished: Count) -> Bool {
   broker.expected() > 0 and broker.recall is none and broker.credit < @due_to(broker, unfinished)
+}
+
+// A busy broker is asked for the unused credit that's beyond its share. A quiet one is asked for
+// all of its unused credit, though it may keep one if no other broker is shut out.
+pub spec fn Policy.is_right_recall(
+  self,
+  broker: Broker,
+  unfinished: Count,
+  is_any_shut_out: Bool,
+  amount: Int,
+) -> Bool {
+  beyond_due = max(min(broker.credit - @due_to(broker, unfinished), broker.unused), 0)
+  if broker.expected() > 0 {
+    amount == beyond_due
+  } else {
+    amount == broker.unused or (amount == beyond_due and not is_any_shut_out)
+  }
 }
 
 // The request is for just what its broker lacks, and that broker has no recall to answer.
