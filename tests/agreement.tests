@@ -1,0 +1,112 @@
+// The library hands the client the same grants and recalls as the plain model does.
+
+import random
+import ../credit { Distributor, Rotation }
+import ./model { Model }
+
+data Pair { distributor: Distributor, model: Model, rng: random.Rng }
+
+// Draws a number of up to `bits` bits. Each size is as likely as any other.
+fn Pair.draw(edit self, bits: Int) -> Int {
+  @rng.below(Int.max_value()) >> (63 - @rng.below(bits + 1))
+}
+
+// Draws some of `whole`, which is often all of it.
+fn Pair.draw_part(edit self, whole: Int) -> Int {
+  if whole == 0 or @rng.below(2) == 0 { whole } else { @rng.below(whole) }
+}
+
+fn Pair.connect(edit self) { expect @distributor.connect() == @model.connect() }
+
+fn Pair.report(edit self, at: Int, hint_bits: Int) {
+  member = @model.line[at]
+  match @rng.below(20) {
+    0..=9 => {
+      count = @draw_part(member.credit)
+      @distributor.deliver(member.id, count)
+      @model.deliver(at, count)
+    }
+    10..=14 if member.recall is some(recall) => {
+      returned = @draw_part(member.credit)
+      @distributor.confirm(member.id, recall, returned)
+      @model.confirm(at, returned)
+    }
+    // Every third broker sends no hints.
+    15..=18 if member.id % 3 != 0 => {
+      backlog = @draw(hint_bits)
+      @distributor.hint(member.id, backlog)
+      @model.hint(at, backlog)
+    }
+    19 if @rng.below(3) == 0 => {
+      @distributor.disconnect(member.id)
+      _ = @model.line.remove(at)
+      for _ in 0..@rng.below(2) + if @model.line.size < 3 { 1 } else { 0 } { @connect() }
+    }
+    else => {}
+  }
+}
+
+fn Pair.finish_some(edit self) {
+  for at in 0..@model.unfinished.size {
+    if @rng.below(3) == 0 { continue }
+    count = @draw_part(@model.unfinished[at])
+    @distributor.finish(at + 1, count)
+    @model.unfinished[at] -= count
+  }
+}
+
+// Each broker makes about `reports` reports in a rotation, in two batches.
+fn Pair.run(edit self, rotations: Int, reports: Int, hint_bits: Int) {
+  for _ in 0..rotations {
+    for _ in 0..2 {
+      batch = @rng.below(reports * @model.line.size + 1)
+      for _ in 0..batch { @report(@rng.below(@model.line.size), hint_bits) }
+      if @rng.below(3) > 0 { @finish_some() }
+      if @rng.below(3) > 0 { expect @distributor.refill() == @model.refill() }
+    }
+
+    rotation = @distributor.rotate()
+    recalls = rotation.recalls.sorted_by(recall => recall.broker)
+    expect Rotation { ..rotation, recalls } == @model.rotate()
+    expect @distributor.usage() == @model.usage()
+    expect @model.line.all(member => @distributor.credit_of(member.id) == member.credit)
+  }
+}
+
+fn pair_of(capacity: Int, brokers: Int, seed: u64) -> Pair {
+  var pair = Pair {
+    distributor: Distributor.new(capacity),
+    model: Model { capacity },
+    rng: random.new(seed),
+  }
+
+  for _ in 0..brokers { pair.connect() }
+  pair
+}
+
+type Few = Int where 1 <= it <= 8
+type Scarce = Int where 1 <= it <= 40
+
+test "the model agrees when credit is scarce" (capacity: Scarce, brokers: Few, seed: u64) {
+  var pair = pair_of(capacity, brokers, seed)
+  pair.run(rotations: 40, reports: 1 + pair.rng.below(6), hint_bits: 6)
+}
+
+test "the model agrees for capacities and hints of every size" (brokers: Few, seed: u64) {
+  var rng = random.new(seed)
+  for bits in 3..=63 by 6 {
+    var pair = pair_of(max(rng.below(Int.max_value()) >> (63 - bits), 1), brokers, seed)
+    pair.run(rotations: 12, reports: 4, hint_bits: min(bits + rng.below(20), 63))
+  }
+}
+
+test "the model agrees for a hundred and fifty brokers" {
+  var pair = pair_of(each(40, 300, 5000, 1 << 40), 150, seed: 1)
+  pair.run(rotations: 20, reports: 3, hint_bits: each(5, 45))
+}
+
+test "the model agrees over a long life, in which brokers come and go" {
+  var pair = pair_of(each(3, 20, 1000), 4, seed: 2)
+  pair.run(rotations: 1200, reports: 2, hint_bits: 10)
+  expect pair.model.unfinished.size > 60
+}

@@ -1,0 +1,179 @@
+// A slow, plain version of the rules in NOTES.md and README.md. It shares no code with the library,
+// and keeps no totals or tickets. It's only told of reports that are true.
+
+import ../credit { Grant, Recall, Rotation, Usage }
+
+pub data Member {
+  id: Int,
+  credit: Int = 0,
+  recall: Int? = none,
+  hint: Int? = none,
+  recent: Int = 0,
+  is_believed: Bool = true,
+  rotations_active: Int = 0,
+  // Its credit at the last rotation, and what it has done with credit since.
+  opening_credit: Int = 0,
+  sent: i128 = 0,
+  returned: i128 = 0,
+}
+
+fn Member.unused(self) -> Int { Int(max(@opening_credit - @sent - @returned, 0)) }
+
+fn Member.expected(self) -> Int {
+  if not @is_believed { return 0 }
+  hint = @hint else return @recent
+  if @rotations_active < 2 { hint } else { max(hint, @recent) }
+}
+
+pub data Model {
+  capacity: Int,
+  // The connected brokers, from the front of the line to the back.
+  line: List<Member> = [],
+  // For each id, starting with 1.
+  unfinished: List<Int> = [],
+  rotations: Int = 0,
+  front_has_waited: Int = 0,
+}
+
+pub fn Model.usage(self) -> Usage {
+  (outstanding, unfinished) = (@line.sum(member => member.credit), @unfinished.sum())
+  Usage { free: @capacity - outstanding - unfinished, outstanding, unfinished }
+}
+
+pub fn Model.connect(edit self) -> Int {
+  @unfinished.push(0)
+  @line.push(Member { id: @unfinished.size })
+  @unfinished.size
+}
+
+pub fn Model.deliver(edit self, at: Int, count: Int) {
+  if count == 0 { return }
+  edit member = @line[at]
+  member.credit -= count
+  member.sent += count
+  member.recent = Int(min(i128(member.recent) + count, @capacity))
+  member.is_believed = true
+  if member.hint is some(hint) {
+    member.hint = if count > hint { none } else { hint - count }
+  }
+
+  @unfinished[member.id - 1] += count
+}
+
+pub fn Model.hint(edit self, at: Int, backlog: Int) {
+  edit member = @line[at]
+  if (member.hint else 0) == 0 and backlog > 0 { member.is_believed = true }
+  member.hint = backlog
+}
+
+pub fn Model.confirm(edit self, at: Int, returned: Int) {
+  edit member = @line[at]
+  member.credit -= returned
+  member.returned += returned
+  member.recall = none
+}
+
+pub fn Model.refill(edit self) -> List<Grant> {
+  var grants = List<Grant>()
+  if @usage().free == 0 { return grants }
+
+  front = @line.first_where(member => member.credit == 0)?.id
+  if front is some(id) and @front_has_waited >= 4 { grants.push(@grant(id, 1)) }
+
+  var places = @quiet_places()
+  if places < @quiet_count() { places = Int(max(places - @places_taken(), 0)) }
+
+  line = copy @line
+  for member in line {
+    if member.recall is not none { continue }
+    var wanted = 0
+    if member.expected() > 0 {
+      wanted = @allowance(member) - member.credit
+    } else if member.credit == 0 and places > 0 {
+      places -= 1
+      wanted = 1
+    }
+
+    amount = min(wanted, @usage().free)
+    if amount > 0 { grants.push(@grant(member.id, amount)) }
+  }
+
+  if front is none or grants.any(grant => grant.broker == front) { @front_has_waited = 0 }
+  grants
+}
+
+// Its recalls are in the order of their brokers' ids.
+pub fn Model.rotate(edit self) -> Rotation {
+  @rotations += 1
+  for edit member in @line {
+    if member.sent > 0 {
+      member.rotations_active += 1
+      if member.unused() > 0 { member.recent /= 2 }
+    } else if member.unused() > 0 or member.expected() == 0 {
+      member.rotations_active = 0
+      member.recent = 0
+      if member.unused() > 0 { member.is_believed = false }
+    }
+  }
+
+  grants = @refill()
+  is_any_shut_out = @line.any(member => member.credit == 0 and @unfinished[member.id - 1] == 0)
+  quiet_keep = if @quiet_places() == @quiet_count() and not is_any_shut_out { 1 } else { 0 }
+  var recalls = List<Recall>()
+  for member in @line {
+    kept = if member.expected() > 0 { @allowance(member) } else { quiet_keep }
+    amount = min(member.credit - kept, member.unused())
+    if amount > 0 and member.recall is none {
+      recalls.push(Recall { broker: member.id, id: @rotations, amount })
+    }
+  }
+
+  for edit member in @line {
+    if recalls.any(recall => recall.broker == member.id) { member.recall = @rotations }
+    member = Member { ..member, opening_credit: member.credit, sent: 0, returned: 0 }
+  }
+
+  @front_has_waited += 1
+  Rotation { grants, recalls: recalls.sorted_by(recall => recall.broker) }
+}
+
+fn Model.grant(edit self, id: Int, amount: Int) -> Grant {
+  member = @line.remove(@line.find_where(each => each.id == id) else panic("not in line"))
+  @line.push(Member { ..member, credit: member.credit + amount })
+  Grant { broker: id, amount }
+}
+
+fn Model.quiet_count(self) -> Int { @line.count(member => member.expected() == 0) }
+
+// Quiet brokers have a quarter of the capacity, or all that the busy ones don't need.
+fn Model.quiet_places(self) -> Int {
+  room = @capacity - @unfinished.sum()
+  spare = room - @line.sum(member => i128(member.expected()))
+  Int(min(min(max(spare, @capacity / 4), room), @quiet_count()))
+}
+
+fn Model.places_taken(self) -> Int {
+  @line.sum(member => {
+    if member.expected() == 0 { return min(member.credit, 1) }
+    if member.rotations_active < 2 { member.credit } else { 0 }
+  })
+}
+
+fn Model.demand(self, member: Member) -> i128 {
+  i128(member.expected()) + @unfinished[member.id - 1]
+}
+
+// Half of the pool goes evenly, and the rest in proportion to what's still wanted, rounded up.
+fn Model.allowance(self, member: Member) -> Int {
+  demands = @line.filter(each => each.expected() > 0).map(each => @demand(each))
+  pool = i128(@capacity - @quiet_places())
+  if demands.sum() <= pool { return member.expected() }
+
+  even = pool / 2 / demands.size
+  given = demands.sum(demand => min(demand, even))
+  (rest, unmet) = (pool - given, demands.sum() - given)
+  first_part = min(@demand(member), even)
+  weighted = rest * (@demand(member) - first_part)
+  share = first_part + weighted / unmet + if weighted % unmet == 0 { 0 } else { 1 }
+  Int(max(share - @unfinished[member.id - 1], 0))
+}
