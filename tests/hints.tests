@@ -1,0 +1,43 @@
+// What a client should be handed for any hints at all, without going by the formula for shares.
+
+import ../credit { Distributor }
+
+// The shift spreads the numbers over every size, where plain ones would be tiny or huge.
+data Drawn { bits: u64, shift: Shift }
+type Shift = Int where 1 <= it <= 63
+
+fn Drawn.value(self) -> Int { Int(~@bits >> @shift) }
+
+// Returns the credit that each broker is first handed, by a refill or by a rotation.
+fn first_credits(capacity: Int, hints: [Int]) -> List<Int> {
+  var distributor = Distributor.new(capacity)
+  for hint in hints { distributor.hint(distributor.connect(), hint) }
+
+  var credits = List.filled(hints.size, 0)
+  grants = if each(true, false) { distributor.refill() } else { distributor.rotate().grants }
+  for grant in grants { credits[grant.broker - 1] += grant.amount }
+  credits
+}
+
+test "no credit is wasted, and the busier broker gets more" (room: Drawn, drawn: List<Drawn?>) {
+  capacity = max(room.value(), 1)
+  hints = drawn.map(hint => hint?.value() else 0)
+  credits = first_credits(capacity, hints)
+
+  // A broker with nothing waiting can still use one credit, to show when it has something.
+  expect i128(credits.sum()) == min(hints.sum(hint => i128(max(hint, 1))), capacity)
+  for at, hint in hints {
+    expect credits[at] <= max(hint, 1)
+
+    // Shares are rounded up, so the last in line can fall short by one for each of the others.
+    for other, other_hint in hints {
+      if hint >= other_hint { expect credits[at] > credits[other] - hints.size }
+    }
+  }
+}
+
+test "a lone busy broker has three quarters, however many are quiet" (room: Drawn, quiet: u8) {
+  capacity = max(room.value(), 1)
+  credits = first_credits(capacity, List.filled(quiet, 0) + [Int.max_value()])
+  expect credits[quiet] == capacity - min(quiet, capacity / 4)
+}
