@@ -15,6 +15,8 @@ func must[T any](value T, err error) T {
 	return value
 }
 
+func errorOf[T any](_ T, err error) error { return err }
+
 func expectEqual[T any](t *testing.T, got, want T) {
 	t.Helper()
 	if !reflect.DeepEqual(got, want) {
@@ -56,6 +58,13 @@ func TestRefusalsLeaveTheDistributorUsable(t *testing.T) {
 	expectError(t, d.Deliver(a, 1), credit.ErrExceedsCredit)
 	expectError(t, d.Finish(a, 1), credit.ErrExceedsUnfinished)
 	expectError(t, d.Disconnect(-7), credit.ErrNotConnected)
+	expectError(t, d.Deliver(-7, 1), credit.ErrNotConnected)
+	expectError(t, d.Finish(a, -1), credit.ErrNegativeCount)
+	expectError(t, d.Hint(a, -1), credit.ErrNegativeCount)
+	expectError(t, d.Hint(-7, 1), credit.ErrNotConnected)
+	expectError(t, d.Confirm(a, 1, -1), credit.ErrNegativeCount)
+	expectError(t, d.Confirm(-7, 1, 0), credit.ErrNotConnected)
+	expectError(t, d.Confirm(a, 1, 0), credit.ErrNoSuchRecall)
 	expectEqual(t, must(d.Refill()), []credit.Grant{{a, 1}})
 }
 
@@ -65,8 +74,15 @@ func TestCallsAfterCloseAreRefused(t *testing.T) {
 	d.Close()
 	d.Close()
 	expectError(t, d.Deliver(a, 1), credit.ErrClosed)
-	_, err := d.Refill()
-	expectError(t, err, credit.ErrClosed)
+	expectError(t, d.Finish(a, 1), credit.ErrClosed)
+	expectError(t, d.Hint(a, 1), credit.ErrClosed)
+	expectError(t, d.Confirm(a, 1, 1), credit.ErrClosed)
+	expectError(t, d.Disconnect(a), credit.ErrClosed)
+	expectError(t, errorOf(d.Connect()), credit.ErrClosed)
+	expectError(t, errorOf(d.Refill()), credit.ErrClosed)
+	expectError(t, errorOf(d.Rotate()), credit.ErrClosed)
+	expectError(t, errorOf(d.Usage()), credit.ErrClosed)
+	expectError(t, errorOf(d.CreditOf(a)), credit.ErrClosed)
 }
 
 func TestRecalledCreditWaitsForItsConfirmation(t *testing.T) {
@@ -89,4 +105,41 @@ func TestHintsDecideTheShares(t *testing.T) {
 	expectError(t, d.Hint(busy, 125), nil)
 	expectError(t, d.Hint(busier, 425), nil)
 	expectEqual(t, must(d.Refill()), []credit.Grant{{quiet, 1}, {busy, 35}, {busier, 65}})
+}
+
+// No two numbers are alike and each needs over 32 bits, so none can be swapped or cut short unseen.
+func TestLargeCountsPassBothWays(t *testing.T) {
+	const unit = 1<<40 + 1
+	d := must(credit.New(100 * unit))
+	defer d.Close()
+	a := must(d.Connect())
+	expectError(t, d.Hint(a, 70*unit), nil)
+	expectEqual(t, must(d.Rotate()).Grants, []credit.Grant{{a, 70 * unit}})
+	expectEqual(t, must(d.Rotate()).Recalls, []credit.Recall{{a, 2, 70*unit - 1}})
+
+	expectError(t, d.Deliver(a, 20*unit), nil)
+	expectError(t, d.Finish(a, 3*unit), nil)
+	expectError(t, d.Confirm(a, 2, 11*unit), nil)
+	expectEqual(t, must(d.CreditOf(a)), 39*unit)
+	expectEqual(t, must(d.Usage()),
+		credit.Usage{Free: 44 * unit, Outstanding: 39 * unit, Unfinished: 17 * unit})
+	expectEqual(t, must(d.Refill()), []credit.Grant{{a, 11 * unit}})
+}
+
+func TestLongListsArriveWholeAndOutliveTheDistributor(t *testing.T) {
+	const brokers = 1000
+	d := must(credit.New(brokers))
+	var grants []credit.Grant
+	var recalls []credit.Recall
+	for range brokers {
+		id := must(d.Connect())
+		grants = append(grants, credit.Grant{Broker: id, Amount: 1})
+		recalls = append(recalls, credit.Recall{Broker: id, ID: 2, Amount: 1})
+	}
+	must(d.Connect()) // There's nothing left for this one, so all of the credit is recalled.
+
+	first, second := must(d.Rotate()), must(d.Rotate())
+	d.Close()
+	expectEqual(t, first.Grants, grants)
+	expectEqual(t, second.Recalls, recalls)
 }

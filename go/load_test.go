@@ -87,6 +87,30 @@ func TestGoroutinesShareOneCapacity(t *testing.T) {
 	expectEqual(t, must(d.Usage()), credit.Usage{Free: capacity})
 }
 
+func TestCloseDuringCalls(t *testing.T) {
+	d := must(credit.New(8))
+	var started, running sync.WaitGroup
+	for range 8 {
+		started.Add(1)
+		running.Add(1)
+		go func() {
+			defer running.Done()
+			id := must(d.Connect())
+			started.Done()
+			var err error
+			for err == nil {
+				if err = d.Hint(id, 5); err == nil {
+					_, err = d.Rotate()
+				}
+			}
+			expectError(t, err, credit.ErrClosed)
+		}()
+	}
+	started.Wait()
+	d.Close()
+	running.Wait()
+}
+
 // One operation is a message's Deliver and Finish, and then a Refill, with every broker busy.
 func BenchmarkMessage(b *testing.B) {
 	for _, brokers := range []int{50, 1000, 100_000} {
