@@ -277,6 +277,7 @@ export fn Distributor.rotate(edit self) -> Rotation {
   // A recall has a new id, can be confirmed, and is for credit that was held for a whole rotation.
   claim every recall in result.recalls { @is_new_recall(old self, recall) }
   claim @lists_new_recalls(old self, result.recalls)
+  claim @recalls_all_surplus((old self).with_rotation_granted(), result.recalls)
   claim every id: BrokerId { @unused_of(id) == @credit_of(id) }
   claim every _, broker in @brokers { not broker.has_delivered }
   claim @keeps_recalls(old self)
@@ -308,7 +309,9 @@ export fn Distributor.rotate(edit self) -> Rotation {
   }
 
   @end_rotation()
+  spec ended = self
   grants = @refill()
+  prove @ages_estimates(old self)
   prove every id: BrokerId {
     if @is_waiting(id) { (old self).is_waiting(id) }
   }
@@ -316,8 +319,13 @@ export fn Distributor.rotate(edit self) -> Rotation {
   prove @sets_nobody_back(old self)
 
   spec refilled = self
+  prove identical(ended, (old self).with_rotation_ended())
+  prove identical(refilled, (old self).with_rotation_granted())
   recalls = @recall_unused()
+  prove @ages_estimates(old self)
   @begin_rotation()
+  prove @ages_estimates(old self)
+  prove @recalls_all_surplus(refilled, recalls)
   prove @keeps_line(refilled)
   prove if @is_any_shut_out() { refilled.is_any_shut_out() }
   if @rotations_to_turn > 0 { @rotations_to_turn -= 1 }
@@ -367,11 +375,7 @@ fn Distributor.recall_unused(edit self) -> List<Recall> {
   claim @keeps_line(old self) and @keeps_recalls(old self) and @keeps_estimates(old self)
   claim every recall in result { @is_new_recall(old self, recall) }
   claim @lists_new_recalls(old self, result)
-  claim every recall in result { (old self).is_right_recall(recall.broker, recall.amount) }
-  claim every id, broker in @brokers {
-    if broker.recall is none { (old self).is_right_recall(id, 0) }
-  }
-
+  claim @recalls_all_surplus(old self, result)
   claim every id: BrokerId {
     if (old self).is_any_shut_out() and (old self).has_idle_credit(id) {
       @recall_of(id) is not none
@@ -380,6 +384,8 @@ fn Distributor.recall_unused(edit self) -> List<Recall> {
 
   policy = @policy()
   is_any_shut_out = @brokers.any((id, broker) => broker.credit == 0 and @unfinished_of(id) == 0)
+
+  prove is_any_shut_out == @is_any_shut_out()
 
   var recalls = List<Recall>()
   for id, edit broker in @brokers {
@@ -510,14 +516,18 @@ spec fn Distributor.expected_of(self, id: BrokerId) -> Int {
 }
 
 spec fn Distributor.keeps_estimates(self, before: Distributor) -> Bool {
-  every id, broker in @brokers {
-    if before.brokers.get(id) is some(was) { broker.keeps_estimate(was) }
+  every id: BrokerId {
+    if @brokers.get(id) is some(now) and before.brokers.get(id) is some(was) {
+      now.keeps_estimate(was)
+    }
   }
 }
 
 spec fn Distributor.ages_estimates(self, before: Distributor) -> Bool {
-  every id, broker in @brokers {
-    before.brokers.get(id) is some(was) and broker.follows_rotation(was)
+  every id: BrokerId {
+    if before.brokers.get(id) is some(was) {
+      @brokers.get(id) is some(now) and now.follows_rotation(was)
+    }
   }
 }
 
@@ -552,6 +562,14 @@ spec fn Distributor.due_to(self, id: BrokerId) -> Int {
 spec fn Distributor.is_right_recall(self, id: BrokerId, amount: Int) -> Bool {
   @brokers.get(id) is some(broker)
     and @policy().is_right_recall(broker, @unfinished_of(id), @is_any_shut_out(), amount)
+}
+
+// Each recall is for just its broker's surplus, and a broker that's left with no recall had none.
+spec fn Distributor.recalls_all_surplus(self, before: Distributor, recalls: [Recall]) -> Bool {
+  are_right = every recall in recalls { before.is_right_recall(recall.broker, recall.amount) }
+  are_right and every id: BrokerId {
+    if before.brokers.has(id) and @recall_of(id) is none { before.is_right_recall(id, 0) }
+  }
 }
 
 // The grants since `before` went by the shares as they stood then.
@@ -598,6 +616,13 @@ fn Distributor.with_rotation_ended(self) -> Distributor {
   var ended = copy self
   ended.end_rotation()
   ended
+}
+
+// The state from which a rotation works out its recalls.
+fn Distributor.with_rotation_granted(self) -> Distributor {
+  var refilled = @with_rotation_ended()
+  _ = refilled.refill()
+  refilled
 }
 
 spec fn Distributor.is_any_shut_out(self) -> Bool {

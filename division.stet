@@ -15,6 +15,12 @@ pub type Division { even_share: u64, rest: Count, unmet: Total }
 pub fn Division.new(pool: Count, demands: [u64]) -> Division {
   claim if pool > 0 { result.rest > 0 }
 
+  // Half of the pool is offered evenly, and the rest is what that leaves.
+  spec wanting = demands.count(demand => demand > 0)
+  claim if wanting > 0 { result.even_share == pool / 2 / wanting }
+  claim result.rest == pool - demands.sum(demand => min(demand, result.even_share))
+  claim result.unmet == demands.sum() - (pool - result.rest)
+
   // If the pool is large enough, every demand is met in full.
   claim if demands.sum() <= pool { result.has_enough() }
 
@@ -23,6 +29,7 @@ pub fn Division.new(pool: Count, demands: [u64]) -> Division {
   var rest = pool, unmet: Total = 0
   for at, demand in demands {
     invariant pool - rest <= even_share * demands[..at].count(each => each > 0)
+    invariant pool - rest == demands[..at].sum(each => min(each, u64(even_share)))
     invariant pool - rest + unmet == demands[..at].sum()
 
     met = min(demand, u64(even_share))
@@ -39,6 +46,14 @@ pub fn Division.share(self, demand: u64) -> u64 {
   claim result <= demand
   claim if demand > 0 and @rest > 0 { result > 0 }
   claim if @has_enough() { result == demand }
+
+  // However large the other demands are, they can't take the even share.
+  claim result >= min(demand, @even_share)
+
+  // Beyond that, it's in proportion to within the rounding.
+  claim if demand > @even_share and not @has_enough() {
+    0 <= (result - @even_share) * @unmet - @rest * (demand - @even_share) < @unmet
+  }
 
   if demand <= @even_share or @unmet <= @rest { return demand }
   weighted = i128(@rest) * i128(demand - @even_share)

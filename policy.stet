@@ -35,6 +35,7 @@ pub fn Policy.new(
   // However busy the others are, a quarter of the capacity is kept for quiet brokers.
   spec wanting = brokers.count((_, broker) => broker.is_quiet())
   claim min(wanting, min(capacity / 4, room)) <= result.quiet_places <= wanting
+  claim result.has_place_for_all == (result.quiet_places == wanting)
 
   var demands = List<u64>(), spare = room
   for id, broker in brokers {
@@ -195,7 +196,7 @@ pub spec fn Policy.is_short(self, broker: Broker, unfinished: Count) -> Bool {
 }
 
 // A busy broker is asked for the unused credit that's beyond its share. A quiet one is asked for
-// all of its unused credit, though it may keep one if no other broker is shut out.
+// all of its unused credit, apart from one if there's a place for all and no broker is shut out.
 pub spec fn Policy.is_right_recall(
   self,
   broker: Broker,
@@ -207,7 +208,7 @@ pub spec fn Policy.is_right_recall(
   if broker.expected() > 0 {
     amount == beyond_due
   } else {
-    amount == broker.unused or (amount == beyond_due and not is_any_shut_out)
+    amount == if @has_place_for_all and not is_any_shut_out { beyond_due } else { broker.unused }
   }
 }
 

@@ -11,9 +11,14 @@ fn Pair.draw(edit self, bits: Int) -> Int {
   @rng.below(Int.max_value()) >> (63 - @rng.below(bits + 1))
 }
 
-// Draws some of `whole`, which is often all of it.
+// Draws some of `whole`, which is often all of it or just one.
 fn Pair.draw_part(edit self, whole: Int) -> Int {
-  if whole == 0 or @rng.below(2) == 0 { whole } else { @rng.below(whole) }
+  if whole == 0 { return 0 }
+  match @rng.below(4) {
+    0..=1 => whole
+    2 => 1
+    else => @rng.below(whole)
+  }
 }
 
 fn Pair.connect(edit self) { expect @distributor.connect() == @model.connect() }
