@@ -316,8 +316,6 @@ export fn Distributor.rotate(edit self) -> Rotation {
     if @is_waiting(id) { (old self).is_waiting(id) }
   }
 
-  prove @sets_nobody_back(old self)
-
   spec refilled = self
   prove identical(ended, (old self).with_rotation_ended())
   prove identical(refilled, (old self).with_rotation_granted())

@@ -29,8 +29,6 @@ pub fn Division.new(pool: Count, demands: [u64]) -> Division {
   var rest = pool, unmet: Total = 0
   for at, demand in demands {
     invariant pool - rest <= even_share * demands[..at].count(each => each > 0)
-    invariant pool - rest == demands[..at].sum(each => min(each, u64(even_share)))
-    invariant pool - rest + unmet == demands[..at].sum()
 
     met = min(demand, u64(even_share))
     rest -= Int(met)

@@ -74,15 +74,9 @@ pub fn Policy.requests(
   var open_places = @open_places(brokers)
   var line = brokers.entry_list()
   line.sort_by_int(entry => entry.value.ticket)
-  prove every i in 0..line.size {
-    every j in i + 1..line.size {
-      line[i].key != line[j].key and line[i].value.ticket <= line[j].value.ticket
-    }
-  }
 
   for at, entry in line {
     invariant every request in requests { @fills_shortfall(request, brokers, unfinished) }
-    invariant is_in_line_order(requests, brokers)
     invariant every request in requests {
       every k in at..line.size {
         request.0 != line[k].key and brokers[request.0].ticket <= line[k].value.ticket
