@@ -26,4 +26,5 @@
 - A broker with no hint is expected to send as many messages as it has delivered lately, up to the capacity. That number is halved by each rotation in which it leaves credit unused, and forgotten once it has been quiet for a whole one. After deliveries in two rotations, it also counts where it's more than the hint.
 - A broker that holds credit for a whole rotation and sends nothing is quiet, whatever it hinted. It's believed again once it delivers, or its backlog goes from nothing to something.
 - Until a busy broker has delivered in two rotations, it's offered no more than its hint, if it has one, and its credit counts against the quiet brokers' quarter.
-- A broker whose unfinished messages fill its share gets only forced turns until some of them finish.
+- Free credit goes to brokers in the order of their last grants, each up to its share. Shares are rounded up, so the last in line may get less than its share, even if it's the busiest.
+- A busy broker whose unfinished messages fill its share gets only forced turns until some of them finish.

@@ -79,14 +79,39 @@ With 50 brokers, a message's `Deliver`, `Finish` and `Refill` take about 2 µs t
 
 ## What's proved
 For any calls, in any order:
-- Outstanding credit plus unfinished messages never exceeds the capacity.
-- A recall frees nothing. A broker's credit rises by just the grants that the client is handed, and falls only by its deliveries, what it gives up in a confirmation, or a disconnect. A recall can be confirmed only once.
-- A delivery within a connected broker's credit is always accepted, recall or not. A refused report changes nothing.
-- A connected broker with no credit sits through at most **4 × n** rotations before it gets some, where n is the number of brokers connected when its wait began. That counts the rotations in which some credit was free, if only for a moment (proved.stet).
-- Credit isn't recalled until its broker has had it for a whole rotation.
-- If a rotation leaves some broker with neither credit nor unfinished messages, then every broker that held credit throughout the last one and sent nothing has a recall to answer.
 
-Favoring busy brokers is only tested, on simulated workloads. Its formula is proved never to give a larger demand a smaller share, but estimating the demands and turning shares into grants are not. The Go wrapper and its locking are only tested. The library can only count what it's told, so all of this depends on the client's reports being true.
+**The books**
+- Outstanding credit plus unfinished messages never exceeds the capacity.
+- A recall frees nothing. A broker's credit rises by just the grants that the client is handed, and falls only by its deliveries, what it gives up in a confirmation, or a disconnect.
+- A delivery within a connected broker's credit is always accepted, recall or not. A refused report changes nothing, and gets the error that NOTES.md gives for its fault.
+
+**Recalls**
+- The client is handed every recall that the library waits for, once. It can be confirmed only once.
+- A broker has at most one recall to answer, and until it does, it's granted nothing but the one credit of a forced turn.
+- Credit isn't recalled until its broker has had it for a whole rotation. A broker may still give up newer credit of its own accord.
+- If a rotation leaves some broker with neither credit nor unfinished messages, then every broker that held credit throughout the last one and sent nothing has a recall to answer, whatever it hinted. If that recall is new, it's for all of that credit.
+
+**Turns**
+- A connected broker with no credit sits through at most **4 × n** rotations before it gets some, where n is the number of brokers connected when its wait began. That counts the rotations in which some credit was free, if only for a moment.
+
+**Shares**
+- The number of messages that a broker is expected to send follows its hints and deliveries as NOTES.md says, for a hint of any size. A busy broker's demand is that number plus its unfinished messages.
+- A busy broker with a larger demand never has a smaller share. If the capacity covers every demand and a credit for each quiet broker, each share is the whole demand.
+- Apart from a forced turn, no grant takes a busy broker beyond its share, or a quiet one beyond one credit.
+- A busy broker with no recall to answer is topped up to its share, unless the free credit runs out. Then none went to a broker behind it in line, forced turns aside.
+- A rotation asks each busy broker that has no recall to answer for just the unused credit that's beyond its share.
+
+The rules that span several calls are in proved.stet, and the rest are claims on the calls in credit.stet.
+
+### Only tested
+- **The size of a share when there isn't enough for all.** The formula is proved to give half evenly and the rest in proportion, but the pool and the demands that it's given then are only tested.
+- **Which quiet brokers get a credit,** other than by a forced turn. At least a quarter is proved to be set aside for them, as far as they need it and unfinished messages leave room, but handing it out is only tested.
+- **Throughput, and fairness over time,** on simulated workloads. A share is a target: while credit is short, a busier broker can hold less than one that was ahead of it in line.
+- **The Go wrapper and its locking,** with the race detector.
+
+For the first two, every grant and recall is compared with a plain model's, for drawn capacities, hints and reports.
+
+That a grant goes to a connected broker is also checked on every call. If that check failed, or memory ran out, the call would return `ErrLost`. The library can only count what it's told, so all of this depends on the client's reports being true.
 
 ## Where things are
 | File | What it has |
@@ -94,5 +119,6 @@ Favoring busy brokers is only tested, on simulated workloads. Its formula is pro
 | credit.stet | The calls, the books and the guaranteed turn |
 | broker.stet | One broker's credit, and the estimate of how busy it is |
 | policy.stet, division.stet | Who should have more or less |
-| tests/ | Simulated brokers, with reordered packets and steady loads |
+| proved.stet | The proofs over whole runs of calls |
+| tests/ | A plain model of the rules, and simulated brokers with reordered packets and steady loads |
 | go/ | The Go package, its tests and the demo |

@@ -241,6 +241,8 @@ export fn Distributor.refill(edit self) -> List<Grant> {
   next = @next_in_line()
   if next is some(id) and @rotations_to_turn == 0 { grants.push(@grant(id, 1)) }
   requests = policy.requests(@brokers, @unfinished)
+
+  // A forced turn changed nobody's share, so the requests are for what was due at the start.
   prove every id: BrokerId {
     is_busy = (old self).expected_of(id) > 0 and (old self).recall_of(id) is none
     if is_busy and @credit_of(id) < (old self).due_to(id) {
@@ -287,6 +289,7 @@ export fn Distributor.rotate(edit self) -> Rotation {
     if @is_any_shut_out() and (old self).sat_on_credit(id) { @recall_of(id) is not none }
   }
 
+  // It's asked for all of that credit, and not just some.
   claim every recall in result.recalls {
     if @is_any_shut_out() and (old self).sat_on_credit(recall.broker) {
       recall.amount == (old self).unused_of(recall.broker)
