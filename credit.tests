@@ -154,6 +154,23 @@ test "a busy broker leaves a quarter for the quiet ones" {
   expect amounts(distributor.refill()) == [(1, 1), (2, 1), (30, 6)]
 }
 
+test "a steady broker that has gone quiet takes up one of the quiet ones' places" {
+  var distributor = connected(8, 1)
+  distributor.hint(1, 3)
+  _ = distributor.rotate()
+  for _ in 0..2 {
+    distributor.deliver(1, 1)
+    distributor.finish(1, 1)
+    _ = distributor.rotate()
+  }
+
+  // Broker 1 still has a credit, which leaves one place for brokers 2 to 4.
+  distributor.hint(1, 0)
+  for _ in 2..=5 { _ = distributor.connect() }
+  distributor.hint(5, 1000)
+  expect amounts(distributor.refill()) == [(2, 1), (5, 6)]
+}
+
 test "without hints, credit doubles each time it's used up" {
   var distributor = connected(20, 1)
   for credit in [1, 1, 2, 4, 8, 16, 20, 20] {
