@@ -254,6 +254,26 @@ test "a slow broker's surplus goes to a newly busy one, apart from what's on its
   expect distributor.usage() == Usage { free: 0, outstanding: 30, unfinished: 70 }
 }
 
+test "a broker with a huge backlog can't keep its credit by sending one message a rotation" {
+  var distributor = connected(100, 2)
+  distributor.hint(1, 10_000_000)
+  distributor.hint(2, 100_000)
+  for _ in 0..20 {
+    for recall in distributor.rotate().recalls {
+      distributor.confirm(recall.broker, recall.id, recall.amount)
+    }
+
+    _ = distributor.refill()
+    for (id, sent) in [(1, 1), (2, distributor.credit_of(2))] {
+      distributor.deliver(id, sent)
+      distributor.finish(id, sent)
+    }
+  }
+
+  _ = distributor.refill()
+  expect (distributor.credit_of(1), distributor.credit_of(2)) == (2, 98)
+}
+
 test "a broker that can only drain may give up more than it was asked for" {
   var distributor = connected(10, 1)
   distributor.hint(1, 10)
