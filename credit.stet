@@ -296,6 +296,19 @@ export fn Distributor.rotate(edit self) -> Rotation {
     }
   }
 
+  // Nor can a broker keep unused credit by sending a little, whatever it hinted. It's asked for all
+  // of that credit, or for enough to leave it with no more than its deliveries call for.
+  claim every id: BrokerId {
+    if (old self).unused_of(id) > 0 and @recall_of(id) is none {
+      @credit_of(id) <= (old self).earned_by(id)
+    }
+  }
+
+  claim every recall in result.recalls {
+    recall.amount == (old self).unused_of(recall.broker)
+      or @credit_of(recall.broker) - recall.amount <= (old self).earned_by(recall.broker)
+  }
+
   // A broker that sat on its credit is quiet. One that had none to spare is no less busy.
   claim @ages_estimates(old self)
   claim every id: BrokerId {
@@ -632,6 +645,11 @@ spec fn Distributor.is_any_shut_out(self) -> Bool {
 
 spec fn Distributor.sat_on_credit(self, id: BrokerId) -> Bool {
   @unused_of(id) > 0 and not @has_delivered(id)
+}
+
+// The most credit that a broker may keep if it leaves some unused for a whole rotation.
+spec fn Distributor.earned_by(self, id: BrokerId) -> Int {
+  max((@brokers.get(id)?.pace else 0) / 2, 2)
 }
 
 spec fn Distributor.has_idle_credit(self, id: BrokerId) -> Bool {

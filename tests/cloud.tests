@@ -7,6 +7,8 @@ pub data Remote {
   sends_hints: Bool,
   backlog: Int = 0,
   credit: Int = 0,
+  // How many more messages it can send for now, if it's slow.
+  quota: Int? = none,
   turns: Int = 0,
   delivered: Int = 0,
 }
@@ -40,6 +42,13 @@ pub fn Cloud.disconnect(edit self, at: Int) {
 pub fn Cloud.publish(edit self, at: Int, count: Int) {
   edit remote = @remotes[at]
   remote.backlog += count
+  send_messages(edit remote, edit @wire)
+}
+
+// Lets a broker send only `count` more messages, until this is called again.
+pub fn Cloud.throttle(edit self, at: Int, count: Int) {
+  edit remote = @remotes[at]
+  remote.quota = count
   send_messages(edit remote, edit @wire)
 }
 
@@ -100,7 +109,12 @@ fn Cloud.send_grants(edit self, grants: [Grant]) {
 }
 
 fn send_messages(edit remote: Remote, edit wire: List<(Int, Packet)>) {
-  count = min(remote.backlog, remote.credit)
+  var count = min(remote.backlog, remote.credit)
+  if remote.quota is some(quota) {
+    count = min(count, quota)
+    remote.quota = quota - count
+  }
+
   remote.backlog -= count
   remote.credit -= count
   for _ in 0..count { wire.push((remote.id, :message)) }

@@ -100,3 +100,36 @@ test "brokers with a trickle of messages keep up, and don't tie up the credit" {
   expect percent_used(cloud, 200) >= least_percent
   expect cloud.remotes[1..].all(remote => remote.backlog <= 5)
 }
+
+// It sends up to `burst` messages at the start of every `gap`th rotation.
+data Slow { burst: OneToFour, gap: OneToFour, backlog: u32, sends_hints: Bool }
+type OneToFour = Int where 1 <= it <= 4
+
+test "slow brokers leave a fast one the credit that they can't use" (
+  slow: [Slow; 3],
+  sends_hints: Bool,
+) {
+  var cloud = cloud_of(100, 1, [endless], sends_hints)
+  for at, broker in slow {
+    cloud.connect(broker.sends_hints)
+    cloud.throttle(at + 1, 0)
+    cloud.publish(at + 1, 1000 + Int(broker.backlog))
+  }
+
+  // The first 12 rotations aren't counted, since that's when they show how slow they are.
+  for rotation in 0..24 {
+    if rotation == 12 {
+      for edit remote in cloud.remotes { remote.delivered = 0 }
+    }
+
+    for at, broker in slow {
+      cloud.throttle(at + 1, if rotation % broker.gap == 0 { broker.burst } else { 0 })
+    }
+
+    run(edit cloud, 1)
+  }
+
+  // None of them needs more credit than three of its bursts, and none goes without.
+  expect percent_used(cloud, 12) >= 100 - 3 * slow.sum(broker => broker.burst)
+  for at, broker in slow { expect cloud.remotes[at + 1].delivered >= 12 / broker.gap }
+}
