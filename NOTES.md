@@ -24,7 +24,8 @@
 - A report with several faults is refused for the first of these: a negative count, a broker that isn't connected, a recall that isn't awaited, and a count that's too large.
 - A hint replaces the last one, and deliveries count it down. It's dropped once the broker delivers more than it said.
 - A broker with no hint is expected to send as many messages as it has delivered lately, up to the capacity. That number is halved by each rotation in which it leaves credit unused, and forgotten once it has been quiet for a whole one. After deliveries in two rotations, it also counts where it's more than the hint.
-- A broker that holds credit for a whole rotation and sends nothing is quiet, whatever it hinted. It's believed again once it delivers, or its backlog goes from nothing to something.
+- A broker that leaves credit unused for a whole rotation is doubted: its hint counts for no more than that number, or for 2 if the number is 1. If it sent nothing at all, it's quiet, whatever it hinted.
+- If a doubted broker uses up its credit with a recall still to answer, its messages were only late, and that number doubles. It's believed again once the number reaches the capacity, or its backlog goes from nothing to something.
 - Until a busy broker has delivered in two rotations, it's offered no more than its hint, if it has one, and its credit counts against the quiet brokers' quarter.
 - Free credit goes to brokers in the order of their last grants, each up to its share. Shares are rounded up, so the last in line may get less than its share, even if it's the busiest.
 - A busy broker whose unfinished messages fill its share gets only forced turns until some of them finish.

@@ -73,6 +73,7 @@ With 50 brokers, a message's `Deliver`, `Finish` and `Refill` take about 2 µs t
 
 ## How credit is divided
 - A broker is **busy** if it has hinted at a backlog or has been delivering, and otherwise **quiet**. Without hints, its credit doubles each time it's used up.
+- A broker that leaves credit unused for a whole rotation is judged by what it delivers, however large its backlog, until it shows that it can use more.
 - Quiet brokers get one credit each. They may have a quarter of the capacity, rounded down, or more if the busy ones don't need it. If that isn't enough for all, they take turns.
 - Busy brokers share the rest: half evenly, and the remainder in proportion to what they still want. A share covers a broker's unfinished messages as well as its credit.
 - If the broker at the front of the line has waited there for four rotations, it gets the next free credit, whatever the shares say.
@@ -90,6 +91,7 @@ For any calls, in any order:
 - A broker has at most one recall to answer, and until it does, it's granted nothing but the one credit of a forced turn.
 - Credit isn't recalled until its broker has had it for a whole rotation. A broker may still give up newer credit of its own accord.
 - If a rotation leaves some broker with neither credit nor unfinished messages, then every broker that held credit throughout the last one and sent nothing has a recall to answer, whatever it hinted. If that recall is new, it's for all of that credit.
+- Sending a little doesn't help a broker keep credit. If it leaves some unused for a whole rotation and has no recall to answer, it's asked for all of that, or for enough to leave it half of its recent deliveries or 2 credits, whichever is more.
 
 **Turns**
 - A connected broker with no credit sits through at most **4 × n** rotations before it gets some, where n is the number of brokers connected when its wait began. That counts the rotations in which some credit was free, if only for a moment.

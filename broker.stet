@@ -29,8 +29,8 @@ pub data Broker {
   pace: Count = 0,
   // Whether it has delivered anything in this rotation.
   has_delivered: Bool = false,
-  // Whether it held credit for a whole rotation and sent nothing, and has shown no life since.
-  is_silent: Bool = false,
+  // Whether it left credit unused for a whole rotation, and has yet to show that it can use more.
+  is_doubted: Bool = false,
   // How many past rotations it has delivered in, since it was last quiet for a whole one.
   active_rotations: Size = 0,
 }
@@ -45,20 +45,31 @@ pub fn Broker.spend(edit self, count: Count) {
 
 // Estimates how many messages it would send, given the credit.
 pub fn Broker.expected(self) -> Count {
-  claim if @is_silent { result == 0 }
-
   // A hint of any size is believed, and is all that counts until it has delivered in two rotations.
-  claim if not @is_silent and @backlog is some(hint) {
+  claim if not @is_doubted and @backlog is some(hint) {
     result == if @active_rotations < 2 { hint } else { max(hint, @pace) }
   }
 
-  claim if not @is_silent and @backlog is none { result == @pace }
+  // A doubted broker's hint counts for no more than its deliveries bear out.
+  claim if @is_doubted and @backlog is some(hint) {
+    if @pace == 1 and hint > 1 {
+      result == 2
+    } else {
+      result == if @active_rotations < 2 { min(hint, @pace) } else { @pace }
+    }
+  }
 
-  if @is_silent { return 0 }
+  claim if @backlog is none { result == @pace }
+
   backlog = @backlog else return @pace
 
+  // A backlog says what a broker has, and not how fast it can send it. But with only one credit at
+  // a time, a broker whose messages come late could never show that it can use more.
+  borne_out = if @pace == 1 { 2 } else { @pace }
+  believed = if @is_doubted { min(backlog, borne_out) } else { backlog }
+
   // A steady flow needs credit even though it never builds up a backlog.
-  if @is_steady() { max(backlog, @pace) } else { backlog }
+  if @is_steady() { max(believed, @pace) } else { believed }
 }
 
 pub fn Broker.is_quiet(self) -> Bool { @expected() == 0 }
@@ -67,6 +78,7 @@ pub fn Broker.is_quiet(self) -> Bool { @expected() == 0 }
 // saved up for its turn.
 pub fn Broker.is_steady(self) -> Bool { @active_rotations >= 2 }
 
+// Call this once the credit for the messages has been spent.
 pub fn Broker.note_delivery(edit self, count: Count, capacity: Count) {
   require count <= capacity
 
@@ -75,13 +87,18 @@ pub fn Broker.note_delivery(edit self, count: Count, capacity: Count) {
   // A pace above the capacity couldn't be met, and would only take longer to wear off.
   @pace = min(@pace, capacity - count) + count
   @has_delivered = true
-  @is_silent = false
+
+  // If it uses up credit that's being recalled, those messages were only late. That makes up for
+  // the pace that it lost, so that a distant broker's credit can still grow.
+  was_late = @is_doubted and @credit == 0 and @recall is not none
+  if was_late { @pace += min(@pace, capacity - @pace) }
+  if @pace == capacity { @is_doubted = false }
 }
 
 pub fn Broker.note_hint(edit self, backlog: Count) {
-  // Only a new backlog is believed from a silent broker. Otherwise one that keeps reporting
+  // Only a new backlog is believed from a doubted broker. Otherwise one that keeps reporting
   // messages that it can't send would keep a large share idle.
-  if (@backlog is none or @backlog == 0) and backlog > 0 { @is_silent = false }
+  if (@backlog is none or @backlog == 0) and backlog > 0 { @is_doubted = false }
   @backlog = backlog
 }
 
@@ -91,8 +108,8 @@ pub fn Broker.end_rotation(edit self) {
   claim @follows_rotation(old self)
 
   if @unused > 0 {
-    @pace /= 2
-    if not @has_delivered { @is_silent = true }
+    @pace = if @has_delivered { @pace / 2 } else { 0 }
+    @is_doubted = true
   }
 
   if @has_delivered {
@@ -114,7 +131,7 @@ pub fn Broker.begin_rotation(edit self) {
 pub spec fn Broker.keeps_estimate(self, before: Broker) -> Bool {
   @backlog == before.backlog
     and @pace == before.pace
-    and @is_silent == before.is_silent
+    and @is_doubted == before.is_doubted
     and @active_rotations == before.active_rotations
 }
 
@@ -125,9 +142,12 @@ pub spec fn Broker.follows_delivery(self, before: Broker, count: Int, capacity: 
     @backlog is none
   }
 
+  was_late = before.is_doubted and before.recall is not none and count == before.credit
+  pace = (before.pace + count) * if was_late { 2 } else { 1 }
+
   counts_down
-    and @pace == min(before.pace + count, capacity)
-    and not @is_silent
+    and @pace == min(pace, capacity)
+    and @is_doubted == (before.is_doubted and pace < capacity)
     and @active_rotations == before.active_rotations
 }
 
@@ -135,7 +155,7 @@ pub spec fn Broker.follows_hint(self, before: Broker, backlog: Int) -> Bool {
   is_new_backlog = (before.backlog else 0) == 0 and backlog > 0
   @backlog == backlog
     and @pace == before.pace
-    and @is_silent == (before.is_silent and not is_new_backlog)
+    and @is_doubted == (before.is_doubted and not is_new_backlog)
     and @active_rotations == before.active_rotations
 }
 
@@ -151,6 +171,6 @@ pub spec fn Broker.follows_rotation(self, before: Broker) -> Bool {
 
   @backlog == before.backlog
     and @pace == pace
-    and @is_silent == (before.is_silent or (had_too_much and not before.has_delivered))
+    and @is_doubted == (before.is_doubted or had_too_much)
     and @active_rotations == active_rotations
 }

@@ -653,7 +653,7 @@ spec fn Distributor.earned_by(self, id: BrokerId) -> Int {
 }
 
 spec fn Distributor.has_idle_credit(self, id: BrokerId) -> Bool {
-  @brokers.get(id) is some(broker) and broker.unused > 0 and broker.is_silent
+  @brokers.get(id) is some(broker) and broker.unused > 0 and broker.is_quiet()
 }
 
 // The front of the line is place 1.

@@ -217,8 +217,39 @@ test "a broker that sits on its credit loses all but one, whatever it keeps hint
   distributor.hint(1, 700)
   expect distributor.refill().is_empty()
 
-  distributor.deliver(1, 1)
-  expect amounts(distributor.refill()) == [(1, 9)]
+  // It has to earn its share back.
+  for credit in [2, 3, 6, 10] {
+    sent = distributor.credit_of(1)
+    distributor.deliver(1, sent)
+    distributor.finish(1, sent)
+    expect amounts(distributor.refill()) == [(1, credit)]
+  }
+}
+
+test "a hint is believed again once its broker has delivered as much as the capacity" {
+  var distributor = connected(10, 1)
+  distributor.hint(1, 10_000)
+  _ = distributor.rotate()
+  distributor.confirm(1, distributor.rotate().recalls[0].id, 9)
+  for sent in 1..=10 {
+    distributor.deliver(1, 1)
+    distributor.finish(1, 1)
+    _ = distributor.refill()
+    expect distributor.brokers[1].expected() == if sent < 10 { max(sent, 2) } else { 9990 }
+  }
+}
+
+test "a broker whose messages were only late gets twice the credit, and no more" {
+  var distributor = connected(100, 1)
+  distributor.hint(1, 5)
+  _ = distributor.rotate()
+  distributor.hint(1, 1000)
+  expect distributor.rotate().recalls == [Recall { broker: 1, id: 2, amount: 4 }]
+
+  distributor.deliver(1, 5)
+  distributor.finish(1, 5)
+  distributor.confirm(1, 2, 0)
+  expect amounts(distributor.refill()) == [(1, 10)]
 }
 
 test "only a real delivery shows that a broker isn't sitting on its credit" {
@@ -246,7 +277,7 @@ test "a slow broker's surplus goes to a newly busy one, apart from what's on its
   _ = distributor.rotate()
   distributor.deliver(1, 10)
   distributor.hint(distributor.connect(), 1000)
-  expect distributor.rotate().recalls == [Recall { broker: 1, id: 2, amount: 50 }]
+  expect distributor.rotate().recalls == [Recall { broker: 1, id: 2, amount: 85 }]
 
   distributor.confirm(1, 2, 30)
   expect amounts(distributor.refill()) == [(2, 30)]

@@ -20,8 +20,11 @@ pub data Member {
 fn Member.unused(self) -> Int { Int(max(@opening_credit - @sent - @returned, 0)) }
 
 fn Member.expected(self) -> Int {
-  if not @is_believed { return 0 }
-  hint = @hint else return @recent
+  var hint = @hint else return @recent
+  if not @is_believed {
+    hint = if @recent == 0 { 0 } else { min(hint, max(@recent, 2)) }
+  }
+
   if @rotations_active < 2 { hint } else { max(hint, @recent) }
 }
 
@@ -51,8 +54,10 @@ pub fn Model.deliver(edit self, at: Int, count: Int) {
   edit member = @line[at]
   member.credit -= count
   member.sent += count
-  member.recent = Int(min(i128(member.recent) + count, @capacity))
-  member.is_believed = true
+  var recent = i128(member.recent) + count
+  if not member.is_believed and member.recall is not none and member.credit == 0 { recent *= 2 }
+  member.recent = Int(min(recent, @capacity))
+  if member.recent == @capacity { member.is_believed = true }
   if member.hint is some(hint) {
     member.hint = if count > hint { none } else { hint - count }
   }
@@ -112,8 +117,9 @@ pub fn Model.rotate(edit self) -> Rotation {
     } else if member.unused() > 0 or member.expected() == 0 {
       member.rotations_active = 0
       member.recent = 0
-      if member.unused() > 0 { member.is_believed = false }
     }
+
+    if member.unused() > 0 { member.is_believed = false }
   }
 
   grants = @refill()

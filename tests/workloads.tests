@@ -133,3 +133,17 @@ test "slow brokers leave a fast one the credit that they can't use" (
   expect percent_used(cloud, 12) >= 100 - 3 * slow.sum(broker => broker.burst)
   for at, broker in slow { expect cloud.remotes[at + 1].delivered >= 12 / broker.gap }
 }
+
+test "a broker whose round trip outlasts a rotation isn't taken for a slow one" {
+  var cloud = cloud_of(100, 1, [endless], true)
+  rotations_per_tick = each(1..=3)
+  for _ in 0..200 {
+    for _ in 0..rotations_per_tick { cloud.rotate() }
+    arriving = cloud.wire.size
+    for _ in 0..arriving { cloud.receive(0) }
+    while cloud.memory.size > 0 { cloud.finish(0) }
+    cloud.refill()
+  }
+
+  expect percent_used(cloud, 200 / ticks_per_rotation) >= 30
+}
