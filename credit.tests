@@ -154,6 +154,34 @@ test "a busy broker leaves a quarter for the quiet ones" {
   expect amounts(distributor.refill()) == [(1, 1), (2, 1), (30, 6)]
 }
 
+// Broker 1 has left `count` unfinished messages, and has either gone or has nothing more to send.
+fn with_leftovers(capacity: Int, count: Int) -> Distributor {
+  var distributor = connected(capacity, 1)
+  distributor.hint(1, count)
+  _ = distributor.refill()
+  distributor.deliver(1, count)
+  if each(true, false) { distributor.disconnect(1) }
+  distributor
+}
+
+test "quiet brokers don't take all the room that leftover messages leave" {
+  var distributor = with_leftovers(100, 80)
+  for _ in 0..40 { _ = distributor.connect() }
+  busy = distributor.connect()
+  distributor.hint(busy, 1000)
+  _ = distributor.refill()
+  expect distributor.credit_of(busy) == 15
+}
+
+test "the busier broker is still favored beside leftover messages" {
+  var distributor = with_leftovers(100, 60)
+  (busy, busier) = (distributor.connect(), distributor.connect())
+  distributor.hint(busy, 1000)
+  distributor.hint(busier, 9000)
+  _ = distributor.refill()
+  expect distributor.credit_of(busier) > 2 * distributor.credit_of(busy)
+}
+
 test "a steady broker that has gone quiet takes up one of the quiet ones' places" {
   var distributor = connected(8, 1)
   distributor.hint(1, 3)
