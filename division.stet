@@ -58,6 +58,9 @@ pub fn Division.share(self, demand: u64) -> u64 {
   @even_share + u64(-(-weighted).floor_div(@unmet))
 }
 
+// How far the demands exceed the pool.
+pub spec fn Division.shortfall(self) -> Int { @unmet - @rest }
+
 pub spec fn Division.has_enough(self) -> Bool { @unmet <= @rest }
 
 pub proof fn more_demand_never_gets_less(division: Division, less: u64, more: u64) {

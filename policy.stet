@@ -37,6 +37,15 @@ pub fn Policy.new(
   claim min(wanting, min(capacity / 4, room)) <= result.quiet_places <= wanting
   claim result.has_place_for_all == (result.quiet_places == wanting)
 
+  // The shares promise no room that isn't there. What's cut from the busy brokers' demands is just
+  // what doesn't fit beside the quiet ones' places.
+  spec expected = brokers.values().sum(broker => broker.expected())
+  claim result.busy_shares.shortfall() == expected + result.quiet_places - room
+
+  // Quiet brokers only have more than a quarter of what can be used if the busy ones don't need it.
+  spec usable = room + busy_demand(brokers.entry_list(), unfinished) - expected
+  claim result.quiet_places <= max(usable / 4, room - expected)
+
   var demands = List<u64>(), spare = room
   for id, broker in brokers {
     invariant demands.sum() + busy_demand(_rest.entry_list(), unfinished)

@@ -1,6 +1,6 @@
 // What a client should be handed for any hints at all, without going by the formula for shares.
 
-import ../credit { Distributor }
+import ../credit { Distributor, Grant }
 
 // The shift spreads the numbers over every size, where plain ones would be tiny or huge.
 data Drawn { bits: u64, shift: Shift }
@@ -17,6 +17,22 @@ fn first_credits(capacity: Int, hints: [Int]) -> List<Int> {
   grants = if each(true, false) { distributor.refill() } else { distributor.rotate().grants }
   for grant in grants { credits[grant.broker - 1] += grant.amount }
   credits
+}
+
+// Returns the first grants for these hints, once another broker has left `leftovers` unfinished
+// messages and has nothing more to send.
+fn grants_beside(leftovers: Int, has_gone: Bool, room: Int, hints: [Int]) -> List<Grant> {
+  var distributor = Distributor.new(leftovers + room)
+  sender = distributor.connect()
+  if leftovers > 0 {
+    distributor.hint(sender, leftovers)
+    _ = distributor.refill()
+    distributor.deliver(sender, leftovers)
+  }
+
+  if has_gone { distributor.disconnect(sender) }
+  for hint in hints { distributor.hint(distributor.connect(), hint) }
+  distributor.refill()
 }
 
 test "no credit is wasted, and the busier broker gets more" (room: Drawn, drawn: List<Drawn?>) {
@@ -40,4 +56,17 @@ test "a lone busy broker has three quarters, however many are quiet" (room: Draw
   capacity = max(room.value(), 1)
   credits = first_credits(capacity, List.filled(quiet, 0) + [Int.max_value()])
   expect credits[quiet] == capacity - min(quiet, capacity / 4)
+}
+
+test "leftover messages only make the consumer smaller" (
+  room: Drawn,
+  taken: Drawn,
+  has_gone: Bool,
+  drawn: List<Drawn?>,
+) {
+  capacity = max(room.value(), 1)
+  leftovers = min(taken.value(), Int.max_value() - capacity)
+  hints = drawn.map(hint => hint?.value() else 0)
+  expect grants_beside(leftovers, has_gone, capacity, hints)
+    == grants_beside(0, has_gone, capacity, hints)
 }
