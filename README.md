@@ -74,7 +74,8 @@ With 50 brokers, a message's `Deliver`, `Finish` and `Refill` take about 2 µs t
 ## How credit is divided
 - A broker is **busy** if it has hinted at a backlog or has been delivering, and otherwise **quiet**. Without hints, its credit doubles each time it's used up.
 - A broker that leaves credit unused for a whole rotation is judged by what it delivers, however large its backlog, until it shows that it can use more.
-- Quiet brokers get one credit each. They may have a quarter of the capacity, rounded down, or more if the busy ones don't need it. If that isn't enough for all, they take turns.
+- Unfinished messages from brokers that are quiet or gone come off the capacity first, which leaves the **usable** capacity.
+- Quiet brokers get one credit each. They may have a quarter of the usable capacity, rounded down, or more if the busy ones don't need it. If that isn't enough for all, they take turns.
 - Busy brokers share the rest: half evenly, and the remainder in proportion to what they still want. A share covers a broker's unfinished messages as well as its credit.
 - If the broker at the front of the line has waited there for four rotations, it gets the next free credit, whatever the shares say.
 
@@ -98,7 +99,8 @@ For any calls, in any order:
 
 **Shares**
 - The number of messages that a broker is expected to send follows its hints and deliveries as NOTES.md says, for a hint of any size. A busy broker's demand is that number plus its unfinished messages.
-- A busy broker with a larger demand never has a smaller share. If the capacity covers every demand and a credit for each quiet broker, each share is the whole demand.
+- A busy broker with a larger demand never has a smaller share. If the usable capacity covers every demand and a credit for each quiet broker, each share is the whole demand.
+- The pool that busy brokers divide is the usable capacity, less the quiet brokers' places. Those are at most a quarter of it, or what the busy ones don't need.
 - Apart from a forced turn, no grant takes a busy broker beyond its share, or a quiet one beyond one credit.
 - A busy broker with no recall to answer is topped up to its share, unless the free credit runs out. Then none went to a broker behind it in line, forced turns aside.
 - A rotation asks each busy broker that has no recall to answer for just the unused credit that's beyond its share.
@@ -106,8 +108,8 @@ For any calls, in any order:
 The rules that span several calls are in proved.stet, and the rest are claims on the calls in credit.stet.
 
 ### Only tested
-- **The size of a share when there isn't enough for all.** The formula is proved to give half evenly and the rest in proportion, but the pool and the demands that it's given then are only tested.
-- **Which quiet brokers get a credit,** other than by a forced turn. At least a quarter is proved to be set aside for them, as far as they need it and unfinished messages leave room, but handing it out is only tested.
+- **The size of a share when there isn't enough for all.** The formula is proved to give half evenly and the rest in proportion, and the demands that it's given to have the right total, but that each is its own broker's is only tested.
+- **Which quiet brokers get a credit,** other than by a forced turn. A quarter of the usable capacity is proved to be left out of the busy brokers' pool, as far as quiet ones need it and unfinished messages leave room, but handing it out is only tested.
 - **Throughput, and fairness over time,** on simulated workloads. A share is a target: while credit is short, a busier broker can hold less than one that was ahead of it in line.
 - **The Go wrapper and its locking,** with the race detector.
 

@@ -6,7 +6,7 @@ must only panic explicitly
 import ./broker { Amount, Broker, BrokerId, Count }
 import ./division { Division }
 
-// Busy brokers can't take the last quarter of the capacity from quiet ones that want a turn.
+// Busy brokers can't take the last quarter of the usable capacity from quiet ones that want a turn.
 const quiet_part = 4
 
 // The shares as they stand at one moment. Grants and recalls don't change them.
@@ -19,47 +19,55 @@ pub type Policy {
   has_place_for_all: Bool,
 }
 
-// `room` is the capacity that unfinished messages leave.
+// `room` is the capacity that unfinished messages leave. The shares divide that and the busy
+// brokers' own messages, since those of a broker that's quiet or gone are in nobody's share.
 pub fn Policy.new(
-  capacity: Count,
   room: Count,
   brokers: Map<BrokerId, Broker>,
   unfinished: Map<BrokerId, Count>,
 ) -> Policy {
-  require room <= capacity
+  proved require room + unfinished.values().sum() <= Int.max_value()
 
-  // If the capacity covers every busy broker's demand and a credit for each quiet one, nobody's
-  // share is cut.
-  claim if total_need(brokers, unfinished) <= capacity { result.has_enough() }
-
-  // However busy the others are, a quarter of the capacity is kept for quiet brokers.
+  spec expected = total_expected(brokers.entry_list())
+  spec quarter = (room + busy_unfinished(brokers.entry_list(), unfinished.entry_list())) / 4
   spec wanting = brokers.count((_, broker) => broker.is_quiet())
-  claim min(wanting, min(capacity / 4, room)) <= result.quiet_places <= wanting
-  claim result.has_place_for_all == (result.quiet_places == wanting)
 
-  // The shares promise no room that isn't there. What's cut from the busy brokers' demands is just
-  // what doesn't fit beside the quiet ones' places.
-  spec expected = brokers.values().sum(broker => broker.expected())
+  // If there's room for all that the busy brokers would send and a credit for each quiet one,
+  // nobody's share is cut.
+  claim if total_need(brokers) <= room { result.has_enough() }
+
+  // What's cut from the busy brokers' demands is just what doesn't fit beside the quiet ones'
+  // places, so the pool has no room that isn't there.
   claim result.busy_shares.shortfall() == expected + result.quiet_places - room
 
-  // Quiet brokers only have more than a quarter of what can be used if the busy ones don't need it.
-  spec usable = room + busy_demand(brokers.entry_list(), unfinished) - expected
-  claim result.quiet_places <= max(usable / 4, room - expected)
+  // However busy the others are, a quarter is kept for quiet brokers. They only have more if the
+  // busy ones don't need it.
+  claim min(wanting, min(quarter, room)) <= result.quiet_places <= wanting
+  claim result.quiet_places <= max(quarter, room - expected)
+  claim result.has_place_for_all == (result.quiet_places == wanting)
 
-  var demands = List<u64>(), spare = room
+  proof counts_each_message_once(brokers.entry_list(), unfinished.entry_list())
+
+  var demands = List<u64>(), spare = room, usable = room
   for id, broker in brokers {
-    invariant demands.sum() + busy_demand(_rest.entry_list(), unfinished)
-      == busy_demand(brokers.entry_list(), unfinished)
+    spec seen = expected - total_expected(_rest.entry_list())
+
+    invariant usable - room + busy_unfinished(_rest.entry_list(), unfinished.entry_list())
+      == busy_unfinished(brokers.entry_list(), unfinished.entry_list())
+
+    invariant demands.sum() == seen + usable - room and spare == max(room - seen, 0)
 
     if broker.is_quiet() { continue }
-    demands.push(demand(broker, unfinished.get(id) else 0))
+    held = unfinished.get(id) else 0
+    demands.push(demand(broker, held))
     spare -= min(broker.expected(), spare)
+    usable += held
   }
 
   quiet = brokers.count((_, broker) => broker.is_quiet())
-  quiet_places = min(quiet, max(spare, min(capacity / quiet_part, room)))
+  quiet_places = min(quiet, max(spare, min(usable / quiet_part, room)))
   Policy {
-    busy_shares: Division.new(capacity - quiet_places, demands),
+    busy_shares: Division.new(usable - quiet_places, demands),
     quiet_places,
     has_place_for_all: quiet_places == quiet,
   }
@@ -162,18 +170,44 @@ fn demand(broker: Broker, unfinished: Count) -> u64 { u64(broker.expected()) + u
 
 // The rest of this file defines the terms that the claims use.
 
-spec fn busy_demand(
+spec fn total_expected(entries: [MapEntry<BrokerId, Broker>]) -> Int {
+  entries.sum(entry => entry.value.expected())
+}
+
+spec fn busy_unfinished(
   entries: [MapEntry<BrokerId, Broker>],
-  unfinished: Map<BrokerId, Count>,
+  unfinished: [MapEntry<BrokerId, Count>],
 ) -> Int {
-  entries.sum(entry => {
-    expected = entry.value.expected()
-    if expected == 0 { 0 } else { expected + (unfinished.get(entry.key) else 0) }
+  entries.sum(entry => if entry.value.is_quiet() {
+    0
+  } else {
+    map_get(unfinished, entry.key) else 0
   })
 }
 
-pub spec fn total_need(brokers: Map<BrokerId, Broker>, unfinished: Map<BrokerId, Count>) -> Int {
-  busy_demand(brokers.entry_list(), unfinished) + brokers.count((_, broker) => broker.is_quiet())
+proof fn counts_each_message_once(
+  entries: [MapEntry<BrokerId, Broker>],
+  unfinished: [MapEntry<BrokerId, Count>],
+) {
+  require has_distinct_keys(entries), has_distinct_keys(unfinished)
+  claim busy_unfinished(entries, unfinished) <= unfinished.sum(entry => entry.value)
+
+  if entries.last() is some(last) {
+    (earlier, others) = (entries[..entries.size - 1], map_without_key(unfinished, last.key))
+    counts_each_message_once(earlier, others)
+    map_sum_without(unfinished, last.key, entry => entry.value)
+    prove busy_unfinished(earlier, others) == busy_unfinished(earlier, unfinished)
+  }
+}
+
+spec fn has_distinct_keys<V>(entries: [MapEntry<BrokerId, V>]) -> Bool {
+  every i in 0..entries.size {
+    every j in 0..i { entries[i].key != entries[j].key }
+  }
+}
+
+pub spec fn total_need(brokers: Map<BrokerId, Broker>) -> Int {
+  total_expected(brokers.entry_list()) + brokers.count((_, broker) => broker.is_quiet())
 }
 
 pub spec fn Policy.has_enough(self) -> Bool { @busy_shares.has_enough() }

@@ -114,7 +114,8 @@ pub proof fn busier_is_never_due_less(distributor: Distributor, less: BrokerId, 
 
 pub proof fn enough_capacity_meets_every_demand(distributor: Distributor, id: BrokerId) {
   require distributor.expected_of(id) > 0
-  require total_need(distributor.brokers, distributor.unfinished) <= distributor.capacity
+  require total_need(distributor.brokers) + distributor.unfinished.values().sum()
+    <= distributor.capacity
 
   claim distributor.due_to(id) == distributor.expected_of(id)
 }

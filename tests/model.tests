@@ -151,11 +151,21 @@ fn Model.grant(edit self, id: Int, amount: Int) -> Grant {
 
 fn Model.quiet_count(self) -> Int { @line.count(member => member.expected() == 0) }
 
-// Quiet brokers have a quarter of the capacity, or all that the busy ones don't need.
+// The capacity, less the messages of brokers that are quiet or gone.
+fn Model.usable(self) -> Int {
+  var usable = @capacity
+  for at, count in @unfinished {
+    if not @line.any(member => member.id == at + 1 and member.expected() > 0) { usable -= count }
+  }
+
+  usable
+}
+
+// Quiet brokers have a quarter of that, or all that the busy ones don't need.
 fn Model.quiet_places(self) -> Int {
   room = @capacity - @unfinished.sum()
   spare = room - @line.sum(member => i128(member.expected()))
-  Int(min(min(max(spare, @capacity / 4), room), @quiet_count()))
+  Int(min(min(max(spare, @usable() / 4), room), @quiet_count()))
 }
 
 fn Model.places_taken(self) -> Int {
@@ -172,7 +182,7 @@ fn Model.demand(self, member: Member) -> i128 {
 // Half of the pool goes evenly, and the rest in proportion to what's still wanted, rounded up.
 fn Model.allowance(self, member: Member) -> Int {
   demands = @line.filter(each => each.expected() > 0).map(each => @demand(each))
-  pool = i128(@capacity - @quiet_places())
+  pool = i128(@usable() - @quiet_places())
   if demands.sum() <= pool { return member.expected() }
 
   even = pool / 2 / demands.size
