@@ -123,6 +123,11 @@ func TestLargeCountsPassBothWays(t *testing.T) {
 	expectEqual(t, must(d.CreditOf(a)), 39*unit)
 	expectEqual(t, must(d.Usage()),
 		credit.Usage{Free: 44 * unit, Outstanding: 39 * unit, Unfinished: 17 * unit})
+
+	// It sat on its credit, so only a new backlog is believed.
+	expectEqual(t, must(d.Refill()), []credit.Grant{})
+	expectError(t, d.Hint(a, 0), nil)
+	expectError(t, d.Hint(a, 50*unit), nil)
 	expectEqual(t, must(d.Refill()), []credit.Grant{{a, 11 * unit}})
 }
 
