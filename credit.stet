@@ -360,7 +360,13 @@ export fn Distributor.credit_of(self, id: BrokerId) -> Count { @brokers.get(id)?
 
 fn Distributor.unfinished_of(self, id: BrokerId) -> Count { @unfinished.get(id) else 0 }
 
-fn Distributor.policy(self) -> Policy { Policy.new(@free + @outstanding, @brokers, @unfinished) }
+fn Distributor.policy(self) -> Policy {
+  // The claims about shares call this too, so they couldn't tell if it passed the wrong room.
+  spec room = @capacity - @unfinished.values().sum()
+  claim identical(result, Policy.new(room, @brokers, @unfinished))
+
+  Policy.new(@free + @outstanding, @brokers, @unfinished)
+}
 
 fn Distributor.end_rotation(edit self) {
   claim @rotation == old @rotation + 1 and @ages_estimates(old self)
