@@ -17,7 +17,7 @@ To use it in your own Go module, where DIR is this folder:
     go mod edit -require credit@v0.0.0 -replace credit=DIR/go
 
 ## Use it
-This follows one recall. For a client to start from, with its event loop and its errors, see [go/cmd/demo/main.go](go/cmd/demo/main.go).
+This follows one recall. For a client to start from, with its event loop and its errors, see [go/cmd/demo/main.go](go/cmd/demo/main.go). Its brokers always answer and never disconnect, so it has no timeout on recalls.
 
 ```go
 package main
@@ -65,7 +65,7 @@ func must[T any](value T, err error) T { check(err); return value }
 | A broker answers a recall | `Confirm(broker, recallID, returned)`, with what the broker says it gave up |
 | A connection has closed | `Disconnect(broker)` |
 | After any of those, or a batch of them | `Refill()`, and send its grants |
-| On a timer, every few round trips | `Rotate()`, and send its grants and recalls |
+| On a timer, every few round trips to the farthest broker | `Rotate()`, and send its grants and recalls |
 
 `Usage()` and `CreditOf(broker)` read the books. Any goroutine may make any call. A broker that never answers a recall keeps that credit, which may be most of it, so give recalls a timeout and then close the connection.
 
@@ -111,7 +111,7 @@ The rules that span several calls are in proved.stet, and the rest are claims on
 - **The size of a share when there isn't enough for all.** The formula is proved to give half evenly and the rest in proportion, and the demands that it's given to have the right total, but that each is its own broker's is only tested.
 - **Which quiet brokers get a credit,** other than by a forced turn. A quarter of the usable capacity is proved to be left out of the busy brokers' pool, as far as quiet ones need it and unfinished messages leave room, but handing it out is only tested.
 - **Throughput, and fairness over time,** on simulated workloads. A share is a target: while credit is short, a busier broker can hold less than one that was ahead of it in line.
-- **The Go wrapper and its locking,** with the race detector.
+- **The Go wrapper,** its use of memory, and its locking, with the race detector.
 
 For the first two, every grant and recall is compared with a plain model's, for drawn capacities, hints and reports.
 
