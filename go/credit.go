@@ -81,8 +81,8 @@ func (d *Distributor) Close() {
 }
 
 // Connect adds a broker, with no credit. Call it for each new connection, even to the same broker.
-// Another goroutine's Refill or Rotate may grant it credit before this returns, and that grant has to
-// be sent like any other.
+// Another goroutine's Refill or Rotate may grant it credit before this returns, and that grant has
+// to be sent like any other.
 func (d *Distributor) Connect() (BrokerID, error) {
 	var id C.int64_t
 	err := d.call(func(s *native) status {
