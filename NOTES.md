@@ -1,22 +1,26 @@
 # Notes
 
 ## Open questions about the spec
-- **What is a rotation?** The library has no clock, so it's one call of `rotate`, which the client makes on a timer.
-- **What is a turn?** Holding at least one credit. A broker that hasn't confirmed a recall still holds that credit, so it's still on its turn. If the recall or its answer is lost on a live connection, that broker may never get another, since a recall isn't repeated. The client has to time it out.
-- **What does a confirmation say?** We take it to say how much credit the broker gave up. The rest stays reserved, since it may be messages on their way.
-- **Can a message arrive after its broker disconnects?** Its credit may have been reused by then, so it's refused, and the client has to drop it. We take it that the broker will send it again.
-- **How strongly are busy brokers favored?** The spec gives no numbers. README.md has ours: a quarter for quiet brokers, and a forced turn after four rotations. When busy brokers outnumber the credits and the consumer is slow, they're served almost equally, whatever their backlogs. Favoring the busiest then would take a weighted line.
-- **Should a broker whose messages never finish still get turns?** The spec says that every broker does, so it gains a message with each forced turn, and in the end fills the consumer. Before that, quiet brokers' turns can take all the room that it leaves, ahead of another busy one. The alternative is a limit on one broker's unfinished messages, beyond which it loses its turns.
+- **Who gets what a limit cuts from a share?** The ticket says "other brokers, busy or quiet". We give it to the busy ones first, in proportion to what they still want, so that none of their shares shrinks. Quiet ones get what the busy ones can't take.
+- **When is a limit "reached"?** We take it to be when the broker's share would be more than the limit, or the broker is full or holds more than it. So a limit can raise the others' shares before its own broker has been granted that much.
 
 ## Rules that must always hold
 1. **The consumer is never flooded.** Outstanding credit plus unfinished messages never exceeds its capacity.
 2. **Recalled credit isn't reused early.** It's free only once the broker confirms that recall, or disconnects.
 3. **A message that was sent on credit is never turned away** while its broker is connected, even after a recall.
 4. **No credit is lost or invented.** The books change by exactly what the client reported or was told to send, and a refused report changes nothing.
-5. **No broker is starved.** While credit keeps coming back, every connected broker gets a turn within a bounded number of rotations, and has a whole rotation to use it.
-6. **Busy brokers are favored.** A busier broker never has a smaller share, and credit that sits unused is recalled for those that need it.
+5. **No broker is starved.** While credit keeps coming back, every connected broker that isn't full gets a turn within a bounded number of rotations, counted from when it was last full, whatever is done to other brokers' limits. It has a whole rotation to use that turn, unless its own limit is lowered.
+6. **Busy brokers are favored.** Among shares that no limit cuts, a busier broker's is never smaller, and credit that sits unused is recalled for those that need it.
+7. **No grant takes a broker over its limit,** counting its credit and its unfinished messages.
 
 ## Other rules
+- The library has no clock, so a rotation is one call of `rotate`, which the client makes on a timer.
+- A turn is holding at least one credit. A broker that hasn't confirmed a recall still holds that credit, so it's still on its turn.
+- A recall is never repeated. If it or its answer is lost on a live connection, that broker may never get another turn, so the client has to time it out.
+- A confirmation says how much credit the broker gave up. The rest stays reserved, since it may be messages on their way.
+- A message that arrives after its broker disconnects is refused, since its credit may have been reused. The client drops it, and the broker is expected to send it again.
+- The line isn't weighted. When busy brokers outnumber the credits and the consumer is slow, they're served almost equally, whatever their backlogs.
+- A broker with no limit gets its turns even if its messages never finish, so in the end it fills the consumer. Before that, quiet brokers' turns can take all the room that it leaves, ahead of another busy one.
 - The capacity is at least 1, counts messages and not bytes, and is fixed for a distributor's life.
 - A grant adds to a broker's credit. One list may have two for the same broker, and both count.
 - A broker has at most one recall to answer at a time. Until it does, it gets no grants apart from its forced turn.
@@ -27,6 +31,16 @@
 - A broker with no hint is expected to send as many messages as it has delivered lately, up to the capacity. That number is halved by each rotation in which it leaves credit unused, and forgotten once it has been quiet for a whole one. After deliveries in two rotations, it also counts where it's more than the hint.
 - A broker that leaves credit unused for a whole rotation is doubted: its hint counts for no more than that number, or for 2 if the number is 1. If it sent nothing at all, it's quiet, whatever it hinted.
 - If a doubted broker uses up its credit with a recall still to answer, its messages were only late, and that number doubles. It's believed again once the number reaches the capacity, or its backlog goes from nothing to something.
-- Until a busy broker has delivered in two rotations, it's offered no more than its hint, if it has one, and its credit counts against the quiet brokers' places. Some credit can sit free meanwhile, though quiet brokers are waiting.
+- Until a busy broker has delivered in two rotations, it's offered no more than its hint, if it has one, and its credit counts against the quiet brokers' places. Some credit can sit free meanwhile, though quiet brokers are waiting. It doesn't count while they have extra places because limits cut the busy brokers' shares.
 - Free credit goes to brokers in the order of their last grants, each up to its share. Shares are rounded up, so the last in line may get less than its share, even if it's the busiest.
 - A busy broker whose unfinished messages fill its share gets only forced turns until some of them finish.
+
+### Limits
+- A limit is the most that a broker's credit and unfinished messages may add up to. It can be given on connecting, and set, changed or removed while the broker is connected. It ends with the connection.
+- A limit of 0 is a pause, and one above the capacity is allowed. A negative one is refused as a negative count, and on connecting that adds no broker and uses no id.
+- Setting a limit frees nothing, and a limited broker's reports are taken like any other's, hints included.
+- A limit is only a ceiling. It doesn't make a broker count as less busy, and one that's never reached changes nothing. What it cuts from a share goes to other brokers, within their own limits, and doesn't sit free while they want it.
+- A broker is full while its unfinished messages are at or above its limit, so a paused one always is. It gets no turns, not even forced ones, holds up nobody in line and takes no quiet place. Nothing is recalled from others on its behalf, and its unfinished messages come off the capacity first.
+- Time spent full with no credit doesn't count against a broker: it keeps its place in line, and its recent deliveries aren't forgotten. Credit that it leaves unused while it's full counts as usual.
+- A rotation recalls the credit that's over a broker's limit, however new and even if nobody needs it, or more if the other rules ask for more. If the broker already has a recall to answer, that waits for the first rotation after its answer.
+- The list of holdings has each broker that's connected or has unfinished messages, by id and as of one moment. It adds up to the usage figures, and reading it changes nothing. It names an unanswered recall by its id, with an age that's 0 until the next rotation.
