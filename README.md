@@ -67,7 +67,7 @@ func must[T any](value T, err error) T { check(err); return value }
 | After any of those, or a batch of them | `Refill()`, and send its grants |
 | On a timer, every few round trips to the farthest broker | `Rotate()`, and send its grants and recalls |
 
-`Usage()` and `CreditOf(broker)` read the books. Any goroutine may make any call. A broker that never answers a recall keeps that credit, which may be most of it, so give recalls a timeout and then close the connection.
+`Usage()` and `CreditOf(broker)` read the books, and `Holdings()` lists what each broker holds, with the age of any recall that it has yet to answer. Any goroutine may make any call. A broker that never answers a recall keeps that credit, which may be most of it, so give recalls a timeout and then close the connection.
 
 With 50 brokers, a message's `Deliver`, `Finish` and `Refill` take about 2 µs together (`go test -bench .`). `Refill` and `Rotate` look at every broker, so with 1,000 that's about 25 µs.
 

@@ -29,6 +29,19 @@ pub data Rotation { grants: List<Grant>, recalls: List<Recall> }
 // Where the capacity is. The three parts always add up to it.
 pub data Usage { free: Count, outstanding: Count, unfinished: Count }
 
+// What one broker holds. One that has disconnected has only unfinished messages.
+pub data Holding {
+  broker: BrokerId,
+  is_connected: Bool,
+  credit: Count = 0,
+  unfinished: Count = 0,
+  recall: OpenRecall? = none,
+}
+
+// A recall that has yet to be answered. Its age is the number of rotations since the one that made
+// it.
+pub data OpenRecall { id: RecallId, age: Count }
+
 // Why a call was refused. A refused call changes nothing.
 pub type Refusal =
   | bad_capacity
@@ -56,7 +69,8 @@ pub type Distributor {
   claim @outstanding + @unfinished.values().sum() + @free == @capacity
   claim every id, broker in @brokers { id <= @last_id and broker.ticket <= @last_ticket }
   claim every _, broker in @brokers { broker.unused <= broker.credit }
-  claim every _, broker in @brokers { (broker.recall else 0) <= @rotation }
+  claim every _, broker in @brokers { 0 <= (broker.recall else 0) <= @rotation }
+  claim every _, count in @unfinished { count > 0 }
   claim every method { @capacity == old @capacity }
   claim every method { @last_id >= old @last_id }
   claim every method except [rotate, end_rotation] { @rotation == old @rotation }
@@ -355,10 +369,29 @@ export fn Distributor.usage(self) -> Usage {
   Usage { free: @free, outstanding: @outstanding, unfinished: @capacity - @free - @outstanding }
 }
 
+// Lists each broker that's connected or has unfinished messages, in the order of their ids.
+export fn Distributor.holdings(self) -> List<Holding> {
+  var ids = @brokers.keys() + @unfinished.keys().filter(id => not @brokers.has(id))
+  ids.sort()
+  ids.map(id => @holding_of(id))
+}
+
 // Returns a broker's outstanding credit, which is 0 once it has disconnected.
 export fn Distributor.credit_of(self, id: BrokerId) -> Count { @brokers.get(id)?.credit else 0 }
 
 fn Distributor.unfinished_of(self, id: BrokerId) -> Count { @unfinished.get(id) else 0 }
+
+fn Distributor.holding_of(self, id: BrokerId) -> Holding {
+  unfinished = @unfinished_of(id)
+  broker = @brokers.get(id) else return Holding { broker: id, is_connected: false, unfinished }
+  Holding {
+    broker: id,
+    is_connected: true,
+    credit: broker.credit,
+    unfinished,
+    recall: broker.recall.map(recall => OpenRecall { id: recall, age: @rotation - recall }),
+  }
+}
 
 fn Distributor.policy(self) -> Policy {
   // The claims about shares call this too, so they couldn't tell if it passed the wrong room.

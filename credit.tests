@@ -106,6 +106,32 @@ test "a repeated confirmation doesn't answer a later recall" {
   expect distributor.confirm(1, 2, 0) fails :no_such_recall
 }
 
+test "the list shows how old a recall is, until it's answered" {
+  var distributor = recalling()
+  for age in 0..3 {
+    expect distributor.holdings() == [
+      Holding { broker: 1, is_connected: true, credit: 1, recall: OpenRecall { id: 2, age } },
+      Holding { broker: 2, is_connected: true },
+    ]
+
+    _ = distributor.rotate()
+  }
+
+  distributor.confirm(1, 2, 0)
+  expect distributor.holdings()[0] == Holding { broker: 1, is_connected: true, credit: 1 }
+}
+
+test "the list is by id, and has a broker that has gone only until its messages are finished" {
+  var distributor = connected(4, 4)
+  _ = distributor.refill()
+  distributor.deliver(2, 1)
+  for id in [1, 2] { distributor.disconnect(id) }
+  expect distributor.holdings().map(holding => holding.broker) == [2, 3, 4]
+  expect distributor.holdings()[0] == Holding { broker: 2, is_connected: false, unfinished: 1 }
+  distributor.finish(2, 1)
+  expect distributor.holdings().map(holding => holding.broker) == [3, 4]
+}
+
 test "each of a thousand brokers is sent its recall, and can confirm it" {
   var distributor = connected(1000, 2000)
   _ = distributor.rotate()

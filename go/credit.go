@@ -46,6 +46,21 @@ type Usage struct {
 	Unfinished  int
 }
 
+// Holding is what one broker holds. One that has disconnected has only unfinished messages.
+type Holding struct {
+	Broker      BrokerID
+	IsConnected bool
+	Credit      int
+	Unfinished  int
+	Recall      *OpenRecall // nil if it has none to answer
+}
+
+// OpenRecall is a recall that has yet to be answered.
+type OpenRecall struct {
+	ID  RecallID
+	Age int // the number of rotations since the one that made it
+}
+
 // Distributor keeps the credit of one consumer. Any number of goroutines may call it at once.
 type Distributor struct {
 	mutex sync.Mutex
@@ -180,6 +195,22 @@ func (d *Distributor) Usage() (Usage, error) {
 	}, err
 }
 
+// Holdings lists each broker that's connected or has unfinished messages, in the order of their
+// ids. The list is as of one moment, and adds up to that moment's Usage.
+func (d *Distributor) Holdings() ([]Holding, error) {
+	var holdings []Holding
+	err := d.call(func(s *native) status {
+		var list C.credit_HoldingList
+		ended := C.credit_try_Distributor_holdings(&s.heap, &s.handle, &list)
+		if ended != C.credit_RETURNED {
+			return ended
+		}
+		holdings = copyHoldings(list)
+		return C.credit_try_drop_HoldingList(&s.heap, &list)
+	})
+	return holdings, err
+}
+
 // CreditOf returns a broker's outstanding credit, which is 0 once it has disconnected.
 func (d *Distributor) CreditOf(broker BrokerID) (int, error) {
 	var credit C.int64_t
@@ -207,4 +238,20 @@ func copyRecalls(list C.credit_RecallList) []Recall {
 		}
 	}
 	return recalls
+}
+
+func copyHoldings(list C.credit_HoldingList) []Holding {
+	holdings := make([]Holding, list.size)
+	for i, holding := range unsafe.Slice(list.data, list.size) {
+		holdings[i] = Holding{
+			Broker:      BrokerID(holding.broker),
+			IsConnected: bool(holding.is_connected),
+			Credit:      int(holding.credit),
+			Unfinished:  int(holding.unfinished),
+		}
+		if recall := holding.recall; recall.is_some {
+			holdings[i].Recall = &OpenRecall{ID: RecallID(recall.value.id), Age: int(recall.value.age)}
+		}
+	}
+	return holdings
 }

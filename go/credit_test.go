@@ -83,6 +83,7 @@ func TestCallsAfterCloseAreRefused(t *testing.T) {
 	expectError(t, errorOf(d.Rotate()), credit.ErrClosed)
 	expectError(t, errorOf(d.Usage()), credit.ErrClosed)
 	expectError(t, errorOf(d.CreditOf(a)), credit.ErrClosed)
+	expectError(t, errorOf(d.Holdings()), credit.ErrClosed)
 }
 
 func TestRecalledCreditWaitsForItsConfirmation(t *testing.T) {
@@ -96,6 +97,26 @@ func TestRecalledCreditWaitsForItsConfirmation(t *testing.T) {
 	expectError(t, d.Confirm(a, 2, 1), nil)
 	expectError(t, d.Confirm(a, 2, 1), credit.ErrNoSuchRecall)
 	expectEqual(t, must(d.Refill()), []credit.Grant{{c, 1}})
+}
+
+func TestHoldingsShowWhoHoldsWhat(t *testing.T) {
+	d := must(credit.New(10))
+	defer d.Close()
+	expectEqual(t, must(d.Holdings()), []credit.Holding{})
+
+	a, b := must(d.Connect()), must(d.Connect())
+	expectError(t, d.Hint(a, 3), nil)
+	expectError(t, d.Hint(b, 7), nil)
+	must(d.Refill())
+	expectError(t, d.Deliver(a, 3), nil)
+	expectError(t, d.Disconnect(a), nil)
+	for range 3 {
+		must(d.Rotate())
+	}
+	expectEqual(t, must(d.Holdings()), []credit.Holding{
+		{Broker: a, Unfinished: 3},
+		{Broker: b, IsConnected: true, Credit: 7, Recall: &credit.OpenRecall{ID: 2, Age: 1}},
+	})
 }
 
 func TestHintsDecideTheShares(t *testing.T) {

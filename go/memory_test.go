@@ -5,7 +5,7 @@ import (
 	"testing"
 )
 
-// churn has brokers come, be granted credit by both calls, be recalled, deliver and go.
+// churn has brokers come, be granted credit by both calls, be recalled and listed, deliver and go.
 func churn(d *Distributor, rounds int) error {
 	for range rounds {
 		first, _ := d.Connect()
@@ -17,6 +17,7 @@ func churn(d *Distributor, rounds int) error {
 		if err == nil && len(rotation.Recalls) != 2 {
 			err = errors.New("the two brokers with credit weren't recalled")
 		}
+		d.Holdings()
 		err = errors.Join(err, d.Deliver(first, 1),
 			d.Disconnect(first), d.Disconnect(second), d.Disconnect(third), d.Finish(first, 1))
 		if err != nil {

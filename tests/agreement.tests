@@ -74,6 +74,7 @@ fn Pair.run(edit self, rotations: Int, reports: Int, hint_bits: Int) {
     recalls = rotation.recalls.sorted_by(recall => recall.broker)
     expect Rotation { ..rotation, recalls } == @model.rotate()
     expect @distributor.usage() == @model.usage()
+    expect @distributor.holdings() == @model.holdings()
     expect @model.line.all(member => @distributor.credit_of(member.id) == member.credit)
   }
 }

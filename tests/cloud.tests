@@ -102,6 +102,10 @@ pub fn Cloud.audit(self) {
   expect outstanding + @memory.size <= @capacity
   expect @distributor.usage().outstanding == outstanding
   expect @distributor.usage().unfinished == @memory.size
+
+  holdings = @distributor.holdings()
+  expect holdings.sum(holding => holding.credit) == outstanding
+  expect holdings.sum(holding => holding.unfinished) == @memory.size
 }
 
 fn Cloud.send_grants(edit self, grants: [Grant]) {

@@ -1,7 +1,7 @@
 // A slow, plain version of the rules in NOTES.md and README.md. It shares no code with the library,
 // and keeps no totals or tickets. It's only told of reports that are true.
 
-import ../credit { Grant, Recall, Rotation, Usage }
+import ../credit { Grant, Holding, OpenRecall, Recall, Rotation, Usage }
 
 pub data Member {
   id: Int,
@@ -41,6 +41,22 @@ pub data Model {
 pub fn Model.usage(self) -> Usage {
   (outstanding, unfinished) = (@line.sum(member => member.credit), @unfinished.sum())
   Usage { free: @capacity - outstanding - unfinished, outstanding, unfinished }
+}
+
+pub fn Model.holdings(self) -> List<Holding> {
+  var holdings = List<Holding>()
+  for at, unfinished in @unfinished {
+    var holding = Holding { broker: at + 1, is_connected: false, unfinished }
+    if @line.first_where(each => each.id == at + 1) is some(member) {
+      holding.is_connected = true
+      holding.credit = member.credit
+      if member.recall is some(id) { holding.recall = OpenRecall { id, age: @rotations - id } }
+    }
+
+    if holding.is_connected or unfinished > 0 { holdings.push(holding) }
+  }
+
+  holdings
 }
 
 pub fn Model.connect(edit self) -> Int {
