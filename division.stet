@@ -10,36 +10,70 @@ import ./broker { Count }
 // Backlogs come from outside and can be any Int, so their totals need more bits.
 pub type Total = i128 where it >= 0
 
+// What one broker wants, and the most that it may have.
+pub data Demand { size: u64, limit: Count? = none }
+
 pub type Division { even_share: u64, rest: Count, unmet: Total }
 
-pub fn Division.new(pool: Count, demands: [u64]) -> Division {
+// This goes by the demands' sizes alone.
+pub fn Division.new(pool: Count, demands: [Demand]) -> Division {
   claim if pool > 0 { result.rest > 0 }
 
   // Half of the pool is offered evenly, and the rest is what that leaves.
-  spec wanting = demands.count(demand => demand > 0)
+  spec wanting = demands.count(demand => demand.size > 0)
   claim if wanting > 0 { result.even_share == pool / 2 / wanting }
-  claim result.rest == pool - demands.sum(demand => min(demand, result.even_share))
-  claim result.unmet == demands.sum() - (pool - result.rest)
+  claim result.rest == pool - demands.sum(demand => min(demand.size, result.even_share))
+  claim result.unmet == demands.sum(demand => demand.size) - (pool - result.rest)
 
   // If the pool is large enough, every demand is met in full.
-  claim if demands.sum() <= pool { result.has_enough() }
+  claim if demands.sum(demand => demand.size) <= pool { result.has_enough() }
 
-  busy = demands.count(demand => demand > 0)
+  busy = demands.count(demand => demand.size > 0)
   even_share = if busy == 0 { 0 } else { pool / 2 / busy }
   var rest = pool, unmet: Total = 0
   for at, demand in demands {
-    invariant pool - rest <= even_share * demands[..at].count(each => each > 0)
+    invariant pool - rest <= even_share * demands[..at].count(each => each.size > 0)
 
-    met = min(demand, u64(even_share))
+    met = min(demand.size, u64(even_share))
     rest -= Int(met)
-    unmet += i128(demand - met)
+    unmet += i128(demand.size - met)
   }
 
   Division { even_share: u64(even_share), rest, unmet }
 }
 
-// Returns the share for one of the demands. It's rounded up, so that nobody's share is nothing and
-// no capacity is left idle. The shares can therefore add up to a little more than the pool.
+// Divides the pool, and then passes on what the limits cut from the shares. The even share stays as
+// it was, since working it out again for fewer demands could shrink a modest one's share.
+pub fn Division.within_limits(pool: Count, demands: [Demand]) -> Division {
+  var division = Division.new(pool, demands)
+  var uncut = demands.filter(demand => demand.limit is not none)
+
+  // Each cut raises the other shares, which can take them over their own limits.
+  loop {
+    var still_uncut = List<Demand>()
+    for demand in uncut {
+      if demand.limit is some(limit) and division.share(demand.size) > u64(limit) {
+        division.cut(demand.size, limit)
+      } else {
+        still_uncut.push(demand)
+      }
+    }
+
+    if still_uncut.size == uncut.size { return division }
+    uncut = still_uncut
+  }
+}
+
+// Settles a demand at its limit, which leaves the rest of its share to the others.
+fn Division.cut(edit self, demand: u64, limit: Count) {
+  met = min(demand, @even_share)
+  @rest += Int(met) - limit
+  @unmet -= i128(demand - met)
+}
+
+// Returns the share for one of the demands, before its own limit is applied. It's rounded up, so
+// that nobody's share is nothing and no capacity is left idle. The shares can therefore add up to a
+// little more than the pool.
 pub fn Division.share(self, demand: u64) -> u64 {
   claim result <= demand
   claim if demand > 0 and @rest > 0 { result > 0 }

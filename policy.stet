@@ -4,7 +4,7 @@
 must only panic explicitly
 
 import ./broker { Amount, Broker, BrokerId, Count }
-import ./division { Division }
+import ./division { Demand, Division }
 
 // Busy brokers can't take the last quarter of the usable capacity from quiet ones that want a turn.
 const quiet_part = 4
@@ -48,18 +48,19 @@ pub fn Policy.new(
 
   proof counts_each_message_once(brokers.entry_list(), unfinished.entry_list())
 
-  var demands = List<u64>(), spare = room, usable = room
+  var demands = List<Demand>(), spare = room, usable = room
   for id, broker in brokers {
     spec seen = expected - total_expected(_rest.entry_list())
 
     invariant usable - room + busy_unfinished(_rest.entry_list(), unfinished.entry_list())
       == busy_unfinished(brokers.entry_list(), unfinished.entry_list())
 
-    invariant demands.sum() == seen + usable - room and spare == max(room - seen, 0)
+    invariant demands.sum(each => each.size) == seen + usable - room
+      and spare == max(room - seen, 0)
 
     if broker.is_quiet() { continue }
     held = unfinished.get(id) else 0
-    demands.push(demand(broker, held))
+    demands.push(Demand { size: demand(broker, held) })
     spare -= min(broker.expected(), spare)
     usable += held
   }
