@@ -21,6 +21,8 @@ pub data Broker {
   // The part of its credit that it has held since the last rotation. Only this can be recalled, so
   // that a turn can't end just after it began.
   unused: Count = 0,
+  // The most that its credit and unfinished messages may add up to.
+  limit: Count? = none,
   // The recall that it has yet to confirm.
   recall: RecallId? = none,
   // Its latest hint, less what it has delivered since. It's none once it has delivered more.
@@ -41,6 +43,12 @@ pub fn Broker.spend(edit self, count: Count) {
 
   @credit -= count
   @unused -= min(count, @unused)
+}
+
+// Returns as much of `credit` as its limit allows beside its unfinished messages.
+pub fn Broker.within_limit(self, credit: Count, unfinished: Count) -> Count {
+  limit = @limit else return credit
+  min(credit, max(limit - unfinished, 0))
 }
 
 // Estimates how many messages it would send, given the credit.

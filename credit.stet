@@ -8,7 +8,7 @@ part proved
 must only panic explicitly
 
 import ./broker { Amount, Broker, BrokerId, Count, RecallId }
-import ./policy { Policy, is_in_line_order, total_need }
+import ./policy { Policy, is_full, is_in_line_order, total_need }
 
 // The broker at the front of the line waits at most this many rotations before it gets the next
 // free credit, whatever the policy says. A turn can last two, so this leaves busy brokers half of
@@ -35,6 +35,7 @@ pub data Holding {
   is_connected: Bool,
   credit: Count = 0,
   unfinished: Count = 0,
+  limit: Count? = none,
   recall: OpenRecall? = none,
 }
 
@@ -128,6 +129,28 @@ export fn Distributor.connect(edit self) -> BrokerId {
   @last_ticket += 1
   @brokers[@last_id] = Broker { ticket: @last_ticket }
   @last_id
+}
+
+// Adds a broker that has a limit from the start, so that no grant can come before it.
+export fn Distributor.connect_with_limit(edit self, limit: Int) -> BrokerId fails Refusal {
+  if limit < 0 { fail :negative_count }
+  id = @connect()
+  @set_limit(id, limit)
+  id
+}
+
+// Sets the most that a broker's credit and unfinished messages may add up to, for as long as it's
+// connected. A limit of 0 is a pause. This frees nothing, even if the broker holds more.
+export fn Distributor.set_limit(edit self, id: BrokerId, limit: Int) fails Refusal {
+  if limit < 0 { fail :negative_count }
+  edit broker = @brokers.get(id) else fail :not_connected
+  broker.limit = limit
+}
+
+// Removes a broker's limit, if it has one.
+export fn Distributor.remove_limit(edit self, id: BrokerId) fails Refusal {
+  edit broker = @brokers.get(id) else fail :not_connected
+  broker.limit = none
 }
 
 // Reports that a connection is closed, which frees its credit. Its unfinished messages still count.
@@ -389,6 +412,7 @@ fn Distributor.holding_of(self, id: BrokerId) -> Holding {
     is_connected: true,
     credit: broker.credit,
     unfinished,
+    limit: broker.limit,
     recall: broker.recall.map(recall => OpenRecall { id: recall, age: @rotation - recall }),
   }
 }
@@ -434,7 +458,9 @@ fn Distributor.recall_unused(edit self) -> List<Recall> {
   }
 
   policy = @policy()
-  is_any_shut_out = @brokers.any((id, broker) => broker.credit == 0 and @unfinished_of(id) == 0)
+  is_any_shut_out = @brokers.any((id, broker) => {
+    broker.credit == 0 and @unfinished_of(id) == 0 and broker.limit != 0
+  })
 
   prove is_any_shut_out == @is_any_shut_out()
 
@@ -450,7 +476,8 @@ fn Distributor.recall_unused(edit self) -> List<Recall> {
   recalls
 }
 
-// Of the brokers that have no credit, returns the one whose last grant is the oldest.
+// Of the brokers that have no credit and aren't full, returns the one whose last grant is the
+// oldest.
 fn Distributor.next_in_line(self) -> BrokerId? {
   claim if result is some(next) { @is_waiting(next) }
   claim every id: BrokerId {
@@ -466,7 +493,7 @@ fn Distributor.next_in_line(self) -> BrokerId? {
       }
     }
 
-    if broker.credit > 0 { continue }
+    if broker.credit > 0 or is_full(id, broker, @unfinished) { continue }
     if first is some((_, ticket)) and ticket <= broker.ticket { continue }
     first = (id, broker.ticket)
   }

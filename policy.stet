@@ -20,7 +20,7 @@ pub type Policy {
 }
 
 // `room` is the capacity that unfinished messages leave. The shares divide that and the busy
-// brokers' own messages, since those of a broker that's quiet or gone are in nobody's share.
+// brokers' own messages, since those of a broker that's quiet, full or gone are in nobody's share.
 pub fn Policy.new(
   room: Count,
   brokers: Map<BrokerId, Broker>,
@@ -48,7 +48,7 @@ pub fn Policy.new(
 
   proof counts_each_message_once(brokers.entry_list(), unfinished.entry_list())
 
-  var demands = List<Demand>(), spare = room, usable = room
+  var demands = List<Demand>(), spare = room, usable = room, quiet: Count = 0
   for id, broker in brokers {
     spec seen = expected - total_expected(_rest.entry_list())
 
@@ -58,17 +58,21 @@ pub fn Policy.new(
     invariant demands.sum(each => each.size) == seen + usable - room
       and spare == max(room - seen, 0)
 
-    if broker.is_quiet() { continue }
+    if is_full(id, broker, unfinished) { continue }
+    if broker.is_quiet() {
+      quiet += 1
+      continue
+    }
+
     held = unfinished.get(id) else 0
-    demands.push(Demand { size: demand(broker, held) })
-    spare -= min(broker.expected(), spare)
+    demands.push(Demand { size: demand(broker, held), limit: broker.limit })
+    spare -= min(broker.within_limit(broker.expected(), held), spare)
     usable += held
   }
 
-  quiet = brokers.count((_, broker) => broker.is_quiet())
   quiet_places = min(quiet, max(spare, min(usable / quiet_part, room)))
   Policy {
-    busy_shares: Division.new(usable - quiet_places, demands),
+    busy_shares: Division.within_limits(usable - quiet_places, demands),
     quiet_places,
     has_place_for_all: quiet_places == quiet,
   }
@@ -89,7 +93,7 @@ pub fn Policy.requests(
   }
 
   var requests = List<(BrokerId, Amount)>()
-  var open_places = @open_places(brokers)
+  var open_places = @open_places(brokers, unfinished)
   var line = brokers.entry_list()
   line.sort_by_int(entry => entry.value.ticket)
 
@@ -111,6 +115,7 @@ pub fn Policy.requests(
 
     // A broker that isn't answering mustn't soak up more credit.
     if broker.recall is not none { continue }
+    if is_full(id, broker, unfinished) { continue }
 
     if not broker.is_quiet() {
       allowance = @allowance(broker, unfinished.get(id) else 0)
@@ -124,8 +129,8 @@ pub fn Policy.requests(
   requests
 }
 
-// Returns how much credit to recall from a broker. `is_any_shut_out` says that some broker has
-// neither credit nor messages in the consumer.
+// Returns how much credit to recall from a broker. `is_any_shut_out` says that some broker that
+// isn't paused has neither credit nor messages in the consumer.
 pub fn Policy.surplus(self, broker: Broker, unfinished: Count, is_any_shut_out: Bool) -> Count {
   proved require broker.unused <= broker.credit
   claim result <= broker.unused and result <= broker.credit
@@ -143,13 +148,18 @@ pub fn Policy.surplus(self, broker: Broker, unfinished: Count, is_any_shut_out: 
 }
 
 // Returns how many more quiet brokers may start a turn.
-fn Policy.open_places(self, brokers: Map<BrokerId, Broker>) -> Count {
+fn Policy.open_places(
+  self,
+  brokers: Map<BrokerId, Broker>,
+  unfinished: Map<BrokerId, Count>,
+) -> Count {
   if @has_place_for_all { return @quiet_places }
 
   // A burst's credit counts against the places. Otherwise each turn that found a message would open
   // its place at once, until brokers with nothing more to send were holding all of the credit.
   var open = @quiet_places
-  for _, broker in brokers {
+  for id, broker in brokers {
+    if is_full(id, broker, unfinished) { continue }
     if broker.is_steady() and not broker.is_quiet() { continue }
     taken = if broker.is_quiet() { min(broker.credit, 1) } else { broker.credit }
     open -= min(taken, open)
@@ -164,7 +174,14 @@ fn Policy.allowance(self, broker: Broker, unfinished: Count) -> Count {
   claim result == max(@share_of(broker.expected(), unfinished) - unfinished, 0)
 
   share = @busy_shares.share(demand(broker, unfinished))
-  if share > u64(unfinished) { Int(share - u64(unfinished)) } else { 0 }
+  if share <= u64(unfinished) { return 0 }
+  broker.within_limit(Int(share - u64(unfinished)), unfinished)
+}
+
+// Whether a broker's unfinished messages leave no room under its limit. They're only looked up if
+// it has one.
+pub fn is_full(id: BrokerId, broker: Broker, unfinished: Map<BrokerId, Count>) -> Bool {
+  broker.limit is some(limit) and (unfinished.get(id) else 0) >= limit
 }
 
 fn demand(broker: Broker, unfinished: Count) -> u64 { u64(broker.expected()) + u64(unfinished) }

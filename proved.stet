@@ -4,6 +4,9 @@ part of credit
 
 pub type Call =
   | connect
+  | connect_with_limit(Int)
+  | set_limit(BrokerId, Int)
+  | remove_limit(BrokerId)
   | disconnect(BrokerId)
   | deliver(BrokerId, Int)
   | finish(BrokerId, Int)
@@ -131,6 +134,9 @@ fn make(edit distributor: Distributor, call: Call) {
 
   match call {
     :connect => _ = distributor.connect()
+    :connect_with_limit(limit) => _ = distributor.connect_with_limit(limit)
+    :set_limit(id, limit) => distributor.set_limit(id, limit)
+    :remove_limit(id) => distributor.remove_limit(id)
     :disconnect(id) => distributor.disconnect(id)
     :deliver(id, count) => distributor.deliver(id, count)
     :finish(id, count) => distributor.finish(id, count)

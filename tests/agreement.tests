@@ -4,7 +4,7 @@ import random
 import ../credit { Distributor, Rotation }
 import ./model { Model }
 
-data Pair { distributor: Distributor, model: Model, rng: random.Rng }
+data Pair { distributor: Distributor, model: Model, rng: random.Rng, has_limits: Bool }
 
 // Draws a number of up to `bits` bits. Each size is as likely as any other.
 fn Pair.draw(edit self, bits: Int) -> Int {
@@ -21,7 +21,32 @@ fn Pair.draw_part(edit self, whole: Int) -> Int {
   }
 }
 
-fn Pair.connect(edit self) { expect @distributor.connect() == @model.connect() }
+// Draws no limit, a pause, one that's near a broker's share, or one of any size.
+fn Pair.draw_limit(edit self) -> Int? {
+  match @rng.below(8) {
+    0..=1 => none
+    2 => 0
+    3..=6 => 1 + @rng.below(max(@model.capacity / (1 + @model.line.size / 2), 2))
+    else => @draw(63)
+  }
+}
+
+fn Pair.connect(edit self) {
+  limit = if @has_limits { @draw_limit() } else { none }
+  id = if limit is some(most) {
+    @distributor.connect_with_limit(most)
+  } else {
+    @distributor.connect()
+  }
+
+  expect id == @model.connect(limit)
+}
+
+fn Pair.change_limit(edit self, at: Int) {
+  (id, limit) = (@model.line[at].id, @draw_limit())
+  if limit is some(most) { @distributor.set_limit(id, most) } else { @distributor.remove_limit(id) }
+  @model.line[at].limit = limit
+}
 
 fn Pair.report(edit self, at: Int, hint_bits: Int) {
   member = @model.line[at]
@@ -66,6 +91,7 @@ fn Pair.run(edit self, rotations: Int, reports: Int, hint_bits: Int) {
     for _ in 0..2 {
       batch = @rng.below(reports * @model.line.size + 1)
       for _ in 0..batch { @report(@rng.below(@model.line.size), hint_bits) }
+      if @has_limits and @rng.below(3) == 0 { @change_limit(@rng.below(@model.line.size)) }
       if @rng.below(3) > 0 { @finish_some() }
       if @rng.below(3) > 0 { expect @distributor.refill() == @model.refill() }
     }
@@ -79,11 +105,12 @@ fn Pair.run(edit self, rotations: Int, reports: Int, hint_bits: Int) {
   }
 }
 
-fn pair_of(capacity: Int, brokers: Int, seed: u64) -> Pair {
+fn pair_of(capacity: Int, brokers: Int, seed: u64, has_limits: Bool) -> Pair {
   var pair = Pair {
     distributor: Distributor.new(capacity),
     model: Model { capacity },
     rng: random.new(seed),
+    has_limits,
   }
 
   for _ in 0..brokers { pair.connect() }
@@ -94,25 +121,27 @@ type Few = Int where 1 <= it <= 8
 type Scarce = Int where 1 <= it <= 40
 
 test "the model agrees when credit is scarce" (capacity: Scarce, brokers: Few, seed: u64) {
-  var pair = pair_of(capacity, brokers, seed)
+  var pair = pair_of(capacity, brokers, seed, has_limits: each(false, true))
   pair.run(rotations: 40, reports: 1 + pair.rng.below(6), hint_bits: 6)
 }
 
 test "the model agrees for capacities and hints of every size" (brokers: Few, seed: u64) {
   var rng = random.new(seed)
+  has_limits = each(false, true)
   for bits in 3..=63 by 6 {
-    var pair = pair_of(max(rng.below(Int.max_value()) >> (63 - bits), 1), brokers, seed)
+    capacity = max(rng.below(Int.max_value()) >> (63 - bits), 1)
+    var pair = pair_of(capacity, brokers, seed, has_limits)
     pair.run(rotations: 12, reports: 4, hint_bits: min(bits + rng.below(20), 63))
   }
 }
 
 test "the model agrees for a hundred and fifty brokers" {
-  var pair = pair_of(each(40, 300, 5000, 1 << 40), 150, seed: 1)
+  var pair = pair_of(each(40, 300, 5000, 1 << 40), 150, seed: 1, has_limits: each(false, true))
   pair.run(rotations: 20, reports: 3, hint_bits: each(5, 45))
 }
 
 test "the model agrees over a long life, in which brokers come and go" {
-  var pair = pair_of(each(3, 20, 1000), 4, seed: 2)
+  var pair = pair_of(each(3, 20, 1000), 4, seed: 2, has_limits: each(false, true))
   pair.run(rotations: 1200, reports: 2, hint_bits: 10)
   expect pair.model.unfinished.size > 60
 }

@@ -6,6 +6,7 @@ import ../credit { Grant, Holding, OpenRecall, Recall, Rotation, Usage }
 pub data Member {
   id: Int,
   credit: Int = 0,
+  limit: Int? = none,
   recall: Int? = none,
   hint: Int? = none,
   recent: Int = 0,
@@ -50,6 +51,7 @@ pub fn Model.holdings(self) -> List<Holding> {
     if @line.first_where(each => each.id == at + 1) is some(member) {
       holding.is_connected = true
       holding.credit = member.credit
+      if member.limit is some(limit) { holding.limit = limit }
       if member.recall is some(id) { holding.recall = OpenRecall { id, age: @rotations - id } }
     }
 
@@ -59,9 +61,9 @@ pub fn Model.holdings(self) -> List<Holding> {
   holdings
 }
 
-pub fn Model.connect(edit self) -> Int {
+pub fn Model.connect(edit self, limit: Int?) -> Int {
   @unfinished.push(0)
-  @line.push(Member { id: @unfinished.size })
+  @line.push(Member { id: @unfinished.size, limit })
   @unfinished.size
 }
 
@@ -98,13 +100,13 @@ pub fn Model.refill(edit self) -> List<Grant> {
   var grants = List<Grant>()
   if @usage().free == 0 { return grants }
 
-  front = @line.first_where(member => member.credit == 0)?.id
+  front = @contenders().first_where(member => member.credit == 0)?.id
   if front is some(id) and @front_has_waited >= 4 { grants.push(@grant(id, 1)) }
 
   var places = @quiet_places()
   if places < @quiet_count() { places = Int(max(places - @places_taken(), 0)) }
 
-  line = copy @line
+  line = @contenders()
   for member in line {
     if member.recall is not none { continue }
     var wanted = 0
@@ -139,7 +141,8 @@ pub fn Model.rotate(edit self) -> Rotation {
   }
 
   grants = @refill()
-  is_any_shut_out = @line.any(member => member.credit == 0 and @unfinished[member.id - 1] == 0)
+  is_any_shut_out =
+    @contenders().any(member => member.credit == 0 and @unfinished[member.id - 1] == 0)
   quiet_keep = if @quiet_places() == @quiet_count() and not is_any_shut_out { 1 } else { 0 }
   var recalls = List<Recall>()
   for member in @line {
@@ -165,27 +168,39 @@ fn Model.grant(edit self, id: Int, amount: Int) -> Grant {
   Grant { broker: id, amount }
 }
 
-fn Model.quiet_count(self) -> Int { @line.count(member => member.expected() == 0) }
+// The most credit that its limit allows it.
+fn Model.headroom(self, member: Member) -> Int {
+  limit = member.limit else return Int.max_value()
+  max(limit - @unfinished[member.id - 1], 0)
+}
 
-// The capacity, less the messages of brokers that are quiet or gone.
+// The line without the brokers that are full.
+fn Model.contenders(self) -> List<Member> { @line.filter(member => @headroom(member) > 0) }
+
+fn Model.busy(self) -> List<Member> { @contenders().filter(member => member.expected() > 0) }
+
+fn Model.quiet_count(self) -> Int { @contenders().count(member => member.expected() == 0) }
+
+// The capacity, less the messages of brokers that are quiet, full or gone.
 fn Model.usable(self) -> Int {
   var usable = @capacity
+  busy = @busy()
   for at, count in @unfinished {
-    if not @line.any(member => member.id == at + 1 and member.expected() > 0) { usable -= count }
+    if not busy.any(member => member.id == at + 1) { usable -= count }
   }
 
   usable
 }
 
-// Quiet brokers have a quarter of that, or all that the busy ones don't need.
+// Quiet brokers have a quarter of that, or all that the busy ones don't need or may not have.
 fn Model.quiet_places(self) -> Int {
   room = @capacity - @unfinished.sum()
-  spare = room - @line.sum(member => i128(member.expected()))
+  spare = room - @line.sum(member => i128(min(member.expected(), @headroom(member))))
   Int(min(min(max(spare, @usable() / 4), room), @quiet_count()))
 }
 
 fn Model.places_taken(self) -> Int {
-  @line.sum(member => {
+  @contenders().sum(member => {
     if member.expected() == 0 { return min(member.credit, 1) }
     if member.rotations_active < 2 { member.credit } else { 0 }
   })
@@ -195,17 +210,39 @@ fn Model.demand(self, member: Member) -> i128 {
   i128(member.expected()) + @unfinished[member.id - 1]
 }
 
-// Half of the pool goes evenly, and the rest in proportion to what's still wanted, rounded up.
+// Half of the pool goes evenly, and the rest in proportion to what's still wanted, rounded up. A
+// broker whose share comes out over its limit has just that, and the rest is divided again.
 fn Model.allowance(self, member: Member) -> Int {
-  demands = @line.filter(each => each.expected() > 0).map(each => @demand(each))
-  pool = i128(@usable() - @quiet_places())
-  if demands.sum() <= pool { return member.expected() }
+  if @headroom(member) == 0 { return 0 }
+  var sharing = @busy(), pool = i128(@usable() - @quiet_places())
+  even = pool / 2 / sharing.size
+  loop {
+    demands = sharing.map(each => @demand(each))
+    shares = divide(pool, even, demands)
+    var uncut = List<Member>(), own: i128 = 0
+    for at, each in sharing {
+      if each.limit is some(limit) and shares[at] > limit {
+        if each.id == member.id { return @headroom(member) }
+        pool -= limit
+      } else {
+        if each.id == member.id { own = shares[at] }
+        uncut.push(each)
+      }
+    }
 
-  even = pool / 2 / demands.size
+    if uncut.size == sharing.size { return Int(max(own - @unfinished[member.id - 1], 0)) }
+    sharing = uncut
+  }
+}
+
+fn divide(pool: i128, even: i128, demands: [i128]) -> List<i128> {
+  if demands.sum() <= pool { return copy demands }
+
   given = demands.sum(demand => min(demand, even))
   (rest, unmet) = (pool - given, demands.sum() - given)
-  first_part = min(@demand(member), even)
-  weighted = rest * (@demand(member) - first_part)
-  share = first_part + weighted / unmet + if weighted % unmet == 0 { 0 } else { 1 }
-  Int(max(share - @unfinished[member.id - 1], 0))
+  demands.map(demand => {
+    first_part = min(demand, even)
+    weighted = rest * (demand - first_part)
+    first_part + weighted / unmet + if weighted % unmet == 0 { 0 } else { 1 }
+  })
 }

@@ -1,0 +1,100 @@
+// What a client sees when it limits or pauses a broker.
+
+import ../credit { Distributor, Grant, Holding, Rotation }
+
+const a = 1
+const b = 2
+const nothing = Rotation { grants: [], recalls: [] }
+
+// Its brokers have the ids 1, 2 and so on and these limits, and all give the same hint.
+fn limited(capacity: Int, limits: [Int?], hint: Int? = none) -> Distributor {
+  var distributor = Distributor.new(capacity)
+  for limit in limits {
+    id = if limit is some(most) {
+      distributor.connect_with_limit(most)
+    } else {
+      distributor.connect()
+    }
+
+    if hint is some(backlog) { distributor.hint(id, backlog) }
+  }
+
+  distributor
+}
+
+fn amounts(grants: [Grant]) -> List<(Int, Int)> {
+  grants.map(grant => (grant.broker, grant.amount))
+}
+
+test "a limited broker whose messages never finish doesn't hold up the other" {
+  var distributor = limited(100, [20, none], hint: 1_000_000)
+  expect amounts(distributor.rotate().grants) == [(a, 20), (b, 80)]
+  distributor.deliver(a, 20)
+  for _ in 0..50 {
+    distributor.deliver(b, 80)
+    distributor.finish(b, 80)
+    expect distributor.rotate()
+      == Rotation { grants: [Grant { broker: b, amount: 80 }], recalls: [] }
+  }
+
+  distributor.finish(a, 5)
+  expect amounts(distributor.refill()) == [(a, 5)]
+}
+
+fn first_grants(limits: [Int?]) -> List<(Int, Int)> {
+  var distributor = limited(100, limits, hint: 1000)
+  amounts(distributor.refill())
+}
+
+expect first_grants([60, none]) == [(a, 50), (b, 50)]
+expect first_grants([Int.max_value(), none]) == [(a, 50), (b, 50)]
+expect first_grants([40, none]) == [(a, 40), (b, 60)]
+expect first_grants([30, 30]) == [(a, 30), (b, 30)]
+
+test "nothing is recalled for a paused broker, which keeps its place in line" {
+  var distributor = limited(1, [0, none])
+  expect amounts(distributor.rotate().grants) == [(b, 1)]
+  for _ in 0..20 { expect distributor.rotate() == nothing }
+
+  distributor.set_limit(a, 1)
+  [recall] = distributor.rotate().recalls else panic("there should be one recall")
+  expect (recall.broker, recall.amount) == (b, 1)
+  distributor.confirm(b, recall.id, 1)
+  expect amounts(distributor.refill()) == [(a, 1)]
+}
+
+test "a full broker's messages come off the capacity first" {
+  var distributor = limited(100, [none], hint: 80)
+  expect amounts(distributor.refill()) == [(a, 80)]
+  distributor.deliver(a, 80)
+  distributor.hint(a, 1000)
+  distributor.set_limit(a, 80)
+  distributor.hint(distributor.connect(), 1000)
+  for _ in 0..30 { _ = distributor.connect() }
+  expect amounts(distributor.refill()) == [(b, 15), (3, 1), (4, 1), (5, 1), (6, 1), (7, 1)]
+}
+
+test "a limit ends with its connection" {
+  var distributor = limited(10, [4, none], hint: 500)
+  expect amounts(distributor.refill()) == [(a, 4), (b, 6)]
+  distributor.deliver(a, 3)
+  expect distributor.holdings()[0].limit == 4
+  distributor.disconnect(a)
+
+  other = Holding { broker: b, is_connected: true, credit: 6 }
+  expect distributor.holdings()
+    == [Holding { broker: a, is_connected: false, unfinished: 3 }, other]
+  distributor.finish(a, 3)
+  expect distributor.holdings() == [other]
+}
+
+test "a negative limit is refused, and then a broker that isn't connected" {
+  var distributor = limited(10, [4, none])
+  distributor.disconnect(b)
+  for id in [a, b] { expect distributor.set_limit(id, -1) fails :negative_count }
+  expect distributor.set_limit(b, 5) fails :not_connected
+  expect distributor.remove_limit(b) fails :not_connected
+  expect distributor.connect_with_limit(-1) fails :negative_count
+  expect distributor.holdings() == [Holding { broker: a, is_connected: true, limit: 4 }]
+  expect distributor.connect() == 3
+}
