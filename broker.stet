@@ -18,8 +18,8 @@ pub data Broker {
   ticket: Size,
   // Credit that was granted, and has neither come back as a message nor been given up.
   credit: Count = 0,
-  // The part of its credit that it has held since the last rotation. Only this can be recalled, so
-  // that a turn can't end just after it began.
+  // The part of its credit that it has held since the last rotation. Unless its limit is lowered,
+  // only this can be recalled, so that a turn can't end just after it began.
   unused: Count = 0,
   // The most that its credit and unfinished messages may add up to.
   limit: Count? = none,

@@ -301,8 +301,8 @@ export fn Distributor.refill(edit self) -> List<Grant> {
   grants
 }
 
-// Starts a new rotation, which hands out free credit and recalls unused credit that others need.
-// Call it on a timer, with a period of a few round trips to a broker.
+// Starts a new rotation, which hands out free credit and recalls unused credit that others need,
+// and any that's over a limit. Call it on a timer, with a period of a few round trips to a broker.
 export fn Distributor.rotate(edit self) -> Rotation {
   // A recall frees nothing.
   claim every id: BrokerId {

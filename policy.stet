@@ -144,7 +144,9 @@ pub fn Policy.surplus(self, broker: Broker, unfinished: Count, is_any_shut_out: 
     0
   }
 
-  if broker.credit > kept { min(broker.credit - kept, broker.unused) } else { 0 }
+  // Credit that's over the limit is recalled however new it is.
+  over_limit = broker.credit - broker.within_limit(broker.credit, unfinished)
+  max(min(broker.credit - kept, broker.unused), over_limit)
 }
 
 // Returns how many more quiet brokers may start a turn.

@@ -1,6 +1,6 @@
 // What a client sees when it limits or pauses a broker.
 
-import ../credit { Distributor, Grant, Holding, Rotation }
+import ../credit { Distributor, Grant, Holding, OpenRecall, Recall, Rotation, Usage }
 
 const a = 1
 const b = 2
@@ -50,6 +50,57 @@ expect first_grants([60, none]) == [(a, 50), (b, 50)]
 expect first_grants([Int.max_value(), none]) == [(a, 50), (b, 50)]
 expect first_grants([40, none]) == [(a, 40), (b, 60)]
 expect first_grants([30, 30]) == [(a, 30), (b, 30)]
+
+test "a pause frees nothing until its recall is answered, and costs the broker nothing after" {
+  var distributor = limited(10, [none], hint: 500)
+  expect amounts(distributor.refill()) == [(a, 10)]
+  distributor.set_limit(a, 0)
+  expect distributor.usage().outstanding == 10
+  expect distributor.rotate().recalls == [Recall { broker: a, id: 1, amount: 10 }]
+
+  distributor.deliver(a, 3)
+  distributor.confirm(a, 1, 7)
+  expect distributor.usage() == Usage { free: 7, outstanding: 0, unfinished: 3 }
+  distributor.finish(a, 3)
+  for _ in 0..20 { expect distributor.rotate() == nothing }
+
+  distributor.remove_limit(a)
+  expect amounts(distributor.refill()) == [(a, 10)]
+}
+
+test "a limit that's lowered again waits for the answer to the first recall" {
+  var distributor = limited(10, [none], hint: 500)
+  expect amounts(distributor.refill()) == [(a, 10)]
+  distributor.deliver(a, 4)
+  distributor.set_limit(a, 7)
+  expect distributor.rotate().recalls == [Recall { broker: a, id: 1, amount: 3 }]
+
+  distributor.set_limit(a, 0)
+  expect distributor.rotate() == nothing
+  recall = OpenRecall { id: 1, age: 1 }
+  expect distributor.holdings()
+    == [Holding { broker: a, is_connected: true, credit: 6, unfinished: 4, limit: 0, recall }]
+
+  distributor.confirm(a, 1, 3)
+  expect distributor.rotate().recalls == [Recall { broker: a, id: 3, amount: 3 }]
+  distributor.confirm(a, 3, 3)
+  distributor.set_limit(a, 5)
+  expect amounts(distributor.refill()) == [(a, 1)]
+}
+
+test "more than the excess is recalled from a broker that sat on its credit" {
+  var distributor = limited(10, [none], hint: 500)
+  _ = distributor.rotate()
+  distributor.set_limit(a, 8)
+  expect distributor.rotate().recalls == [Recall { broker: a, id: 2, amount: 9 }]
+}
+
+test "a quiet broker that's paused is asked for its one credit, though nobody needs it" {
+  var distributor = limited(10, [none, none])
+  _ = distributor.refill()
+  distributor.set_limit(a, 0)
+  expect distributor.rotate().recalls == [Recall { broker: a, id: 1, amount: 1 }]
+}
 
 test "nothing is recalled for a paused broker, which keeps its place in line" {
   var distributor = limited(1, [0, none])

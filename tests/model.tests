@@ -147,7 +147,7 @@ pub fn Model.rotate(edit self) -> Rotation {
   var recalls = List<Recall>()
   for member in @line {
     kept = if member.expected() > 0 { @allowance(member) } else { quiet_keep }
-    amount = min(member.credit - kept, member.unused())
+    amount = max(min(member.credit - kept, member.unused()), member.credit - @headroom(member))
     if amount > 0 and member.recall is none {
       recalls.push(Recall { broker: member.id, id: @rotations, amount })
     }
