@@ -112,9 +112,12 @@ pub fn Broker.note_hint(edit self, backlog: Count) {
 
 // Lowers the estimate if it left credit unused for the whole of the rotation that's ending. A
 // broker that ran out of credit has shown nothing about how many messages it has.
-pub fn Broker.end_rotation(edit self) {
-  claim @follows_rotation(old self)
+pub fn Broker.end_rotation(edit self, is_full: Bool) {
+  proved require @unused <= @credit
+  claim @follows_rotation(old self, is_full)
 
+  // One that's full with no credit had no way to send, so it hasn't been quiet by choice.
+  is_held_back = is_full and @credit == 0
   if @unused > 0 {
     @pace = if @has_delivered { @pace / 2 } else { 0 }
     @is_doubted = true
@@ -122,7 +125,7 @@ pub fn Broker.end_rotation(edit self) {
 
   if @has_delivered {
     @active_rotations += 1
-  } else if @is_quiet() {
+  } else if @is_quiet() and not is_held_back {
     @active_rotations = 0
     @pace = 0
   }
@@ -167,10 +170,12 @@ pub spec fn Broker.follows_hint(self, before: Broker, backlog: Int) -> Bool {
     and @active_rotations == before.active_rotations
 }
 
-pub spec fn Broker.follows_rotation(self, before: Broker) -> Bool {
+pub spec fn Broker.follows_rotation(self, before: Broker, was_full: Bool) -> Bool {
   had_too_much = before.unused > 0
   (pace, active_rotations) = if before.has_delivered {
     (if had_too_much { before.pace / 2 } else { before.pace }, before.active_rotations + 1)
+  } else if was_full and before.credit == 0 {
+    (before.pace, before.active_rotations)
   } else if had_too_much or before.expected() == 0 {
     (0, 0)
   } else {

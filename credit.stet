@@ -434,7 +434,7 @@ fn Distributor.end_rotation(edit self) {
     if (old self).sat_on_credit(id) { @has_idle_credit(id) }
   }
 
-  for _, edit broker in @brokers { broker.end_rotation() }
+  for id, edit broker in @brokers { broker.end_rotation(is_full(id, broker, @unfinished)) }
   @rotation += 1
 }
 
@@ -604,12 +604,18 @@ spec fn Distributor.keeps_estimates(self, before: Distributor) -> Bool {
 spec fn Distributor.ages_estimates(self, before: Distributor) -> Bool {
   every id: BrokerId {
     if before.brokers.get(id) is some(was) {
-      @brokers.get(id) is some(now) and now.follows_rotation(was)
+      @brokers.get(id) is some(now) and now.follows_rotation(was, before.is_full(id))
     }
   }
 }
 
 spec fn Distributor.ticket_of(self, id: BrokerId) -> Int { @brokers.get(id)?.ticket else 0 }
+
+spec fn Distributor.limit_of(self, id: BrokerId) -> Count? { (try @brokers.get(id)).limit }
+
+spec fn Distributor.is_full(self, id: BrokerId) -> Bool {
+  @limit_of(id) is some(limit) and @unfinished_of(id) >= limit
+}
 
 spec fn Distributor.is_waiting(self, id: BrokerId) -> Bool {
   @brokers.has(id) and @credit_of(id) == 0

@@ -149,3 +149,18 @@ test "a negative limit is refused, and then a broker that isn't connected" {
   expect distributor.holdings() == [Holding { broker: a, is_connected: true, limit: 4 }]
   expect distributor.connect() == 3
 }
+
+test "a broker's recent deliveries aren't forgotten while it's paused" {
+  var distributor = limited(100, [none], hint: 8)
+  _ = distributor.refill()
+  distributor.deliver(a, 8)
+  distributor.finish(a, 8)
+  distributor.set_limit(a, 0)
+  for _ in 0..each(0, 1, 20) { expect distributor.rotate() == nothing }
+
+  // Its hint has run out, so it's quiet until it shows that it has more.
+  distributor.remove_limit(a)
+  expect amounts(distributor.refill()) == [(a, 1)]
+  distributor.deliver(a, 1)
+  expect amounts(distributor.refill()) == [(a, 9)]
+}

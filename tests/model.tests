@@ -128,10 +128,13 @@ pub fn Model.refill(edit self) -> List<Grant> {
 // Its recalls are in the order of their brokers' ids.
 pub fn Model.rotate(edit self) -> Rotation {
   @rotations += 1
+  held_back = @line.filter(each => @headroom(each) == 0 and each.credit == 0).map(each => each.id)
   for edit member in @line {
     if member.sent > 0 {
       member.rotations_active += 1
       if member.unused() > 0 { member.recent /= 2 }
+    } else if held_back.has(member.id) {
+      continue
     } else if member.unused() > 0 or member.expected() == 0 {
       member.rotations_active = 0
       member.recent = 0
