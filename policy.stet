@@ -17,6 +17,8 @@ pub type Policy {
   // How many quiet brokers may have a credit at once.
   quiet_places: Count,
   has_place_for_all: Bool,
+  // Whether some of those places were cut from busy brokers' shares by their limits.
+  has_extra_places: Bool,
 }
 
 // `room` is the capacity that unfinished messages leave. The shares divide that and the busy
@@ -48,7 +50,8 @@ pub fn Policy.new(
 
   proof counts_each_message_once(brokers.entry_list(), unfinished.entry_list())
 
-  var demands = List<Demand>(), spare = room, usable = room, quiet: Count = 0
+  var demands = List<Demand>(), usable = room, quiet: Count = 0
+  var spare = room, spare_without_limits = room
   for id, broker in brokers {
     spec seen = expected - total_expected(_rest.entry_list())
 
@@ -67,14 +70,17 @@ pub fn Policy.new(
     held = unfinished.get(id) else 0
     demands.push(Demand { size: demand(broker, held), limit: broker.limit })
     spare -= min(broker.within_limit(broker.expected(), held), spare)
+    spare_without_limits -= min(broker.expected(), spare_without_limits)
     usable += held
   }
 
-  quiet_places = min(quiet, max(spare, min(usable / quiet_part, room)))
+  reserved = min(usable / quiet_part, room)
+  quiet_places = min(quiet, max(spare, reserved))
   Policy {
     busy_shares: Division.within_limits(usable - quiet_places, demands),
     quiet_places,
     has_place_for_all: quiet_places == quiet,
+    has_extra_places: quiet_places > max(spare_without_limits, reserved),
   }
 }
 
@@ -158,11 +164,12 @@ fn Policy.open_places(
   if @has_place_for_all { return @quiet_places }
 
   // A burst's credit counts against the places. Otherwise each turn that found a message would open
-  // its place at once, until brokers with nothing more to send were holding all of the credit.
+  // its place at once, until brokers with nothing more to send were holding all of the credit. But
+  // if there are extra places, no busy broker may have more, so that would only leave credit idle.
   var open = @quiet_places
   for id, broker in brokers {
     if is_full(id, broker, unfinished) { continue }
-    if broker.is_steady() and not broker.is_quiet() { continue }
+    if not broker.is_quiet() and (broker.is_steady() or @has_extra_places) { continue }
     taken = if broker.is_quiet() { min(broker.credit, 1) } else { broker.credit }
     open -= min(taken, open)
   }

@@ -164,3 +164,21 @@ test "a broker's recent deliveries aren't forgotten while it's paused" {
   distributor.deliver(a, 1)
   expect amounts(distributor.refill()) == [(a, 9)]
 }
+
+test "quiet brokers get all that a limit leaves, even beside a new burst" {
+  limit = each(20, 60, 74)
+  var distributor = limited(100, [limit], hint: 1000)
+  if each(true, false) { expect amounts(distributor.refill()) == [(a, limit)] }
+  for _ in 0..200 { _ = distributor.connect() }
+  _ = distributor.refill()
+  expect distributor.credit_of(a) == limit and distributor.usage().free == 0
+}
+
+test "a paused broker takes no quiet place, even while it has credit" {
+  var distributor = limited(8, [none])
+  _ = distributor.refill()
+  distributor.set_limit(a, 0)
+  for _ in 2..=6 { _ = distributor.connect() }
+  distributor.hint(6, 1000)
+  expect amounts(distributor.refill()) == [(2, 1), (3, 1), (6, 5)]
+}

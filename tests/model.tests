@@ -203,9 +203,13 @@ fn Model.quiet_places(self) -> Int {
 }
 
 fn Model.places_taken(self) -> Int {
+  var unlimited = copy self
+  unlimited.line = @contenders().map(member => Member { ..member, limit: none })
+  has_extra_places = @quiet_places() > unlimited.quiet_places()
+
   @contenders().sum(member => {
     if member.expected() == 0 { return min(member.credit, 1) }
-    if member.rotations_active < 2 { member.credit } else { 0 }
+    if member.rotations_active < 2 and not has_extra_places { member.credit } else { 0 }
   })
 }
 
