@@ -9,6 +9,7 @@ pub data Remote {
   credit: Int = 0,
   // How many more messages it can send for now, if it's slow.
   quota: Int? = none,
+  limit: Int? = none,
   turns: Int = 0,
   delivered: Int = 0,
 }
@@ -52,6 +53,12 @@ pub fn Cloud.throttle(edit self, at: Int, count: Int) {
   send_messages(edit remote, edit @wire)
 }
 
+pub fn Cloud.limit(edit self, at: Int, limit: Int?) {
+  id = @remotes[at].id
+  if limit is some(most) { @distributor.set_limit(id, most) } else { @distributor.remove_limit(id) }
+  @remotes[at].limit = limit
+}
+
 pub fn Cloud.finish(edit self, at: Int) { @distributor.finish(@memory.remove(at), 1) }
 
 pub fn Cloud.refill(edit self) { @send_grants(@distributor.refill()) }
@@ -92,12 +99,7 @@ pub fn Cloud.receive(edit self, at: Int) {
 
 // Adds up all that could yet become a message in memory, and compares it with the books.
 pub fn Cloud.audit(self) {
-  on_wire = @wire.sum(((_, packet)) => match packet {
-    :grant(amount) | :confirmation(_, amount) => amount
-    :message => 1
-    :recall(_) | :hint(_) => 0
-  })
-
+  on_wire = @wire.sum(((_, packet)) => packet.credit())
   outstanding = on_wire + @remotes.sum(remote => remote.credit)
   expect outstanding + @memory.size <= @capacity
   expect @distributor.usage().outstanding == outstanding
@@ -109,7 +111,25 @@ pub fn Cloud.audit(self) {
 }
 
 fn Cloud.send_grants(edit self, grants: [Grant]) {
-  for grant in grants { @wire.push((grant.broker, :grant(grant.amount))) }
+  for grant in grants {
+    @wire.push((grant.broker, :grant(grant.amount)))
+    remote = @remotes.first_where(each => each.id == grant.broker) else panic("a grant for nobody")
+    if remote.limit is some(limit) { expect @held_by(remote) <= limit }
+  }
+}
+
+// Adds up a broker's credit and unfinished messages, without asking the library.
+fn Cloud.held_by(self, remote: Remote) -> Int {
+  on_wire = @wire.sum(((id, packet)) => if id == remote.id { packet.credit() } else { 0 })
+  remote.credit + on_wire + @memory.count(id => id == remote.id)
+}
+
+fn Packet.credit(self) -> Int {
+  match self {
+    :grant(amount) | :confirmation(_, amount) => amount
+    :message => 1
+    :recall(_) | :hint(_) => 0
+  }
 }
 
 fn send_messages(edit remote: Remote, edit wire: List<(Int, Packet)>) {

@@ -1,4 +1,4 @@
-// The rules hold when packets overtake each other and brokers come and go.
+// The rules hold when packets overtake each other, brokers come and go, and limits change.
 
 import random
 import ./cloud { Cloud }
@@ -18,12 +18,20 @@ fn take_random_step(edit cloud: Cloud, edit rng: random.Rng) {
   }
 }
 
+fn change_a_limit(edit cloud: Cloud, edit rng: random.Rng) {
+  if cloud.remotes.is_empty() { return }
+  limit: Int? = if rng.below(4) == 0 { none } else { rng.below(1 + rng.below(cloud.capacity + 1)) }
+  cloud.limit(rng.below(cloud.remotes.size), limit)
+}
+
 test "the books are always right, and every message gets through in the end" (
   capacity: Capacity,
   seed: u64,
 ) {
   var cloud = Cloud.new(capacity), rng = random.new(seed)
+  has_limits = each(false, true)
   for _ in 0..300 {
+    if has_limits and rng.below(8) == 0 { change_a_limit(edit cloud, edit rng) }
     take_random_step(edit cloud, edit rng)
     cloud.audit()
   }
@@ -38,5 +46,5 @@ test "the books are always right, and every message gets through in the end" (
   }
 
   cloud.audit()
-  expect cloud.remotes.all(remote => remote.backlog == 0)
+  expect cloud.remotes.all(remote => remote.backlog == 0 or remote.limit == 0)
 }

@@ -1,5 +1,6 @@
 // What a client sees when it limits or pauses a broker.
 
+import random
 import ../credit { Distributor, Grant, Holding, OpenRecall, Recall, Rotation, Usage }
 
 const a = 1
@@ -181,4 +182,54 @@ test "a paused broker takes no quiet place, even while it has credit" {
   for _ in 2..=6 { _ = distributor.connect() }
   distributor.hint(6, 1000)
   expect amounts(distributor.refill()) == [(2, 1), (3, 1), (6, 5)]
+}
+
+type Few = Int where 1 <= it <= 12
+
+test "a limit that no first share reaches changes nothing" (room: u8, drawn: List<(u8, u8)>) {
+  var plain = limited(Int(room) + 1, []), capped = limited(Int(room) + 1, [])
+  for (hint, _) in drawn { plain.hint(plain.connect(), hint) }
+  grants = plain.refill()
+
+  // Rounding can leave a broker short of its share, by one for each of the others.
+  for at, (hint, slack) in drawn {
+    limit = plain.credit_of(at + 1) + drawn.size + slack % 3
+    capped.hint(capped.connect_with_limit(limit), hint)
+  }
+
+  expect capped.refill() == grants
+}
+
+test "no credit is left free that some broker wants and may have" (
+  room: u8,
+  drawn: List<(u8, u8?)>,
+) {
+  limits = drawn.map(((_, limit)) => limit.map(most => Int(most) / 8))
+  var distributor = limited(Int(room) + 1, limits), wanted = 0
+  for at, (hint, _) in drawn {
+    distributor.hint(at + 1, hint)
+    wanted += min(max(Int(hint), 1), limits[at] else Int.max_value())
+  }
+
+  expect distributor.refill().sum(grant => grant.amount) == min(wanted, Int(room) + 1)
+}
+
+test "pausing and resuming the others can't keep a broker from its turn" (others: Few, seed: u64) {
+  var distributor = limited(1, List<Int?>.filled(others, none), hint: 1_000_000)
+  var rng = random.new(seed)
+  last = distributor.connect()
+  for _ in 0..4 * (others + 1) {
+    _ = distributor.rotate()
+    for holding in distributor.holdings()[..others] {
+      distributor.set_limit(holding.broker, rng.below(2))
+      if holding.recall is some(recall) { distributor.confirm(holding.broker, recall.id, 0) }
+      distributor.deliver(holding.broker, holding.credit)
+      distributor.finish(holding.broker, holding.credit)
+    }
+
+    _ = distributor.refill()
+    if distributor.credit_of(last) > 0 { break }
+  }
+
+  expect distributor.credit_of(last) == 1
 }

@@ -147,3 +147,21 @@ test "a broker whose round trip outlasts a rotation isn't taken for a slow one" 
 
   expect percent_used(cloud, 200 / ticks_per_rotation) >= 30
 }
+
+test "a limited broker whose messages never finish leaves the rest of the capacity in use" {
+  var cloud = cloud_of(100, each(2, 50), [endless, endless], each(true, false))
+  cloud.limit(0, 20)
+  for _ in 0..100 {
+    cloud.rotate()
+    for _ in 0..ticks_per_rotation {
+      arriving = cloud.wire.size
+      for _ in 0..arriving { cloud.receive(0) }
+      while cloud.memory.find_last_where(id => id != 1) is some(at) { cloud.finish(at) }
+      cloud.refill()
+    }
+  }
+
+  // Quiet brokers have a quarter of the 80 that's left.
+  expect cloud.remotes[0].delivered == 20
+  expect percent_used(cloud, 100) >= if cloud.remotes.size == 2 { 78 } else { 58 }
+}
