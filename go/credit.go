@@ -52,6 +52,7 @@ type Holding struct {
 	IsConnected bool
 	Credit      int
 	Unfinished  int
+	Limit       *int        // nil if it has none
 	Recall      *OpenRecall // nil if it has none to answer
 }
 
@@ -104,6 +105,39 @@ func (d *Distributor) Connect() (BrokerID, error) {
 		return C.credit_try_Distributor_connect(&s.heap, &s.handle, &id)
 	})
 	return BrokerID(id), err
+}
+
+// ConnectWithLimit is Connect for a broker that has a limit from the start, so that no grant can
+// come before it. See SetLimit.
+func (d *Distributor) ConnectWithLimit(limit int) (BrokerID, error) {
+	var result C.credit_IntOrRefusal
+	err := d.call(func(s *native) status {
+		return C.credit_try_Distributor_connect_with_limit(&s.heap, &s.handle, C.int64_t(limit), &result)
+	})
+	if err == nil && result.kind == C.credit_IntOrRefusal_failed {
+		err = refusal(unsafe.Pointer(&result.anon0))
+	}
+	if err != nil {
+		return 0, err
+	}
+	return BrokerID(*(*C.int64_t)(unsafe.Pointer(&result.anon0))), nil
+}
+
+// SetLimit sets the most that a broker's credit and unfinished messages may add up to, for as long
+// as it's connected. A limit of 0 is a pause. This frees nothing: the next Rotate recalls any credit
+// that's over the limit, and until the broker gives that up, its messages are still accepted.
+func (d *Distributor) SetLimit(broker BrokerID, limit int) error {
+	return d.report(func(s *native, result *C.credit_NothingOrRefusal) status {
+		return C.credit_try_Distributor_set_limit(
+			&s.heap, &s.handle, C.int64_t(broker), C.int64_t(limit), result)
+	})
+}
+
+// RemoveLimit removes a broker's limit, if it has one.
+func (d *Distributor) RemoveLimit(broker BrokerID) error {
+	return d.report(func(s *native, result *C.credit_NothingOrRefusal) status {
+		return C.credit_try_Distributor_remove_limit(&s.heap, &s.handle, C.int64_t(broker), result)
+	})
 }
 
 // Disconnect reports that a connection is closed, which frees its credit. Its unfinished messages
@@ -167,7 +201,8 @@ func (d *Distributor) Refill() ([]Grant, error) {
 }
 
 // Rotate starts a new rotation, which hands out free credit and recalls unused credit that others
-// need. Call it on a timer, with a period of a few round trips to a broker.
+// need, and any that's over a limit. Call it on a timer, with a period of a few round trips to a
+// broker.
 func (d *Distributor) Rotate() (Rotation, error) {
 	var rotation Rotation
 	err := d.call(func(s *native) status {
@@ -248,6 +283,10 @@ func copyHoldings(list C.credit_HoldingList) []Holding {
 			IsConnected: bool(holding.is_connected),
 			Credit:      int(holding.credit),
 			Unfinished:  int(holding.unfinished),
+		}
+		if holding.limit.is_some {
+			limit := int(holding.limit.value)
+			holdings[i].Limit = &limit
 		}
 		if recall := holding.recall; recall.is_some {
 			holdings[i].Recall = &OpenRecall{ID: RecallID(recall.value.id), Age: int(recall.value.age)}

@@ -65,6 +65,10 @@ func TestRefusalsLeaveTheDistributorUsable(t *testing.T) {
 	expectError(t, d.Confirm(a, 1, -1), credit.ErrNegativeCount)
 	expectError(t, d.Confirm(-7, 1, 0), credit.ErrNotConnected)
 	expectError(t, d.Confirm(a, 1, 0), credit.ErrNoSuchRecall)
+	expectError(t, d.SetLimit(-7, -1), credit.ErrNegativeCount)
+	expectError(t, d.SetLimit(-7, 0), credit.ErrNotConnected)
+	expectError(t, d.RemoveLimit(-7), credit.ErrNotConnected)
+	expectError(t, errorOf(d.ConnectWithLimit(-1)), credit.ErrNegativeCount)
 	expectEqual(t, must(d.Refill()), []credit.Grant{{a, 1}})
 }
 
@@ -78,6 +82,9 @@ func TestCallsAfterCloseAreRefused(t *testing.T) {
 	expectError(t, d.Hint(a, 1), credit.ErrClosed)
 	expectError(t, d.Confirm(a, 1, 1), credit.ErrClosed)
 	expectError(t, d.Disconnect(a), credit.ErrClosed)
+	expectError(t, d.SetLimit(a, 1), credit.ErrClosed)
+	expectError(t, d.RemoveLimit(a), credit.ErrClosed)
+	expectError(t, errorOf(d.ConnectWithLimit(1)), credit.ErrClosed)
 	expectError(t, errorOf(d.Connect()), credit.ErrClosed)
 	expectError(t, errorOf(d.Refill()), credit.ErrClosed)
 	expectError(t, errorOf(d.Rotate()), credit.ErrClosed)
@@ -117,6 +124,30 @@ func TestHoldingsShowWhoHoldsWhat(t *testing.T) {
 		{Broker: a, Unfinished: 3},
 		{Broker: b, IsConnected: true, Credit: 7, Recall: &credit.OpenRecall{ID: 2, Age: 1}},
 	})
+}
+
+func TestLimitsAreSetListedAndRemoved(t *testing.T) {
+	const unit = 1<<40 + 1
+	d := must(credit.New(10 * unit))
+	defer d.Close()
+	limit, pause := 4*unit, 0
+	a, b := must(d.ConnectWithLimit(limit)), must(d.Connect())
+	expectError(t, d.Hint(a, 500*unit), nil)
+	expectError(t, d.Hint(b, 500*unit), nil)
+	expectEqual(t, must(d.Refill()), []credit.Grant{{a, 4 * unit}, {b, 6 * unit}})
+
+	expectError(t, d.SetLimit(b, pause), nil)
+	expectEqual(t, must(d.Rotate()).Recalls, []credit.Recall{{b, 1, 6 * unit}})
+	expectError(t, d.Confirm(b, 1, 6*unit), nil)
+	expectEqual(t, must(d.Holdings()), []credit.Holding{
+		{Broker: a, IsConnected: true, Credit: 4 * unit, Limit: &limit},
+		{Broker: b, IsConnected: true, Limit: &pause},
+	})
+
+	expectError(t, d.SetLimit(a, 7*unit), nil)
+	expectEqual(t, must(d.Refill()), []credit.Grant{{a, 3 * unit}})
+	expectError(t, d.RemoveLimit(a), nil)
+	expectEqual(t, must(d.Refill()), []credit.Grant{{a, 3 * unit}})
 }
 
 func TestHintsDecideTheShares(t *testing.T) {

@@ -87,6 +87,43 @@ func TestGoroutinesShareOneCapacity(t *testing.T) {
 	expectEqual(t, must(d.Usage()), credit.Usage{Free: capacity})
 }
 
+// Each goroutine connects with a limit and keeps changing it, while the others refill and list.
+func TestNoGrantSlipsPastALimit(t *testing.T) {
+	const capacity, most = 10, 3
+	d := must(credit.New(capacity))
+	defer d.Close()
+
+	var running sync.WaitGroup
+	for range 8 {
+		running.Add(1)
+		go func() {
+			defer running.Done()
+			for round := range 200 {
+				id := must(d.ConnectWithLimit(round % (most + 1)))
+				expectError(t, d.Hint(id, 1000), nil)
+				must(d.Refill())
+				delivered := must(d.CreditOf(id))
+				expectError(t, d.Deliver(id, delivered), nil)
+				expectError(t, d.SetLimit(id, most-round%(most+1)), nil)
+				must(d.Rotate())
+
+				total := 0
+				for _, holding := range must(d.Holdings()) {
+					held := holding.Credit + holding.Unfinished
+					total += held
+					if held > most || total > capacity || holding.IsConnected != (holding.Limit != nil) {
+						t.Errorf("got %+v, with %d in use", holding, total)
+					}
+				}
+				expectError(t, d.Disconnect(id), nil)
+				expectError(t, d.Finish(id, delivered), nil)
+			}
+		}()
+	}
+	running.Wait()
+	expectEqual(t, must(d.Usage()), credit.Usage{Free: capacity})
+}
+
 func TestCloseDuringCalls(t *testing.T) {
 	d := must(credit.New(8))
 	var started, running sync.WaitGroup
