@@ -1,12 +1,25 @@
 package main
 
-import "credit"
+import (
+	"time"
+
+	"credit"
+)
+
+// A broker is simulated, along with the work on its messages.
+type broker struct {
+	backlog int
+	// Whether its next connection ignores recalls.
+	isDeaf bool
+	// The rotations for which work on its messages is stuck, from when the first one arrives.
+	stall int
+	stuck []credit.BrokerID
+}
 
 // A message comes with a hint of how many more are waiting.
 type message struct {
-	from         credit.BrokerID
-	brokerNumber int
-	backlog      int
+	from    credit.BrokerID
+	backlog int
 }
 
 type confirmation struct {
@@ -15,8 +28,11 @@ type confirmation struct {
 	returned int
 }
 
-// dial starts a simulated broker, which takes grants and recalls until its channel is closed.
-func dial(number int, id credit.BrokerID, backlog int, frames chan<- any) chan<- any {
+// dial opens a connection, which takes grants and recalls until its channel is closed. It sends the
+// messages that the client has yet to receive.
+func (b *broker) dial(id credit.BrokerID, received int, frames chan<- any) chan<- any {
+	backlog, isDeaf := b.backlog-received, b.isDeaf
+	b.isDeaf = false
 	commands := make(chan any)
 	go func() {
 		balance := 0
@@ -25,7 +41,7 @@ func dial(number int, id credit.BrokerID, backlog int, frames chan<- any) chan<-
 			for balance > 0 && backlog > 0 {
 				balance--
 				backlog--
-				wire = append(wire, message{from: id, brokerNumber: number, backlog: backlog})
+				wire = append(wire, message{from: id, backlog: backlog})
 			}
 
 			var out chan<- any
@@ -44,6 +60,9 @@ func dial(number int, id credit.BrokerID, backlog int, frames chan<- any) chan<-
 				case credit.Grant:
 					balance += command.Amount
 				case credit.Recall:
+					if isDeaf {
+						continue
+					}
 					returned := min(command.Amount, balance)
 					balance -= returned
 					wire = append(wire, confirmation{from: id, recall: command.ID, returned: returned})
@@ -52,4 +71,26 @@ func dial(number int, id credit.BrokerID, backlog int, frames chan<- any) chan<-
 		}
 	}()
 	return commands
+}
+
+// work starts on a message, and sends its connection's id to finished when it's done.
+func (b *broker) work(from credit.BrokerID, finished chan<- credit.BrokerID) {
+	if b.stall > 0 {
+		b.stuck = append(b.stuck, from)
+		return
+	}
+	time.AfterFunc(workTime, func() { finished <- from })
+}
+
+// tick counts one rotation of a stall, and restarts the work at its end.
+func (b *broker) tick(finished chan<- credit.BrokerID) {
+	if len(b.stuck) == 0 {
+		return
+	}
+	if b.stall--; b.stall == 0 {
+		for _, from := range b.stuck {
+			b.work(from, finished)
+		}
+		b.stuck = nil
+	}
 }

@@ -1,7 +1,9 @@
 // Demo is a small messaging client. It reads from 30 simulated brokers with room for 16 messages.
+// The work on one broker's messages stalls for a while, and another never answers a recall.
 package main
 
 import (
+	"errors"
 	"fmt"
 	"log"
 	"time"
@@ -12,15 +14,24 @@ import (
 const (
 	rotationPeriod = 5 * time.Millisecond
 	workTime       = 200 * time.Microsecond
+
+	// These are in rotations.
+	stallTimeout  = 4
+	recallTimeout = 20
 )
 
 func main() {
 	const capacity = 16
-	backlogs := make([]int, 30)
-	backlogs[0], backlogs[1], backlogs[15], backlogs[29] = 4000, 1000, 3, 1
+	brokers := []broker{
+		0:  {backlog: 4000},
+		1:  {backlog: 1000, stall: 60},
+		7:  {isDeaf: true},
+		15: {backlog: 3},
+		29: {backlog: 1},
+	}
 
-	fmt.Printf("Reading from %d brokers, with room for %d messages.\n", len(backlogs), capacity)
-	result, err := consume(capacity, backlogs)
+	fmt.Printf("Reading from %d brokers, with room for %d messages.\n", len(brokers), capacity)
+	result, err := consume(capacity, brokers)
 	if err != nil {
 		log.Fatal(err)
 	}
@@ -30,80 +41,191 @@ func main() {
 		}
 	}
 	fmt.Printf("Sent %d recalls, and held at most %d messages.\n", result.recalls, result.mostHeld)
+	fmt.Println("Limited while their work was stalled:", result.limited)
+	fmt.Println("Closed for an overdue recall:", result.closed)
 }
 
 type summary struct {
 	received []int
 	recalls  int
 	mostHeld int
+	limited  []int
+	closed   []int
 }
 
-// consume connects to a broker for each backlog, and runs until all of their messages are finished.
-func consume(capacity int, backlogs []int) (summary, error) {
-	result := summary{received: make([]int, len(backlogs))}
+type client struct {
+	summary
+	capacity    int
+	d           *credit.Distributor
+	brokers     []broker
+	connections map[credit.BrokerID]*connection
+	frames      chan any
+	finished    chan credit.BrokerID
+	held        int
+}
+
+type connection struct {
+	number   int
+	commands chan<- any
+	// The rotations for which it has had unfinished messages, and none has finished.
+	stalledFor int
+}
+
+// consume connects to each broker, and runs until all of their messages are finished.
+func consume(capacity int, brokers []broker) (summary, error) {
 	d, err := credit.New(capacity)
 	if err != nil {
-		return result, err
+		return summary{}, err
 	}
 	defer d.Close()
 
-	frames := make(chan any)
-	connections := map[credit.BrokerID]chan<- any{}
+	c := client{
+		summary:     summary{received: make([]int, len(brokers))},
+		capacity:    capacity,
+		d:           d,
+		brokers:     brokers,
+		connections: map[credit.BrokerID]*connection{},
+		frames:      make(chan any),
+		finished:    make(chan credit.BrokerID, capacity),
+	}
+	err = c.run()
+	for _, connection := range c.connections {
+		close(connection.commands)
+	}
+	return c.summary, err
+}
+
+func (c *client) run() error {
 	remaining := 0
-	for number, backlog := range backlogs {
-		id, err := d.Connect()
-		if err != nil {
-			return result, err
+	for number, broker := range c.brokers {
+		if err := c.connect(number); err != nil {
+			return err
 		}
-		connections[id] = dial(number, id, backlog, frames)
-		defer close(connections[id])
-		remaining += backlog
+		remaining += broker.backlog
 	}
 
 	ticker := time.NewTicker(rotationPeriod)
 	defer ticker.Stop()
-	finished := make(chan credit.BrokerID, capacity)
-	for held := 0; remaining > 0; {
+	for remaining > 0 {
 		// Report one event.
 		var rotation credit.Rotation
+		var err error
 		select {
-		case frame := <-frames:
-			switch frame := frame.(type) {
-			case message:
-				if err := d.Deliver(frame.from, 1); err != nil {
-					return result, err
-				}
-				time.AfterFunc(workTime, func() { finished <- frame.from })
-				held++
-				result.mostHeld = max(result.mostHeld, held)
-				result.received[frame.brokerNumber]++
-				err = d.Hint(frame.from, frame.backlog)
-			case confirmation:
-				err = d.Confirm(frame.from, frame.recall, frame.returned)
+		case frame := <-c.frames:
+			// What comes from a closed connection is dropped, and its broker sends it again.
+			if err = c.receive(frame); errors.Is(err, credit.ErrNotConnected) {
+				continue
 			}
-		case id := <-finished:
-			held--
+		case id := <-c.finished:
+			c.held--
 			remaining--
-			err = d.Finish(id, 1)
+			if connection, isOpen := c.connections[id]; isOpen {
+				connection.stalledFor = 0
+			}
+			err = c.d.Finish(id, 1)
 		case <-ticker.C:
-			rotation, err = d.Rotate()
+			for number := range c.brokers {
+				c.brokers[number].tick(c.finished)
+			}
+			if err = c.inspect(); err == nil {
+				rotation, err = c.d.Rotate()
+			}
 		}
 		if err != nil {
-			return result, err
+			return err
 		}
 
 		// Then send all that the library asks for.
-		grants, err := d.Refill()
+		grants, err := c.d.Refill()
 		if err != nil {
-			return result, err
+			return err
 		}
 		for _, grant := range append(rotation.Grants, grants...) {
-			connections[grant.Broker] <- grant
+			c.connections[grant.Broker].commands <- grant
 		}
 		for _, recall := range rotation.Recalls {
-			connections[recall.Broker] <- recall
-			result.recalls++
+			c.connections[recall.Broker].commands <- recall
+			c.recalls++
 		}
 	}
-	return result, nil
+	return nil
+}
+
+func (c *client) connect(number int) error {
+	id, err := c.d.Connect()
+	if err != nil {
+		return err
+	}
+	commands := c.brokers[number].dial(id, c.received[number], c.frames)
+	c.connections[id] = &connection{number: number, commands: commands}
+	return nil
+}
+
+func (c *client) receive(frame any) error {
+	switch frame := frame.(type) {
+	case message:
+		if err := c.d.Deliver(frame.from, 1); err != nil {
+			return err
+		}
+		number := c.connections[frame.from].number
+		c.brokers[number].work(frame.from, c.finished)
+		c.held++
+		c.mostHeld = max(c.mostHeld, c.held)
+		c.received[number]++
+		return c.d.Hint(frame.from, frame.backlog)
+	case confirmation:
+		return c.d.Confirm(frame.from, frame.recall, frame.returned)
+	}
+	return nil
+}
+
+// inspect looks for brokers that are holding up the rest.
+func (c *client) inspect() error {
+	holdings, err := c.d.Holdings()
+	if err != nil {
+		return err
+	}
+	for _, holding := range holdings {
+		switch {
+		case !holding.IsConnected:
+		case holding.Recall != nil && holding.Recall.Age >= recallTimeout:
+			err = c.reconnect(holding.Broker)
+		default:
+			err = c.limitWhileStalled(holding)
+		}
+		if err != nil {
+			return err
+		}
+	}
+	return nil
+}
+
+// reconnect closes a connection, which is the only way to get back credit without an answer.
+func (c *client) reconnect(id credit.BrokerID) error {
+	connection := c.connections[id]
+	close(connection.commands)
+	delete(c.connections, id)
+	c.closed = append(c.closed, connection.number)
+	if err := c.d.Disconnect(id); err != nil {
+		return err
+	}
+	return c.connect(connection.number)
+}
+
+// limitWhileStalled keeps a broker to a quarter of the capacity until its work moves again. If it
+// already holds more, it keeps that, so a client that can't risk it should use ConnectWithLimit.
+func (c *client) limitWhileStalled(holding credit.Holding) error {
+	connection := c.connections[holding.Broker]
+	if holding.Unfinished > 0 {
+		connection.stalledFor++
+	}
+	isStalled, isLimited := connection.stalledFor >= stallTimeout, holding.Limit != nil
+	switch {
+	case isStalled && !isLimited:
+		c.limited = append(c.limited, connection.number)
+		return c.d.SetLimit(holding.Broker, c.capacity/4)
+	case isLimited && !isStalled:
+		return c.d.RemoveLimit(holding.Broker)
+	}
+	return nil
 }
