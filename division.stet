@@ -45,30 +45,77 @@ pub fn Division.new(pool: Count, demands: [Demand]) -> Division {
 // Divides the pool, and then passes on what the limits cut from the shares. The even share stays as
 // it was, since working it out again for fewer demands could shrink a modest one's share.
 pub fn Division.within_limits(pool: Count, demands: [Demand]) -> Division {
+  spec unlimited = Division.new(pool, demands)
+
+  // No limit makes another share smaller, and those that cut nothing change nothing.
+  claim result.gives_no_less_than(unlimited)
+  claim if every demand in demands { not unlimited.cuts(demand) } { result == unlimited }
+
+  // A demand that's cut takes just its limit from the pool, and the others divide what's left.
+  claim result.even_share == unlimited.even_share
+  claim result.unmet == unlimited.unmet - demands.sum(demand => result.unmet_settled(demand))
+  claim result.shortfall() == demands.sum(demand => result.counted(demand)) - pool
+
   var division = Division.new(pool, demands)
   var uncut = demands.filter(demand => demand.limit is not none)
+  spec var settled = List<Demand>()
 
   // Each cut raises the other shares, which can take them over their own limits.
   loop {
+    invariant is_split(demands, settled, uncut)
+    invariant division.has_settled(unlimited, settled)
+
     var still_uncut = List<Demand>()
-    for demand in uncut {
+    for at, demand in uncut {
+      invariant is_split(demands, settled, still_uncut + uncut[at..])
+      invariant division.has_settled(unlimited, settled)
+      invariant still_uncut.size <= at
+      invariant if still_uncut.size == at {
+        every each in still_uncut { not division.cuts(each) }
+      }
+
       if demand.limit is some(limit) and division.share(demand.size) > u64(limit) {
+        proof can_settle(
+          unlimited,
+          division,
+          demands,
+          settled,
+          demand,
+          still_uncut + uncut[at + 1..],
+        )
         division.cut(demand.size, limit)
+        spec settled = settled + [demand]
       } else {
         still_uncut.push(demand)
       }
     }
 
-    if still_uncut.size == uncut.size { return division }
+    if still_uncut.size == uncut.size {
+      proof settles_every_cut(unlimited, division, demands, settled, still_uncut)
+      return division
+    }
+
     uncut = still_uncut
   }
 }
 
 // Settles a demand at its limit, which leaves the rest of its share to the others.
 fn Division.cut(edit self, demand: u64, limit: Count) {
+  proved require @share(demand) > limit
+  proved require demand - min(demand, @even_share) <= @unmet
+  proved require @rest + min(demand, @even_share) <= Int.max_value()
+  claim @gives_no_less_than(old self) and @even_share == old @even_share
+  claim @unmet == old @unmet - (demand - min(demand, @even_share))
+  claim @shortfall() == (old self).shortfall() - (demand - limit)
+
+  spec before = self
   met = min(demand, @even_share)
   @rest += Int(met) - limit
   @unmet -= i128(demand - met)
+  prove @has_enough() or before.rest * @unmet <= @rest * before.unmet
+  prove every size: u64 { @share(size) >= before.share(size) } by {
+    higher_rate_never_gives_less(before, self, size)
+  }
 }
 
 // Returns the share for one of the demands, before its own limit is applied. It's rounded up, so
@@ -101,4 +148,135 @@ pub proof fn more_demand_never_gets_less(division: Division, less: u64, more: u6
   require less <= more
 
   claim division.share(less) <= division.share(more)
+}
+
+// Whether a demand's limit is less than its share.
+pub spec fn Division.cuts(self, demand: Demand) -> Bool {
+  demand.limit is some(limit) and @share(demand.size) > limit
+}
+
+pub spec fn Division.gives_no_less_than(self, other: Division) -> Bool {
+  every size: u64 { @share(size) >= other.share(size) }
+}
+
+// How much of a demand still competes for the pool.
+pub spec fn Division.counted(self, demand: Demand) -> Int {
+  if @cuts(demand) { demand.limit else 0 } else { demand.size }
+}
+
+spec fn Division.unmet_settled(self, demand: Demand) -> Int {
+  if @cuts(demand) { max(demand.size - @even_share, 0) } else { 0 }
+}
+
+// It's what `unlimited` becomes once these demands have been cut.
+spec fn Division.has_settled(self, unlimited: Division, settled: [Demand]) -> Bool {
+  @even_share == unlimited.even_share
+    and @unmet == unlimited.unmet - settled.sum(each => max(each.size - unlimited.even_share, 0))
+    and @shortfall() == unlimited.shortfall() - settled.sum(each => each.size - (each.limit else 0))
+    and @gives_no_less_than(unlimited)
+    and (self == unlimited or any each in settled { unlimited.cuts(each) })
+    and every each in settled { @cuts(each) }
+}
+
+proof fn higher_rate_never_gives_less(low: Division, high: Division, size: u64) {
+  require low.even_share == high.even_share
+  require high.has_enough()
+    or (not low.has_enough() and low.rest * high.unmet <= high.rest * low.unmet)
+  claim low.share(size) <= high.share(size)
+}
+
+// The demands that have limits are just those that are settled and those that are uncut.
+spec fn is_split(demands: [Demand], settled: [Demand], uncut: [Demand]) -> Bool {
+  is_permutation(settled + uncut, demands.filter(demand => demand.limit is not none))
+}
+
+proof fn split_sum(demands: [Demand], settled: [Demand], uncut: [Demand], f: fn(Demand) -> Int) {
+  require is_split(demands, settled, uncut)
+  claim settled.sum(f) + uncut.sum(f)
+    == demands.sum(each => if each.limit is not none { f(each) } else { 0 })
+
+  permutation_sum(settled + uncut, demands.filter(demand => demand.limit is not none), f)
+}
+
+proof fn settled_sum_is_less(
+  demands: [Demand],
+  settled: [Demand],
+  uncut: [Demand],
+  f: fn(Demand) -> Int,
+) {
+  require is_split(demands, settled, uncut)
+  require every each: Demand { f(each) >= 0 }
+  claim settled.sum(f) <= demands.sum(f)
+
+  split_sum(demands, settled, uncut, f)
+}
+
+proof fn settled_sum_is_of_cuts(
+  demands: [Demand],
+  settled: [Demand],
+  uncut: [Demand],
+  division: Division,
+  f: fn(Demand) -> Int,
+) {
+  require is_split(demands, settled, uncut)
+  require every each in settled { division.cuts(each) }
+  require every each in uncut { not division.cuts(each) }
+  claim settled.sum(f) == demands.sum(each => if division.cuts(each) { f(each) } else { 0 })
+
+  split_sum(demands, settled, uncut, each => if division.cuts(each) { f(each) } else { 0 })
+  prove uncut.sum(each => if division.cuts(each) { f(each) } else { 0 }) == 0
+  sum_same(settled, f, each => if division.cuts(each) { f(each) } else { 0 })
+}
+
+proof fn can_settle(
+  unlimited: Division,
+  division: Division,
+  demands: [Demand],
+  settled: [Demand],
+  next: Demand,
+  uncut: [Demand],
+) {
+  spec even = unlimited.even_share
+
+  require is_split(demands, settled + [next], uncut), division.has_settled(unlimited, settled)
+  require unlimited.rest + demands.sum(each => min(each.size, even)) <= Int.max_value()
+  require unlimited.unmet
+    == demands.sum(each => each.size) - demands.sum(each => min(each.size, even))
+
+  claim next.size - min(next.size, even) <= division.unmet
+  claim division.rest + min(next.size, even) <= Int.max_value()
+
+  settled_sum_is_less(demands, settled + [next], uncut, each => min(each.size, even))
+  settled_sum_is_less(demands, settled + [next], uncut, each => max(each.size - even, 0))
+  prove unlimited.unmet == demands.sum(each => max(each.size - even, 0))
+  prove settled.sum(each => each.size - (each.limit else 0))
+      - settled.sum(each => max(each.size - even, 0))
+    <= settled.sum(each => min(each.size, even))
+}
+
+proof fn settles_every_cut(
+  unlimited: Division,
+  division: Division,
+  demands: [Demand],
+  settled: [Demand],
+  uncut: [Demand],
+) {
+  require is_split(demands, settled, uncut), division.has_settled(unlimited, settled)
+  require every each in uncut { not division.cuts(each) }
+  claim division.unmet == unlimited.unmet - demands.sum(each => division.unmet_settled(each))
+  claim division.shortfall() - unlimited.shortfall()
+    == demands.sum(each => division.counted(each)) - demands.sum(each => each.size)
+  claim if every each in demands { not unlimited.cuts(each) } { division == unlimited }
+
+  settled_sum_is_of_cuts(
+    demands,
+    settled,
+    uncut,
+    division,
+    each => max(each.size - unlimited.even_share, 0),
+  )
+  settled_sum_is_of_cuts(demands, settled, uncut, division, each => each.size - (each.limit else 0))
+  prove every each in settled { demands.has(each) }
+  prove demands.sum(each => if division.cuts(each) { each.size - (each.limit else 0) } else { 0 })
+    == demands.sum(each => each.size) - demands.sum(each => division.counted(each))
 }
