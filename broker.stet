@@ -136,6 +136,21 @@ pub fn Broker.begin_rotation(edit self) {
   @has_delivered = false
 }
 
+// These say what a limit means, for the claims.
+
+pub spec fn Broker.capped(self, total: Int) -> Int {
+  if @limit is some(limit) { min(total, limit) } else { total }
+}
+
+pub spec fn Broker.is_filled_by(self, unfinished: Int) -> Bool {
+  @limit is some(limit) and unfinished >= limit
+}
+
+// How much of its credit doesn't fit under its limit.
+pub spec fn Broker.over_limit(self, unfinished: Int) -> Int {
+  min(@credit + unfinished - @capped(@credit + unfinished), @credit)
+}
+
 // The rest of this file says how each event changes the estimate. The distributor claims these of
 // its own calls, so that they also cover the way from a report to its broker.
 
@@ -174,9 +189,7 @@ pub spec fn Broker.follows_rotation(self, before: Broker, was_full: Bool) -> Boo
   had_too_much = before.unused > 0
   (pace, active_rotations) = if before.has_delivered {
     (if had_too_much { before.pace / 2 } else { before.pace }, before.active_rotations + 1)
-  } else if was_full and before.credit == 0 {
-    (before.pace, before.active_rotations)
-  } else if had_too_much or before.expected() == 0 {
+  } else if had_too_much or (before.expected() == 0 and not (was_full and before.credit == 0)) {
     (0, 0)
   } else {
     (before.pace, before.active_rotations)

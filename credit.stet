@@ -76,6 +76,14 @@ pub type Distributor {
   claim every method { @last_id >= old @last_id }
   claim every method except [rotate, end_rotation] { @rotation == old @rotation }
 
+  // No call takes a broker over its limit, or further over one that was lowered.
+  claim every pub method { @keeps_within_limits(old self) }
+
+  // A limit lasts until the client changes it, or the connection ends.
+  claim every pub method except [connect_with_limit, set_limit, remove_limit, disconnect] {
+    @keeps_limits(old self)
+  }
+
   // A broker is never forgotten while it's connected.
   claim every pub method except [disconnect] {
     every id: BrokerId {
@@ -122,6 +130,7 @@ export fn Distributor.new(capacity: Int) -> Distributor fails Refusal {
 // Adds a broker at the back of the line, with no credit, under an id that was never used before.
 export fn Distributor.connect(edit self) -> BrokerId {
   claim result > old @last_id and @brokers.has(result) and @expected_of(result) == 0
+  claim @leaves_others_alone(old self, result)
   claim every id: BrokerId { @credit_of(id) == (old self).credit_of(id) }
   claim identical(@unfinished, old @unfinished)
 
@@ -133,6 +142,15 @@ export fn Distributor.connect(edit self) -> BrokerId {
 
 // Adds a broker that has a limit from the start, so that no grant can come before it.
 export fn Distributor.connect_with_limit(edit self, limit: Int) -> BrokerId fails Refusal {
+  claim if limit < 0 { fails :negative_count and identical(self, old self) } else { succeeds }
+  claim if succeeds {
+    result > old @last_id and @limit_of(result) == limit and @expected_of(result) == 0
+  }
+
+  claim if succeeds { @leaves_others_alone(old self, result) }
+  claim every id: BrokerId { @credit_of(id) == (old self).credit_of(id) }
+  claim identical(@unfinished, old @unfinished)
+
   if limit < 0 { fail :negative_count }
   id = @connect()
   @set_limit(id, limit)
@@ -142,6 +160,12 @@ export fn Distributor.connect_with_limit(edit self, limit: Int) -> BrokerId fail
 // Sets the most that a broker's credit and unfinished messages may add up to, for as long as it's
 // connected. A limit of 0 is a pause. This frees nothing, even if the broker holds more.
 export fn Distributor.set_limit(edit self, id: BrokerId, limit: Int) fails Refusal {
+  claim succeeds == ((old @brokers).has(id) and limit >= 0)
+  claim (fails :negative_count) == (limit < 0)
+  claim (fails :not_connected) == (limit >= 0 and not (old @brokers).has(id))
+  claim if fails { identical(self, old self) }
+  claim if succeeds { @limit_of(id) == limit and @changes_only_limit(old self, id) }
+
   if limit < 0 { fail :negative_count }
   edit broker = @brokers.get(id) else fail :not_connected
   broker.limit = limit
@@ -149,6 +173,10 @@ export fn Distributor.set_limit(edit self, id: BrokerId, limit: Int) fails Refus
 
 // Removes a broker's limit, if it has one.
 export fn Distributor.remove_limit(edit self, id: BrokerId) fails Refusal {
+  claim if (old @brokers).has(id) { succeeds } else { fails :not_connected }
+  claim if fails { identical(self, old self) }
+  claim if succeeds { @limit_of(id) is none and @changes_only_limit(old self, id) }
+
   edit broker = @brokers.get(id) else fail :not_connected
   broker.limit = none
 }
@@ -313,13 +341,21 @@ export fn Distributor.rotate(edit self) -> Rotation {
   claim (old self).holds_back_from_recalled(result.grants)
   claim @follows_shares((old self).with_rotation_ended())
 
-  // A recall has a new id, can be confirmed, and is for credit that was held for a whole rotation.
+  // A recall has a new id, can be confirmed, and is for credit that was held for a whole rotation
+  // or is over a limit.
   claim every recall in result.recalls { @is_new_recall(old self, recall) }
   claim @lists_new_recalls(old self, result.recalls)
   claim @recalls_all_surplus((old self).with_rotation_granted(), result.recalls)
   claim every id: BrokerId { @unused_of(id) == @credit_of(id) }
   claim every _, broker in @brokers { not broker.has_delivered }
   claim @keeps_recalls(old self)
+
+  // Credit that's over a limit is all asked for, unless there's an earlier recall to answer.
+  claim every id: BrokerId {
+    if (old self).over_limit_of(id) > 0 { @recall_of(id) is not none }
+  }
+
+  claim every recall in result.recalls { recall.amount >= (old self).over_limit_of(recall.broker) }
 
   // Nobody is left to sit on credit while another broker has nothing.
   claim every id: BrokerId {
@@ -329,7 +365,7 @@ export fn Distributor.rotate(edit self) -> Rotation {
   // It's asked for all of that credit, and not just some.
   claim every recall in result.recalls {
     if @is_any_shut_out() and (old self).sat_on_credit(recall.broker) {
-      recall.amount == (old self).unused_of(recall.broker)
+      recall.amount >= (old self).unused_of(recall.broker)
     }
   }
 
@@ -342,7 +378,7 @@ export fn Distributor.rotate(edit self) -> Rotation {
   }
 
   claim every recall in result.recalls {
-    recall.amount == (old self).unused_of(recall.broker)
+    recall.amount >= (old self).unused_of(recall.broker)
       or @credit_of(recall.broker) - recall.amount <= (old self).earned_by(recall.broker)
   }
 
@@ -363,7 +399,9 @@ export fn Distributor.rotate(edit self) -> Rotation {
 
   @end_rotation()
   spec ended = self
+  prove @keeps_limits(old self)
   grants = @refill()
+  prove @keeps_limits(old self) and @keeps_within_limits(old self)
   prove @ages_estimates(old self)
   prove every id: BrokerId {
     if @is_waiting(id) { (old self).is_waiting(id) }
@@ -372,12 +410,24 @@ export fn Distributor.rotate(edit self) -> Rotation {
   spec refilled = self
   prove identical(ended, (old self).with_rotation_ended())
   prove identical(refilled, (old self).with_rotation_granted())
+  prove every id: BrokerId { @over_limit_of(id) == (old self).over_limit_of(id) }
+  proof aging_judges_by_credit(old self, refilled)
+  prove every id: BrokerId { @unused_of(id) == (old self).unused_of(id) }
+  prove every id: BrokerId {
+    if (old self).can_advance() and @is_waiting(id) {
+      @wait_left(id) <= (old self).wait_left(id) and @rotations_to_turn > 0
+    }
+  }
+
   recalls = @recall_unused()
   prove @ages_estimates(old self)
   @begin_rotation()
   prove @ages_estimates(old self)
+  proof aging_judges_by_credit(old self, self)
   prove @recalls_all_surplus(refilled, recalls)
   prove @keeps_line(refilled)
+  prove @keeps_limits(old self) and @keeps_within_limits(old self)
+  prove every id: BrokerId { @is_waiting(id) == refilled.is_waiting(id) }
   prove if @is_any_shut_out() { refilled.is_any_shut_out() }
   if @rotations_to_turn > 0 { @rotations_to_turn -= 1 }
   Rotation { grants, recalls }
@@ -394,8 +444,27 @@ export fn Distributor.usage(self) -> Usage {
 
 // Lists each broker that's connected or has unfinished messages, in the order of their ids.
 export fn Distributor.holdings(self) -> List<Holding> {
+  claim every i in 1..result.size { result[i - 1].broker < result[i].broker }
+  claim every holding in result {
+    @is_true_holding(holding) and (holding.is_connected or holding.unfinished > 0)
+  }
+
+  claim every id: BrokerId {
+    if @brokers.has(id) or @unfinished_of(id) > 0 { result.any(holding => holding.broker == id) }
+  }
+
   var ids = @brokers.keys() + @unfinished.keys().filter(id => not @brokers.has(id))
+  prove every id in ids { @brokers.has(id) or @unfinished_of(id) > 0 }
+  prove every id: BrokerId {
+    if @brokers.has(id) or @unfinished_of(id) > 0 { ids.has(id) }
+  }
+
   ids.sort()
+  prove every id in ids { @brokers.has(id) or @unfinished_of(id) > 0 }
+  prove every id: BrokerId {
+    if @brokers.has(id) or @unfinished_of(id) > 0 { ids.has(id) }
+  }
+
   ids.map(id => @holding_of(id))
 }
 
@@ -451,6 +520,14 @@ fn Distributor.recall_unused(edit self) -> List<Recall> {
   claim every recall in result { @is_new_recall(old self, recall) }
   claim @lists_new_recalls(old self, result)
   claim @recalls_all_surplus(old self, result)
+  claim every recall in result {
+    (old self).leaves_little_unused(recall.broker, recall.amount)
+  }
+
+  claim every id: BrokerId {
+    if @recall_of(id) is none { (old self).leaves_little_unused(id, 0) }
+  }
+
   claim every id: BrokerId {
     if (old self).is_any_shut_out() and (old self).has_idle_credit(id) {
       @recall_of(id) is not none
@@ -609,6 +686,21 @@ spec fn Distributor.ages_estimates(self, before: Distributor) -> Bool {
   }
 }
 
+proof fn aging_judges_by_credit(before: Distributor, after: Distributor) {
+  require after.ages_estimates(before)
+  claim every id: BrokerId {
+    if before.sat_on_credit(id) { after.expected_of(id) == 0 }
+  }
+
+  claim every id: BrokerId {
+    if before.unused_of(id) == 0 { after.expected_of(id) >= before.expected_of(id) }
+  }
+
+  claim every id: BrokerId {
+    if before.unused_of(id) > 0 { after.expected_of(id) <= before.earned_by(id) }
+  }
+}
+
 spec fn Distributor.ticket_of(self, id: BrokerId) -> Int { @brokers.get(id)?.ticket else 0 }
 
 spec fn Distributor.limit_of(self, id: BrokerId) -> Count? { (try @brokers.get(id)).limit }
@@ -617,8 +709,47 @@ spec fn Distributor.is_full(self, id: BrokerId) -> Bool {
   @limit_of(id) is some(limit) and @unfinished_of(id) >= limit
 }
 
+spec fn Distributor.over_limit_of(self, id: BrokerId) -> Int {
+  if @brokers.get(id) is some(broker) { broker.over_limit(@unfinished_of(id)) } else { 0 }
+}
+
+spec fn Distributor.keeps_limits(self, before: Distributor) -> Bool {
+  every id: BrokerId { @limit_of(id) == before.limit_of(id) }
+}
+
+spec fn Distributor.keeps_within_limits(self, before: Distributor) -> Bool {
+  every id: BrokerId {
+    held = @credit_of(id) + @unfinished_of(id)
+    if @limit_of(id) is some(limit) and held > limit {
+      held <= before.credit_of(id) + before.unfinished_of(id)
+    }
+  }
+}
+
+spec fn Distributor.changes_only_limit(self, before: Distributor, id: BrokerId) -> Bool {
+  @brokers.get(id) is some(now)
+    and before.brokers.get(id) is some(was)
+    and now == Broker { ..was, limit: now.limit }
+    and @leaves_others_alone(before, id)
+    and identical(@unfinished, before.unfinished)
+    and @free == before.free
+}
+
+spec fn Distributor.is_true_holding(self, holding: Holding) -> Bool {
+  id = holding.broker
+  holding.is_connected == @brokers.has(id)
+    and holding.credit == @credit_of(id)
+    and holding.unfinished == @unfinished_of(id)
+    and holding.limit == @limit_of(id)
+    and if holding.recall is some(recall) {
+      @recall_of(id) == recall.id and recall.age == @rotation - recall.id
+    } else {
+      @recall_of(id) is none
+    }
+}
+
 spec fn Distributor.is_waiting(self, id: BrokerId) -> Bool {
-  @brokers.has(id) and @credit_of(id) == 0
+  @brokers.has(id) and @credit_of(id) == 0 and not @is_full(id)
 }
 
 // Whether it's at the front of the line, and the time has come to serve it whatever the policy
@@ -654,6 +785,13 @@ spec fn Distributor.recalls_all_surplus(self, before: Distributor, recalls: [Rec
   are_right and every id: BrokerId {
     if before.brokers.has(id) and @recall_of(id) is none { before.is_right_recall(id, 0) }
   }
+}
+
+// The recall takes all of the unused credit, or else leaves no more than the broker can use.
+spec fn Distributor.leaves_little_unused(self, id: BrokerId, amount: Int) -> Bool {
+  may_keep_some = @expected_of(id) > 0 or not @is_any_shut_out()
+  amount >= @unused_of(id)
+    or (may_keep_some and @credit_of(id) - amount <= max(@expected_of(id), 1))
 }
 
 // The grants since `before` went by the shares as they stood then.
@@ -742,7 +880,7 @@ spec fn Distributor.can_advance(self) -> Bool { @free > 0 or @rotations_to_turn 
 spec fn Distributor.is_new_recall(self, before: Distributor, recall: Recall) -> Bool {
   recall.id == @rotation
     and @recall_of(recall.broker) == recall.id
-    and recall.amount <= before.unused_of(recall.broker)
+    and recall.amount <= max(before.unused_of(recall.broker), before.over_limit_of(recall.broker))
 }
 
 // Nothing about any broker has changed but its credit and its ticket.
@@ -760,6 +898,7 @@ spec fn Distributor.keeps_line(self, before: Distributor) -> Bool {
   every id: BrokerId {
     @brokers.has(id) == before.brokers.has(id)
       and @credit_of(id) == before.credit_of(id)
+      and @limit_of(id) == before.limit_of(id)
       and @place_of(id) == before.place_of(id)
   }
 }

@@ -55,6 +55,9 @@ pub fn Division.within_limits(pool: Count, demands: [Demand]) -> Division {
   claim result.even_share == unlimited.even_share
   claim result.unmet == unlimited.unmet - demands.sum(demand => result.unmet_settled(demand))
   claim result.shortfall() == demands.sum(demand => result.counted(demand)) - pool
+  claim demands.sum(demand => demand.allowed())
+    <= result.shortfall() + pool
+    <= demands.sum(demand => demand.size)
 
   var division = Division.new(pool, demands)
   var uncut = demands.filter(demand => demand.limit is not none)
@@ -62,6 +65,7 @@ pub fn Division.within_limits(pool: Count, demands: [Demand]) -> Division {
 
   // Each cut raises the other shares, which can take them over their own limits.
   loop {
+    decreases uncut.size
     invariant is_split(demands, settled, uncut)
     invariant division.has_settled(unlimited, settled)
 
@@ -148,6 +152,10 @@ pub proof fn more_demand_never_gets_less(division: Division, less: u64, more: u6
   require less <= more
 
   claim division.share(less) <= division.share(more)
+}
+
+pub spec fn Demand.allowed(self) -> Int {
+  if @limit is some(limit) { min(@size, limit) } else { @size }
 }
 
 // Whether a demand's limit is less than its share.

@@ -30,36 +30,40 @@ pub fn Policy.new(
 ) -> Policy {
   proved require room + unfinished.values().sum() <= Int.max_value()
 
-  spec expected = total_expected(brokers.entry_list())
-  spec quarter = (room + busy_unfinished(brokers.entry_list(), unfinished.entry_list())) / 4
-  spec wanting = brokers.count((_, broker) => broker.is_quiet())
+  spec entries = brokers.entry_list()
+  spec counts = unfinished.entry_list()
+  spec expected = total_expected(entries, counts)
+  spec allowed = total_allowed(entries, counts)
+  spec quarter = (room + busy_unfinished(entries, counts)) / 4
+  spec wanting = total_quiet(entries, counts)
 
   // If there's room for all that the busy brokers would send and a credit for each quiet one,
-  // nobody's share is cut.
-  claim if total_need(brokers) <= room { result.has_enough() }
+  // only a limit cuts a share.
+  claim if total_need(brokers, unfinished) <= room { result.has_enough() }
 
   // What's cut from the busy brokers' demands is just what doesn't fit beside the quiet ones'
-  // places, so the pool has no room that isn't there.
-  claim result.busy_shares.shortfall() == expected + result.quiet_places - room
+  // places, so the pool has no room that isn't there. The two totals are the same but for limits.
+  claim allowed <= result.busy_shares.shortfall() + room - result.quiet_places <= expected
 
-  // However busy the others are, a quarter is kept for quiet brokers. They only have more if the
-  // busy ones don't need it.
-  claim min(wanting, min(quarter, room)) <= result.quiet_places <= wanting
-  claim result.quiet_places <= max(quarter, room - expected)
+  // However busy the others are, a quarter is kept for quiet brokers. They have more just if the
+  // busy ones don't need it, or may not have it.
+  claim result.quiet_places == min(wanting, max(min(quarter, room), room - allowed))
   claim result.has_place_for_all == (result.quiet_places == wanting)
 
-  proof counts_each_message_once(brokers.entry_list(), unfinished.entry_list())
+  proof counts_each_message_once(entries, counts)
 
   var demands = List<Demand>(), usable = room, quiet: Count = 0
   var spare = room, spare_without_limits = room
   for id, broker in brokers {
-    spec seen = expected - total_expected(_rest.entry_list())
+    spec left = _rest.entry_list()
+    spec seen = expected - total_expected(left, counts)
+    spec seen_allowed = allowed - total_allowed(left, counts)
 
-    invariant usable - room + busy_unfinished(_rest.entry_list(), unfinished.entry_list())
-      == busy_unfinished(brokers.entry_list(), unfinished.entry_list())
-
+    invariant usable - room + busy_unfinished(left, counts) == busy_unfinished(entries, counts)
+    invariant quiet + total_quiet(left, counts) == wanting
     invariant demands.sum(each => each.size) == seen + usable - room
-      and spare == max(room - seen, 0)
+    invariant demands.sum(each => each.allowed()) == seen_allowed + usable - room
+    invariant spare == max(room - seen_allowed, 0)
 
     if is_full(id, broker, unfinished) { continue }
     if broker.is_quiet() {
@@ -139,7 +143,7 @@ pub fn Policy.requests(
 // isn't paused has neither credit nor messages in the consumer.
 pub fn Policy.surplus(self, broker: Broker, unfinished: Count, is_any_shut_out: Bool) -> Count {
   proved require broker.unused <= broker.credit
-  claim result <= broker.unused and result <= broker.credit
+  claim result <= max(broker.unused, broker.over_limit(unfinished)) and result <= broker.credit
   claim @is_right_recall(broker, unfinished, is_any_shut_out, result)
 
   kept = if not broker.is_quiet() {
@@ -180,7 +184,7 @@ fn Policy.open_places(
 // Returns the credit that a busy broker should have.
 fn Policy.allowance(self, broker: Broker, unfinished: Count) -> Count {
   claim result <= broker.expected()
-  claim result == max(@share_of(broker.expected(), unfinished) - unfinished, 0)
+  claim result == max(broker.capped(@share_of(broker.expected(), unfinished)) - unfinished, 0)
 
   share = @busy_shares.share(demand(broker, unfinished))
   if share <= u64(unfinished) { return 0 }
@@ -197,18 +201,53 @@ fn demand(broker: Broker, unfinished: Count) -> u64 { u64(broker.expected()) + u
 
 // The rest of this file defines the terms that the claims use.
 
-spec fn total_expected(entries: [MapEntry<BrokerId, Broker>]) -> Int {
-  entries.sum(entry => entry.value.expected())
+spec fn held_by(entry: MapEntry<BrokerId, Broker>, unfinished: [MapEntry<BrokerId, Count>]) -> Int {
+  map_get(unfinished, entry.key) else 0
+}
+
+// A full broker counts toward none of these totals.
+spec fn has_room(
+  entry: MapEntry<BrokerId, Broker>,
+  unfinished: [MapEntry<BrokerId, Count>],
+) -> Bool {
+  not entry.value.is_filled_by(held_by(entry, unfinished))
+}
+
+spec fn total_expected(
+  entries: [MapEntry<BrokerId, Broker>],
+  unfinished: [MapEntry<BrokerId, Count>],
+) -> Int {
+  entries.sum(entry => if has_room(entry, unfinished) { entry.value.expected() } else { 0 })
+}
+
+// How much of that the limits allow.
+spec fn total_allowed(
+  entries: [MapEntry<BrokerId, Broker>],
+  unfinished: [MapEntry<BrokerId, Count>],
+) -> Int {
+  entries.sum(entry => {
+    held = held_by(entry, unfinished)
+    max(entry.value.capped(entry.value.expected() + held) - held, 0)
+  })
+}
+
+spec fn total_quiet(
+  entries: [MapEntry<BrokerId, Broker>],
+  unfinished: [MapEntry<BrokerId, Count>],
+) -> Int {
+  entries.count(entry => has_room(entry, unfinished) and entry.value.is_quiet())
 }
 
 spec fn busy_unfinished(
   entries: [MapEntry<BrokerId, Broker>],
   unfinished: [MapEntry<BrokerId, Count>],
 ) -> Int {
-  entries.sum(entry => if entry.value.is_quiet() {
-    0
-  } else {
-    map_get(unfinished, entry.key) else 0
+  entries.sum(entry => {
+    if has_room(entry, unfinished) and not entry.value.is_quiet() {
+      held_by(entry, unfinished)
+    } else {
+      0
+    }
   })
 }
 
@@ -233,13 +272,14 @@ spec fn has_distinct_keys<V>(entries: [MapEntry<BrokerId, V>]) -> Bool {
   }
 }
 
-pub spec fn total_need(brokers: Map<BrokerId, Broker>) -> Int {
-  total_expected(brokers.entry_list()) + brokers.count((_, broker) => broker.is_quiet())
+pub spec fn total_need(brokers: Map<BrokerId, Broker>, unfinished: Map<BrokerId, Count>) -> Int {
+  (entries, counts) = (brokers.entry_list(), unfinished.entry_list())
+  total_expected(entries, counts) + total_quiet(entries, counts)
 }
 
 pub spec fn Policy.has_enough(self) -> Bool { @busy_shares.has_enough() }
 
-// What a busy broker's credit and unfinished messages should add up to.
+// What a busy broker's credit and unfinished messages should add up to, if it has no limit.
 pub spec fn Policy.share_of(self, expected: Count, unfinished: Count) -> Int {
   opaque
 
@@ -251,7 +291,13 @@ pub spec fn Policy.share_of(self, expected: Count, unfinished: Count) -> Int {
 
 // The credit that a broker should have, supposing that a quiet one is given a place.
 pub spec fn Policy.due_to(self, broker: Broker, unfinished: Count) -> Int {
-  if broker.expected() == 0 { 1 } else { @share_of(broker.expected(), unfinished) - unfinished }
+  share = if broker.expected() == 0 {
+    unfinished + 1
+  } else {
+    @share_of(broker.expected(), unfinished)
+  }
+
+  broker.capped(share) - unfinished
 }
 
 // Whether a broker is busy, has no recall to answer, and has less than its share.
@@ -261,6 +307,7 @@ pub spec fn Policy.is_short(self, broker: Broker, unfinished: Count) -> Bool {
 
 // A busy broker is asked for the unused credit that's beyond its share. A quiet one is asked for
 // all of its unused credit, apart from one if there's a place for all and no broker is shut out.
+// Either is asked for the credit that's over its limit, if that's more.
 pub spec fn Policy.is_right_recall(
   self,
   broker: Broker,
@@ -269,11 +316,9 @@ pub spec fn Policy.is_right_recall(
   amount: Int,
 ) -> Bool {
   beyond_due = max(min(broker.credit - @due_to(broker, unfinished), broker.unused), 0)
-  if broker.expected() > 0 {
-    amount == beyond_due
-  } else {
-    amount == if @has_place_for_all and not is_any_shut_out { beyond_due } else { broker.unused }
-  }
+  may_keep_due = broker.expected() > 0 or (@has_place_for_all and not is_any_shut_out)
+  amount
+    == max(if may_keep_due { beyond_due } else { broker.unused }, broker.over_limit(unfinished))
 }
 
 // The request is for just what its broker lacks, and that broker has no recall to answer.

@@ -15,13 +15,13 @@ pub type Call =
   | refill
   | rotate
 
-// Makes the calls for as long as broker `id` is connected and has no credit. Returns how many of
-// the rotations that it sat through had some credit free, if only for a moment.
+// Makes the calls for as long as broker `id` is connected, has no credit and isn't full. Returns
+// how many of the rotations that it sat through had some credit free, if only for a moment.
 pub fn rotations_waited(edit distributor: Distributor, id: BrokerId, calls: [Call]) -> Size {
   claim result <= 4 * (old distributor).brokers.size
 
   var waited: Size = 0, had_credit = false
-  if not distributor.brokers.has(id) or distributor.credit_of(id) > 0 { return 0 }
+  if not needs_turn(distributor, id) { return 0 }
   for call in calls {
     invariant distributor.is_waiting(id)
     invariant waited + distributor.wait_left(id) <= 4 * (old distributor).brokers.size
@@ -30,7 +30,7 @@ pub fn rotations_waited(edit distributor: Distributor, id: BrokerId, calls: [Cal
     prove distributor.place_of(id) >= 1
     had_credit = had_credit or distributor.usage().free > 0
     make(edit distributor, call) catch _ {}  // A client may carry on after a refusal.
-    if not distributor.brokers.has(id) or distributor.credit_of(id) > 0 { return waited }
+    if not needs_turn(distributor, id) { return waited }
     if call is :rotate and had_credit {
       waited += 1
       had_credit = false
@@ -39,6 +39,11 @@ pub fn rotations_waited(edit distributor: Distributor, id: BrokerId, calls: [Cal
 
   prove distributor.place_of(id) >= 1
   waited
+}
+
+fn needs_turn(distributor: Distributor, id: BrokerId) -> Bool {
+  broker = distributor.brokers.get(id) else return false
+  broker.credit == 0 and not is_full(id, broker, distributor.unfinished)
 }
 
 // Confirms a recall, makes the calls, and returns whether that recall can be confirmed again.
@@ -86,7 +91,8 @@ pub fn sits_through_rotation(edit distributor: Distributor, id: BrokerId, calls:
 }
 
 // Makes the calls between two rotations, up to any `rotate` among them. Returns whether the second
-// recalls more from broker `id` than is left of the credit that it had after the first.
+// recalls more from broker `id` than is left of the credit that it had after the first, and more
+// than it has over its limit.
 pub fn recalls_new_credit(edit distributor: Distributor, id: BrokerId, calls: [Call]) -> Bool {
   claim not result
 
@@ -102,25 +108,38 @@ pub fn recalls_new_credit(edit distributor: Distributor, id: BrokerId, calls: [C
     }
   }
 
+  if distributor.brokers.get(id) is some(broker) and broker.limit is some(limit) {
+    left = max(left, distributor.credit_of(id) - max(limit - distributor.unfinished_of(id), 0))
+  }
+
   distributor.rotate().recalls.any(recall => recall.broker == id and recall.amount > left)
 }
 
-// A broker's share is the credit that's due to it plus its unfinished messages.
+// A broker's share is the credit that's due to it plus its unfinished messages. A busier one's is
+// only less if it's the whole of that broker's limit.
 pub proof fn busier_is_never_due_less(distributor: Distributor, less: BrokerId, more: BrokerId) {
   require distributor.expected_of(less) > 0 and distributor.expected_of(more) > 0
   require distributor.expected_of(less) + distributor.unfinished_of(less)
     <= distributor.expected_of(more) + distributor.unfinished_of(more)
 
   claim distributor.due_to(less) + distributor.unfinished_of(less)
-    <= distributor.due_to(more) + distributor.unfinished_of(more)
+      <= distributor.due_to(more) + distributor.unfinished_of(more)
+    or (distributor.limit_of(more) is some(limit)
+      and limit == distributor.due_to(more) + distributor.unfinished_of(more))
 }
 
 pub proof fn enough_capacity_meets_every_demand(distributor: Distributor, id: BrokerId) {
   require distributor.expected_of(id) > 0
-  require total_need(distributor.brokers) + distributor.unfinished.values().sum()
+  require total_need(distributor.brokers, distributor.unfinished)
+      + distributor.unfinished.values().sum()
     <= distributor.capacity
 
-  claim distributor.due_to(id) == distributor.expected_of(id)
+  claim distributor.due_to(id)
+    == if distributor.limit_of(id) is some(limit) {
+      min(distributor.expected_of(id), limit - distributor.unfinished_of(id))
+    } else {
+      distributor.expected_of(id)
+    }
 }
 
 fn make(edit distributor: Distributor, call: Call) {
