@@ -422,7 +422,6 @@ export fn Distributor.rotate(edit self) -> Rotation {
   recalls = @recall_unused()
   prove @ages_estimates(old self)
   @begin_rotation()
-  prove @ages_estimates(old self)
   proof aging_judges_by_credit(old self, self)
   prove @recalls_all_surplus(refilled, recalls)
   prove @keeps_line(refilled)

@@ -116,6 +116,8 @@ fn Division.cut(edit self, demand: u64, limit: Count) {
   met = min(demand, @even_share)
   @rest += Int(met) - limit
   @unmet -= i128(demand - met)
+
+  // It took less than its part of the rest, so there's more for each message that's still unmet.
   prove @has_enough() or before.rest * @unmet <= @rest * before.unmet
   prove every size: u64 { @share(size) >= before.share(size) } by {
     higher_rate_never_gives_less(before, self, size)
@@ -154,6 +156,8 @@ pub proof fn more_demand_never_gets_less(division: Division, less: u64, more: u6
   claim division.share(less) <= division.share(more)
 }
 
+// The rest of this file has the terms and the lemmas for the claims about limits.
+
 pub spec fn Demand.allowed(self) -> Int {
   if @limit is some(limit) { min(@size, limit) } else { @size }
 }
@@ -167,7 +171,7 @@ pub spec fn Division.gives_no_less_than(self, other: Division) -> Bool {
   every size: u64 { @share(size) >= other.share(size) }
 }
 
-// How much of a demand still competes for the pool.
+// What a demand asks of the pool: its limit if that cuts it, and otherwise all of it.
 pub spec fn Division.counted(self, demand: Demand) -> Int {
   if @cuts(demand) { demand.limit else 0 } else { demand.size }
 }
@@ -202,8 +206,6 @@ proof fn split_sum(demands: [Demand], settled: [Demand], uncut: [Demand], f: fn(
   require is_split(demands, settled, uncut)
   claim settled.sum(f) + uncut.sum(f)
     == demands.sum(each => if each.limit is not none { f(each) } else { 0 })
-
-  permutation_sum(settled + uncut, demands.filter(demand => demand.limit is not none), f)
 }
 
 proof fn settled_sum_is_less(
@@ -232,10 +234,9 @@ proof fn settled_sum_is_of_cuts(
   claim settled.sum(f) == demands.sum(each => if division.cuts(each) { f(each) } else { 0 })
 
   split_sum(demands, settled, uncut, each => if division.cuts(each) { f(each) } else { 0 })
-  prove uncut.sum(each => if division.cuts(each) { f(each) } else { 0 }) == 0
-  sum_same(settled, f, each => if division.cuts(each) { f(each) } else { 0 })
 }
 
+// A demand that's yet to be settled is still in the totals, so cutting it can't overflow them.
 proof fn can_settle(
   unlimited: Division,
   division: Division,
@@ -262,6 +263,7 @@ proof fn can_settle(
     <= settled.sum(each => min(each.size, even))
 }
 
+// Once a pass cuts nothing, the settled demands are just those that the final shares cut.
 proof fn settles_every_cut(
   unlimited: Division,
   division: Division,

@@ -42,6 +42,8 @@ pub fn rotations_waited(edit distributor: Distributor, id: BrokerId, calls: [Cal
 }
 
 fn needs_turn(distributor: Distributor, id: BrokerId) -> Bool {
+  claim result == distributor.is_waiting(id)
+
   broker = distributor.brokers.get(id) else return false
   broker.credit == 0 and not is_full(id, broker, distributor.unfinished)
 }
