@@ -233,3 +233,34 @@ test "pausing and resuming the others can't keep a broker from its turn" (others
 
   expect distributor.credit_of(last) == 1
 }
+
+test "limits above the capacity change no grant or recall" (room: u8, hints: List<u8>, seed: u64) {
+  (capacity, count) = (Int(room) + 1, hints.size)
+  var plain = limited(capacity, List<Int?>.filled(count, none))
+  var capped = limited(capacity, List<Int?>.filled(count, capacity + 1))
+  var rng = random.new(seed)
+  for _ in 0..20 {
+    for at, holding in plain.holdings() {
+      (id, sent) = (holding.broker, rng.below(holding.credit + 1))
+      (finished, is_hinting) = (rng.below(holding.unfinished + 1), rng.below(3) == 0)
+      report(edit plain, holding, sent, finished)
+      report(edit capped, holding, sent, finished)
+      if is_hinting {
+        plain.hint(id, hints[at])
+        capped.hint(id, hints[at])
+      }
+    }
+
+    expect capped.refill() == plain.refill()
+    expect capped.rotate() == plain.rotate()
+  }
+}
+
+// The broker sends some messages, and answers any recall with the rest of its credit.
+fn report(edit distributor: Distributor, holding: Holding, sent: Int, finished: Int) {
+  distributor.deliver(holding.broker, sent)
+  distributor.finish(holding.broker, finished)
+  if holding.recall is some(recall) {
+    distributor.confirm(holding.broker, recall.id, holding.credit - sent)
+  }
+}
