@@ -1,6 +1,6 @@
 # credit
 
-Divides a consumer's limited room for messages among many brokers, each of which sends only when granted credit. It favors busy brokers, rotates credit through quiet ones when there isn't enough for all, and reclaims unused credit without being flooded by deliveries that are already on their way.
+Divides a consumer's limited room for messages among many brokers, each of which sends only when granted credit. It favors busy brokers, rotates credit through quiet ones when there isn't enough for all, and reclaims unused credit without being flooded by deliveries that are already on their way. The client can limit or pause any one broker, so that it can't hold up the rest.
 
 It's a library written in Stet, for a Go client. The client owns the connections and the clock: it reports what happens, and sends the grants and recalls that it's handed.
 
@@ -17,7 +17,7 @@ To use it in your own Go module, where DIR is this folder:
     go mod edit -require credit@v0.0.0 -replace credit=DIR/go
 
 ## Use it
-This follows one recall. For a client to start from, with its event loop and its errors, see [go/cmd/demo/main.go](go/cmd/demo/main.go). Its brokers always answer and never disconnect, so it has no timeout on recalls.
+This follows one recall. For a client to start from, with its event loop and its errors, see [go/cmd/demo/main.go](go/cmd/demo/main.go). It also limits a broker whose work stalls, and closes a connection whose recall is overdue.
 
 ```go
 package main
@@ -59,6 +59,8 @@ func must[T any](value T, err error) T { check(err); return value }
 | When | Call |
 |-|-|
 | A connection opens | `Connect()`, which returns a new id each time |
+| It should have a limit from the start | `ConnectWithLimit(limit)`, in place of `Connect` |
+| A broker should be limited, paused or let go again | `SetLimit(broker, limit)`, where 0 is a pause, and `RemoveLimit(broker)` |
 | Messages arrive | `Deliver(broker, count)`. If that's refused, don't keep them |
 | Messages leave memory | `Finish(broker, count)`, even if the broker has gone |
 | A broker says how much it has waiting | `Hint(broker, backlog)`, which is optional |
@@ -67,16 +69,20 @@ func must[T any](value T, err error) T { check(err); return value }
 | After any of those, or a batch of them | `Refill()`, and send its grants |
 | On a timer, every few round trips to the farthest broker | `Rotate()`, and send its grants and recalls |
 
-`Usage()` and `CreditOf(broker)` read the books, and `Holdings()` lists what each broker holds, with the age of any recall that it has yet to answer. Any goroutine may make any call. A broker that never answers a recall keeps that credit, which may be most of it, so give recalls a timeout and then close the connection.
+`Usage()` and `CreditOf(broker)` read the books, and `Holdings()` lists what each broker holds, with the age of any recall that it has yet to answer. Any goroutine may make any call. A broker that never answers a recall keeps that credit, which may be most of it, so close its connection once that age is too high.
+
+A limit is the most that a broker's credit and unfinished messages may add up to. Setting one frees nothing: the next rotation recalls any credit that's over it, and messages that the broker has already sent keep their room until they're finished. So if a broker's work may stall, limit it before it does.
 
 With 50 brokers, a message's `Deliver`, `Finish` and `Refill` take about 2 µs together (`go test -bench .`). `Refill` and `Rotate` look at every broker, so with 1,000 that's about 25 µs.
 
 ## How credit is divided
 - A broker is **busy** if it has hinted at a backlog or has been delivering, and otherwise **quiet**. Without hints, its credit doubles each time it's used up.
 - A broker that leaves credit unused for a whole rotation is judged by what it delivers, however large its backlog, until it shows that it can use more.
-- Unfinished messages from brokers that are quiet or gone come off the capacity first, which leaves the **usable** capacity.
+- A broker is **full** while its unfinished messages are at or above its limit. It's then passed over, and counts as neither busy nor quiet, but keeps its place in line.
+- Unfinished messages from brokers that are quiet, full or gone come off the capacity first, which leaves the **usable** capacity.
 - Quiet brokers get one credit each. They may have a quarter of the usable capacity, rounded down, or more if the busy ones don't need it. If that isn't enough for all, they take turns.
 - Busy brokers share the rest: half evenly, and the remainder in proportion to what they still want. A share covers a broker's unfinished messages as well as its credit.
+- A share stops at its broker's limit. What that cuts goes to the other busy brokers, in the same proportions, and to quiet ones if the busy ones can't take it.
 - If the broker at the front of the line has waited there for four rotations, it gets the next free credit, whatever the shares say.
 
 ## What's proved
@@ -86,34 +92,42 @@ For any calls, in any order:
 - Outstanding credit plus unfinished messages never exceeds the capacity.
 - A recall frees nothing. A broker's credit rises by just the grants that the client is handed, and falls only by its deliveries, what it gives up in a confirmation, or a disconnect.
 - A delivery within a connected broker's credit is always accepted, recall or not. A refused report changes nothing, and gets the error that NOTES.md gives for its fault.
+- `Holdings` lists each broker that's connected or has unfinished messages, once and by id, with just what the books have for it.
+
+**Limits**
+- No grant takes a broker's credit plus its unfinished messages over its limit, so a full broker gets none.
+- Setting or removing a limit changes nothing else, and a limit lasts until it's changed or its connection ends.
+- After a rotation, every broker with credit over its limit has a recall to answer. If that recall is new, it's for at least that credit.
 
 **Recalls**
 - The client is handed every recall that the library waits for, once. It can be confirmed only once.
 - A broker has at most one recall to answer, and until it does, it's granted nothing but the one credit of a forced turn.
-- Credit isn't recalled until its broker has had it for a whole rotation. A broker may still give up newer credit of its own accord.
-- If a rotation leaves some broker with neither credit nor unfinished messages, then every broker that held credit throughout the last one and sent nothing has a recall to answer, whatever it hinted. If that recall is new, it's for all of that credit.
+- Credit isn't recalled until its broker has had it for a whole rotation, unless it's over the limit. A broker may still give up newer credit of its own accord.
+- If a rotation leaves some broker that isn't paused with neither credit nor unfinished messages, then every broker that held credit throughout the last one and sent nothing has a recall to answer, whatever it hinted. If that recall is new, it's for all of that credit.
 - Sending a little doesn't help a broker keep credit. If it leaves some unused for a whole rotation and has no recall to answer, it's asked for all of that, or for enough to leave it half of its recent deliveries or 2 credits, whichever is more.
 
 **Turns**
-- A connected broker with no credit sits through at most **4 × n** rotations before it gets some, where n is the number of brokers connected when its wait began. That counts the rotations in which some credit was free, if only for a moment.
+- A connected broker that has no credit and isn't full sits through at most **4 × n** rotations before it gets some, whatever is done to other brokers' limits. Here n is the number of brokers connected when its wait began, or when it stopped being full. That counts the rotations in which some credit was free, if only for a moment.
 
 **Shares**
 - The number of messages that a broker is expected to send follows its hints and deliveries as NOTES.md says, for a hint of any size. A busy broker's demand is that number plus its unfinished messages.
-- A busy broker with a larger demand never has a smaller share. If the usable capacity covers every demand and a credit for each quiet broker, each share is the whole demand.
-- The pool that busy brokers divide is the usable capacity, less the quiet brokers' places. Those are at most a quarter of it, or what the busy ones don't need.
+- A busy broker with a larger demand never has a smaller share, unless that share is its whole limit. If the usable capacity covers every demand and a credit for each quiet broker, each share is the whole demand, or the limit if that's less.
+- The quiet brokers' places are at most a quarter of the usable capacity, or what the busy ones don't need or may not have. While no limit is below its broker's demand, the pool that busy brokers divide is just the usable capacity less those places.
 - Apart from a forced turn, no grant takes a busy broker beyond its share, or a quiet one beyond one credit.
 - A busy broker with no recall to answer is topped up to its share, unless the free credit runs out. Then none went to a broker behind it in line, forced turns aside.
-- A rotation asks each busy broker that has no recall to answer for just the unused credit that's beyond its share.
+- A rotation asks each busy broker that has no recall to answer for just the unused credit that's beyond its share, or for the credit that's over its limit if that's more.
 
 The rules that span several calls are in proved.stet, and the rest are claims on the calls in credit.stet.
 
 ### Only tested
 - **The size of a share when there isn't enough for all.** The formula is proved to give half evenly and the rest in proportion, and the demands that it's given to have the right total, but that each is its own broker's is only tested.
+- **Where a limit's cut goes.** For a given pool and demands, the formula is proved to shrink no other share, to take just the limit from the pool for a share that's cut, and to change nothing if none is. That it's given the right pool and limits, that nothing is left free while a broker wants it, and that a limit that's never reached changes no grant or recall, are only tested.
 - **Which quiet brokers get a credit,** other than by a forced turn. A quarter of the usable capacity is proved to be left out of the busy brokers' pool, as far as quiet ones need it and unfinished messages leave room, but handing it out is only tested.
+- **That the list's totals match `Usage`,** though each of its entries is proved.
 - **Throughput, and fairness over time,** on simulated workloads. A share is a target: while credit is short, a busier broker can hold less than one that was ahead of it in line.
 - **The Go wrapper,** its use of memory, and its locking, with the race detector.
 
-For the first two, every grant and recall is compared with a plain model's, for drawn capacities, hints and reports.
+For the first three, every grant and recall is compared with a plain model's, for drawn capacities, hints, limits and reports.
 
 That a grant goes to a connected broker is also checked on every call. If that check failed, or memory ran out, the call would return `ErrLost`. The library can only count what it's told, so all of this depends on the client's reports being true.
 
@@ -121,8 +135,8 @@ That a grant goes to a connected broker is also checked on every call. If that c
 | File | What it has |
 |-|-|
 | credit.stet | The calls, the books and the guaranteed turn |
-| broker.stet | One broker's credit, and the estimate of how busy it is |
+| broker.stet | One broker's credit and limit, and the estimate of how busy it is |
 | policy.stet, division.stet | Who should have more or less |
 | proved.stet | The proofs over whole runs of calls |
-| tests/ | A plain model of the rules, and simulated brokers with reordered packets and steady loads |
+| tests/ | A plain model of the rules, cases for hints and limits, and simulated brokers with reordered packets and steady loads |
 | go/ | The Go package, its tests and the demo |
