@@ -1,8 +1,7 @@
 # Notes
 
 ## Open questions about the spec
-- **Who gets what a limit cuts from a share?** The ticket says "other brokers, busy or quiet". We give it to the busy ones first, in proportion to what they still want, so that none of their shares shrinks. Quiet ones get what the busy ones can't take.
-- **When is a limit "reached"?** We take it to be when the broker's share would be more than the limit, or the broker is full or holds more than it. So a limit can raise the others' shares before its own broker has been granted that much.
+- **What if the new capacity is less than what's in use?** The ticket allows it, but it can't be the capacity at once without breaking rule 1, and rules 2 and 3 forbid taking credit back unasked. We accept the call, and bring the capacity down as room comes back, granting nothing meanwhile. So the client has to keep its old room until the usage figures add up to the new capacity, and turns wait until then too. We could refuse the call instead, but a busy consumer has nothing free, so it could hardly ever lower its capacity.
 
 ## Rules that must always hold
 1. **The consumer is never flooded.** Outstanding credit plus unfinished messages never exceeds its capacity.
@@ -12,6 +11,7 @@
 5. **No broker is starved.** While credit keeps coming back, every connected broker that isn't full gets a turn within a bounded number of rotations, counted from when it was last full, whatever is done to other brokers' limits. It has a whole rotation to use that turn, unless its own limit is lowered.
 6. **Busy brokers are favored.** Among shares that no limit cuts, a busier broker's is never smaller, and credit that sits unused is recalled for those that need it.
 7. **No grant takes a broker over its limit,** counting its credit and its unfinished messages.
+8. **A change of capacity drops no connection, limit, hint or unanswered recall.** A refused one changes nothing, and nor does setting the capacity that was last set.
 
 ## Other rules
 - The library has no clock, so a rotation is one call of `rotate`, which the client makes on a timer.
@@ -21,7 +21,7 @@
 - A message that arrives after its broker disconnects is refused, since its credit may have been reused. The client drops it, and the broker is expected to send it again.
 - The line isn't weighted. When busy brokers outnumber the credits and the consumer is slow, they're served almost equally, whatever their backlogs.
 - A broker with no limit gets its turns even if its messages never finish, so in the end it fills the consumer. Before that, quiet brokers' turns can take all the room that it leaves, ahead of another busy one.
-- The capacity is at least 1, counts messages and not bytes, and is fixed for a distributor's life.
+- The capacity is at least 1, and counts messages and not bytes.
 - A grant adds to a broker's credit. One list may have two for the same broker, and both count.
 - A broker has at most one recall to answer at a time. Until it does, it gets no grants apart from its forced turn.
 - A confirmation may give up more than the recall asked for, as a broker that can only drain would, but not more than the broker has.
@@ -40,7 +40,16 @@
 - A limit of 0 is a pause, and one above the capacity is allowed. A negative one is refused as a negative count, and on connecting that adds no broker and uses no id.
 - Setting a limit frees nothing, and a limited broker's reports are taken like any other's, hints included.
 - A limit is only a ceiling. It doesn't make a broker count as less busy, and one that's never reached changes nothing. What it cuts from a share goes to other brokers, within their own limits, and doesn't sit free while they want it.
+- What a limit cuts goes to the busy brokers first, in proportion to what they still want, so that none of their shares shrinks. Quiet ones get what the busy ones can't take.
+- A limit is reached when the broker's share would be more than it, or the broker is full or holds more than it. So a limit can raise the others' shares before its own broker has been granted that much.
 - A broker is full while its unfinished messages are at or above its limit, so a paused one always is. It gets no turns, not even forced ones, holds up nobody in line and takes no quiet place. Nothing is recalled from others on its behalf, and its unfinished messages come off the capacity first.
 - Time spent full with no credit doesn't count against a broker: it keeps its place in line, and its recent deliveries aren't forgotten. Credit that it leaves unused while it's full counts as usual.
 - A rotation recalls the credit that's over a broker's limit, however new and even if nobody needs it, or more if the other rules ask for more. If the broker already has a recall to answer, that waits for the first rotation after its answer.
 - The list of holdings has each broker that's connected or has unfinished messages, by id and as of one moment. It adds up to the usage figures, and reading it changes nothing. It names an unanswered recall by its id, with an age that's 0 until the next rotation.
+
+### Changing the capacity
+- The client may set any capacity of 1 or more, at any time, and the latest one stands. The call makes no grants or recalls, moves nobody in line, and isn't a rotation.
+- The capacity in force is the one that was last set, or the outstanding credit plus the unfinished messages if that's more. That's the one that rule 1 means, and that the usage figures add up to. Until the two are the same, room that comes back lowers it, and none is free for a grant or a forced turn.
+- Shares, quiet places and what a broker is expected to send all go by the capacity that was last set, at once. If unfinished messages leave none of it, there are no quiet places.
+- Credit that's beyond a new share is recalled by the usual rules, so only once it has been unused for a whole rotation.
+- Lowering the capacity cuts each broker's number of recent deliveries down to it, and a doubted one whose number then reaches it is believed again. Raising it again doesn't undo either.
