@@ -26,7 +26,7 @@ pub data Recall { broker: BrokerId, id: RecallId, amount: Amount }
 // What the client has to send at the start of a rotation.
 pub data Rotation { grants: List<Grant>, recalls: List<Recall> }
 
-// Where the capacity is. The three parts always add up to it.
+// Where the capacity is. The three parts always add up to the one that's in force.
 pub data Usage { free: Count, outstanding: Count, unfinished: Count }
 
 // What one broker holds. One that has disconnected has only unfinished messages.
@@ -54,7 +54,10 @@ pub type Refusal =
 
 // The credit of one consumer.
 pub type Distributor {
+  // The capacity that's in force. It's above `target` only while more than that is in use.
   capacity: Count,
+  // The capacity that the client last set, which is the one that's divided.
+  target: Count,
   free: Count,
   outstanding: Count = 0,
   brokers: Map<BrokerId, Broker> = Map(),
@@ -124,7 +127,17 @@ export fn Distributor.new(capacity: Int) -> Distributor fails Refusal {
   claim if succeeds { result.brokers.is_empty() }
 
   if capacity < 1 { fail :bad_capacity }
-  Distributor { capacity, free: capacity }
+  Distributor { capacity, target: capacity, free: capacity }
+}
+
+// Sets a new capacity. If more than that is in use, the capacity only falls as room comes back, and
+// nothing is granted meanwhile. So the client has to keep its room until `usage` adds up to it.
+export fn Distributor.set_capacity(edit self, capacity: Int) fails Refusal {
+  if capacity < 1 { fail :bad_capacity }
+  in_use = @capacity - @free
+  @target = capacity
+  @capacity = max(capacity, in_use)
+  @free = @capacity - in_use
 }
 
 // Adds a broker at the back of the line, with no credit, under an id that was never used before.
@@ -190,7 +203,7 @@ export fn Distributor.disconnect(edit self, id: BrokerId) fails Refusal {
 
   broker = @brokers.swap_remove(id) else fail :not_connected
   @outstanding -= broker.credit
-  @free += broker.credit
+  release(broker.credit, edit @free, edit @capacity, @target)
 }
 
 // Reports that `count` messages arrived. If that's refused there's no room for them, so the client
@@ -234,7 +247,7 @@ export fn Distributor.finish(edit self, id: BrokerId, count: Int) fails Refusal 
   left = @unfinished_of(id) - count
   if left < 0 { fail :exceeds_unfinished }
   if left == 0 { _ = @unfinished.swap_remove(id) } else { @unfinished[id] = left }
-  @free += count
+  release(count, edit @free, edit @capacity, @target)
 }
 
 // Reports how many messages a broker has waiting for this consumer. Hints are optional, and a wrong
@@ -283,7 +296,7 @@ export fn Distributor.confirm(edit self, id: BrokerId, recall: RecallId, returne
   broker.spend(returned)
   broker.recall = none
   @outstanding -= returned
-  @free += returned
+  release(returned, edit @free, edit @capacity, @target)
 }
 
 // Hands out free credit. The grants count as outstanding at once, so the client has to send them.
@@ -485,12 +498,21 @@ fn Distributor.holding_of(self, id: BrokerId) -> Holding {
   }
 }
 
+// Room that comes back first brings the capacity down to its target, and only the rest is free.
+fn release(count: Count, edit free: Count, edit capacity: Count, target: Count) {
+  require target <= capacity
+
+  shed = min(count, capacity - target)
+  capacity -= shed
+  free += count - shed
+}
+
 fn Distributor.policy(self) -> Policy {
   // The claims about shares call this too, so they couldn't tell if it passed the wrong room.
-  spec room = @capacity - @unfinished.values().sum()
+  spec room = @target - @unfinished.values().sum()
   claim identical(result, Policy.new(room, @brokers, @unfinished))
 
-  Policy.new(@free + @outstanding, @brokers, @unfinished)
+  Policy.new(@free + @outstanding - (@capacity - @target), @brokers, @unfinished)
 }
 
 fn Distributor.end_rotation(edit self) {

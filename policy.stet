@@ -23,8 +23,9 @@ pub type Policy {
 
 // `room` is the capacity that unfinished messages leave. The shares divide that and the busy
 // brokers' own messages, since those of a broker that's quiet, full or gone are in nobody's share.
+// It's negative if the capacity was lowered to less than the unfinished messages.
 pub fn Policy.new(
-  room: Count,
+  room: Int,
   brokers: Map<BrokerId, Broker>,
   unfinished: Map<BrokerId, Count>,
 ) -> Policy {
@@ -53,7 +54,7 @@ pub fn Policy.new(
   proof counts_each_message_once(entries, counts)
 
   var demands = List<Demand>(), usable = room, quiet: Count = 0
-  var spare = room, spare_without_limits = room
+  var spare: Count = max(room, 0), spare_without_limits = spare
   for id, broker in brokers {
     spec left = _rest.entry_list()
     spec seen = expected - total_expected(left, counts)
@@ -81,7 +82,7 @@ pub fn Policy.new(
   reserved = min(usable / quiet_part, room)
   quiet_places = min(quiet, max(spare, reserved))
   Policy {
-    busy_shares: Division.within_limits(usable - quiet_places, demands),
+    busy_shares: Division.within_limits(max(usable - quiet_places, 0), demands),
     quiet_places,
     has_place_for_all: quiet_places == quiet,
     has_extra_places: quiet_places > max(spare_without_limits, reserved),

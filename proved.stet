@@ -3,6 +3,7 @@
 part of credit
 
 pub type Call =
+  | set_capacity(Int)
   | connect
   | connect_with_limit(Int)
   | set_limit(BrokerId, Int)
@@ -154,6 +155,7 @@ fn make(edit distributor: Distributor, call: Call) {
   }
 
   match call {
+    :set_capacity(capacity) => distributor.set_capacity(capacity)
     :connect => _ = distributor.connect()
     :connect_with_limit(limit) => _ = distributor.connect_with_limit(limit)
     :set_limit(id, limit) => distributor.set_limit(id, limit)
