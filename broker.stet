@@ -88,11 +88,10 @@ pub fn Broker.is_steady(self) -> Bool { @active_rotations >= 2 }
 
 // Call this once the credit for the messages has been spent.
 pub fn Broker.note_delivery(edit self, count: Count, capacity: Count) {
-  require count <= capacity
-
   if @backlog is some(backlog) { @backlog = Count.of(backlog - count) }
 
-  // A pace above the capacity couldn't be met, and would only take longer to wear off.
+  // A pace above the capacity couldn't be met, and would only take longer to wear off. Even `count`
+  // can be above it, if the credit was granted before the capacity was lowered.
   @pace = min(@pace, capacity - count) + count
   @has_delivered = true
 
@@ -101,6 +100,13 @@ pub fn Broker.note_delivery(edit self, count: Count, capacity: Count) {
   was_late = @is_doubted and @credit == 0 and @recall is not none
   if was_late { @pace += min(@pace, capacity - @pace) }
   if @pace == capacity { @is_doubted = false }
+}
+
+// Call this when the capacity is lowered.
+pub fn Broker.cap_pace(edit self, capacity: Count) {
+  if @pace < capacity { return }
+  @pace = capacity
+  @is_doubted = false
 }
 
 pub fn Broker.note_hint(edit self, backlog: Count) {

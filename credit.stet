@@ -134,6 +134,10 @@ export fn Distributor.new(capacity: Int) -> Distributor fails Refusal {
 // nothing is granted meanwhile. So the client has to keep its room until `usage` adds up to it.
 export fn Distributor.set_capacity(edit self, capacity: Int) fails Refusal {
   if capacity < 1 { fail :bad_capacity }
+  if capacity < @target {
+    for _, edit broker in @brokers { broker.cap_pace(capacity) }
+  }
+
   in_use = @capacity - @free
   @target = capacity
   @capacity = max(capacity, in_use)
@@ -218,7 +222,7 @@ export fn Distributor.deliver(edit self, id: BrokerId, count: Int) fails Refusal
   claim if succeeds { @unfinished_of(id) == (old self).unfinished_of(id) + count }
   claim if succeeds { @unused_of(id) == max((old self).unused_of(id) - count, 0) }
   claim if succeeds and count > 0 {
-    @has_delivered(id) and @brokers[id].follows_delivery((old @brokers)[id], count, @capacity)
+    @has_delivered(id) and @brokers[id].follows_delivery((old @brokers)[id], count, @target)
   }
 
   claim @free == old @free and @leaves_others_alone(old self, id) and @keeps_recalls(old self)
@@ -229,7 +233,7 @@ export fn Distributor.deliver(edit self, id: BrokerId, count: Int) fails Refusal
   if count == 0 { return }
 
   broker.spend(count)
-  broker.note_delivery(count, @capacity)
+  broker.note_delivery(count, @target)
   @outstanding -= count
   @unfinished.get_or_insert(id, 0) += count
 }

@@ -164,3 +164,66 @@ test "unfinished messages beyond a lower capacity add to nobody's share" {
   amount = if has_gone { 30 } else { 28 }
   expect distributor.rotate().recalls == [Recall { broker: b, id: 2, amount }]
 }
+
+// Broker A delivers and finishes all that each refill grants it. Returns those amounts.
+fn use_up(edit distributor: Distributor, refills: Int) -> List<Int> {
+  List.filled_by(refills, _ => {
+    sent = distributor.refill().sum(grant => grant.amount)
+    distributor.deliver(a, sent)
+    distributor.finish(a, sent)
+    sent
+  })
+}
+
+// Broker A has no hint, and has delivered as much as the capacity.
+fn at_full_pace(capacity: Int) -> Distributor {
+  var distributor = Distributor.new(capacity)
+  _ = distributor.connect()
+  expect use_up(edit distributor, 10).last() == capacity
+  distributor
+}
+
+test "without hints, credit doubles up to a higher capacity" {
+  var distributor = Distributor.new(4)
+  _ = distributor.connect()
+  expect use_up(edit distributor, 5) == [1, 1, 2, 4, 4]
+  distributor.set_capacity(16)
+  expect use_up(edit distributor, 4) == [4, 8, 16, 16]
+}
+
+test "a broker with no hint is expected to send no more than a lower capacity" {
+  var distributor = at_full_pace(100)
+
+  // It makes no difference if it then delivers on credit that's from before the change.
+  is_late = each(false, true)
+  if is_late { expect amounts(distributor.refill()) == [(a, 100)] }
+  distributor.set_capacity(10)
+  if is_late {
+    distributor.deliver(a, 100)
+    distributor.finish(a, 100)
+  }
+
+  distributor.hint(distributor.connect(), 10)
+  expect amounts(distributor.refill()) == [(a, 5), (b, 5)]
+}
+
+test "a broker with no hint has to earn back what a dip in the capacity took" {
+  var distributor = at_full_pace(100)
+  distributor.set_capacity(25)
+  distributor.set_capacity(100)
+  expect use_up(edit distributor, 3) == [25, 50, 100]
+}
+
+test "a doubted broker is believed again if it has delivered as much as a lower capacity" {
+  var distributor = hinting(100, [1000])
+  _ = distributor.rotate()
+  distributor.deliver(a, 20)
+  distributor.finish(a, 20)
+  distributor.confirm(a, distributor.rotate().recalls[0].id, 80)
+
+  // The rotation halved its 20 deliveries.
+  (capacity, granted) = each((11, 10), (10, 100), (9, 100))
+  distributor.set_capacity(capacity)
+  distributor.set_capacity(100)
+  expect amounts(distributor.refill()) == [(a, granted)]
+}
