@@ -4,7 +4,14 @@ import random
 import ../credit { Distributor, Rotation }
 import ./model { Model }
 
-data Pair { distributor: Distributor, model: Model, rng: random.Rng, has_limits: Bool }
+data Pair {
+  distributor: Distributor,
+  model: Model,
+  rng: random.Rng,
+  has_limits: Bool,
+  // If the capacity changes, this is the most that it's usually set to.
+  ceiling: Int? = none,
+}
 
 // Draws a number of up to `bits` bits. Each size is as likely as any other.
 fn Pair.draw(edit self, bits: Int) -> Int {
@@ -46,6 +53,22 @@ fn Pair.change_limit(edit self, at: Int) {
   (id, limit) = (@model.line[at].id, @draw_limit())
   if limit is some(most) { @distributor.set_limit(id, most) } else { @distributor.remove_limit(id) }
   @model.line[at].limit = limit
+}
+
+// Sets the same capacity again, one that's near what's in use, a small one, or any up to `ceiling`.
+fn Pair.change_capacity(edit self, ceiling: Int) {
+  usage = @model.usage()
+  in_use = min(usage.outstanding + usage.unfinished, Int.max_value() - 1)
+  capacity = match @rng.below(6) {
+    0 => @model.capacity
+    1 => max(in_use + 1 - @rng.below(3), 1)
+    2 => 1 + @rng.below(8)
+    else => 1 + @rng.below(ceiling)
+  }
+
+  @distributor.set_capacity(capacity)
+  @model.set_capacity(capacity)
+  expect @distributor.usage() == @model.usage()
 }
 
 fn Pair.report(edit self, at: Int, hint_bits: Int) {
@@ -92,6 +115,7 @@ fn Pair.run(edit self, rotations: Int, reports: Int, hint_bits: Int) {
       batch = @rng.below(reports * @model.line.size + 1)
       for _ in 0..batch { @report(@rng.below(@model.line.size), hint_bits) }
       if @has_limits and @rng.below(3) == 0 { @change_limit(@rng.below(@model.line.size)) }
+      if @ceiling is some(ceiling) and @rng.below(5) == 0 { @change_capacity(ceiling) }
       if @rng.below(3) > 0 { @finish_some() }
       if @rng.below(3) > 0 { expect @distributor.refill() == @model.refill() }
     }
@@ -144,4 +168,20 @@ test "the model agrees over a long life, in which brokers come and go" {
   var pair = pair_of(each(3, 20, 1000), 4, seed: 2, has_limits: each(false, true))
   pair.run(rotations: 1200, reports: 2, hint_bits: 10)
   expect pair.model.unfinished.size > 60
+}
+
+test "the model agrees while a scarce capacity changes" (ceiling: Scarce, brokers: Few, seed: u64) {
+  var pair = pair_of(ceiling, brokers, seed, has_limits: each(false, true))
+  pair.ceiling = ceiling
+  pair.run(rotations: 40, reports: 1 + pair.rng.below(6), hint_bits: 6)
+}
+
+test "the model agrees while a capacity of any size changes" (brokers: Few, seed: u64) {
+  has_limits = each(false, true)
+  for bits in [7, 12, 40, 63] {
+    ceiling = Int.max_value() >> (63 - bits)
+    var pair = pair_of(ceiling, brokers, seed, has_limits)
+    pair.ceiling = ceiling
+    pair.run(rotations: 20, reports: 4, hint_bits: min(bits + pair.rng.below(20), 63))
+  }
 }

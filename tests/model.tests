@@ -30,6 +30,7 @@ fn Member.expected(self) -> Int {
 }
 
 pub data Model {
+  // The one that was last set.
   capacity: Int,
   // The connected brokers, from the front of the line to the back.
   line: List<Member> = [],
@@ -41,7 +42,7 @@ pub data Model {
 
 pub fn Model.usage(self) -> Usage {
   (outstanding, unfinished) = (@line.sum(member => member.credit), @unfinished.sum())
-  Usage { free: @capacity - outstanding - unfinished, outstanding, unfinished }
+  Usage { free: max(@capacity - outstanding - unfinished, 0), outstanding, unfinished }
 }
 
 pub fn Model.holdings(self) -> List<Holding> {
@@ -59,6 +60,14 @@ pub fn Model.holdings(self) -> List<Holding> {
   }
 
   holdings
+}
+
+pub fn Model.set_capacity(edit self, capacity: Int) {
+  @capacity = capacity
+  for edit member in @line {
+    member.recent = min(member.recent, capacity)
+    if member.recent == capacity { member.is_believed = true }
+  }
 }
 
 pub fn Model.connect(edit self, limit: Int?) -> Int {
@@ -192,12 +201,12 @@ fn Model.usable(self) -> Int {
     if not busy.any(member => member.id == at + 1) { usable -= count }
   }
 
-  usable
+  max(usable, 0)
 }
 
 // Quiet brokers have a quarter of that, or all that the busy ones don't need or may not have.
 fn Model.quiet_places(self) -> Int {
-  room = @capacity - @unfinished.sum()
+  room = max(@capacity - @unfinished.sum(), 0)
   spare = room - @line.sum(member => i128(min(member.expected(), @headroom(member))))
   Int(min(min(max(spare, @usable() / 4), room), @quiet_count()))
 }
