@@ -18,6 +18,8 @@ pub type Packet = grant(Int) | recall(Recall) | message | hint(Int) | confirmati
 
 pub data Cloud {
   capacity: Int,
+  // The room that the client has yet to give up, since the capacity was lowered.
+  excess: Int = 0,
   distributor: Distributor,
   remotes: List<Remote> = [],
   // Packets on their way to or from a broker, each with that broker's id.
@@ -59,6 +61,12 @@ pub fn Cloud.limit(edit self, at: Int, limit: Int?) {
   @remotes[at].limit = limit
 }
 
+pub fn Cloud.resize(edit self, capacity: Int) {
+  @distributor.set_capacity(capacity)
+  @capacity = capacity
+  @excess = max(@outstanding() + @memory.size - capacity, 0)
+}
+
 pub fn Cloud.finish(edit self, at: Int) { @distributor.finish(@memory.remove(at), 1) }
 
 pub fn Cloud.refill(edit self) { @send_grants(@distributor.refill()) }
@@ -97,11 +105,12 @@ pub fn Cloud.receive(edit self, at: Int) {
   }
 }
 
-// Adds up all that could yet become a message in memory, and compares it with the books.
-pub fn Cloud.audit(self) {
-  on_wire = @wire.sum(((_, packet)) => packet.credit())
-  outstanding = on_wire + @remotes.sum(remote => remote.credit)
-  expect outstanding + @memory.size <= @capacity
+// Compares what's really in use with the books, and gives up any excess room that isn't in use.
+pub fn Cloud.audit(edit self) {
+  outstanding = @outstanding()
+  expect outstanding + @memory.size <= @capacity + @excess
+  @excess = max(outstanding + @memory.size - @capacity, 0)
+  expect @distributor.usage().free == @capacity + @excess - outstanding - @memory.size
   expect @distributor.usage().outstanding == outstanding
   expect @distributor.usage().unfinished == @memory.size
 
@@ -110,12 +119,19 @@ pub fn Cloud.audit(self) {
   expect holdings.sum(holding => holding.unfinished) == @memory.size
 }
 
+// Adds up all that could yet become a message in memory, without asking the library.
+fn Cloud.outstanding(self) -> Int {
+  @wire.sum(((_, packet)) => packet.credit()) + @remotes.sum(remote => remote.credit)
+}
+
 fn Cloud.send_grants(edit self, grants: [Grant]) {
   for grant in grants {
     @wire.push((grant.broker, :grant(grant.amount)))
     remote = @remotes.first_where(each => each.id == grant.broker) else panic("a grant for nobody")
     if remote.limit is some(limit) { expect @held_by(remote) <= limit }
   }
+
+  expect grants.is_empty() or @outstanding() + @memory.size <= @capacity
 }
 
 // Adds up a broker's credit and unfinished messages, without asking the library.

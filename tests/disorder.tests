@@ -1,4 +1,5 @@
-// The rules hold when packets overtake each other, brokers come and go, and limits change.
+// The rules hold when packets overtake each other, brokers come and go, and limits and the
+// capacity change.
 
 import random
 import ./cloud { Cloud }
@@ -29,9 +30,10 @@ test "the books are always right, and every message gets through in the end" (
   seed: u64,
 ) {
   var cloud = Cloud.new(capacity), rng = random.new(seed)
-  has_limits = each(false, true)
+  (has_limits, is_resized) = (each(false, true), each(false, true))
   for _ in 0..300 {
     if has_limits and rng.below(8) == 0 { change_a_limit(edit cloud, edit rng) }
+    if is_resized and rng.below(20) == 0 { cloud.resize(1 + rng.below(40)) }
     take_random_step(edit cloud, edit rng)
     cloud.audit()
   }
@@ -46,5 +48,6 @@ test "the books are always right, and every message gets through in the end" (
   }
 
   cloud.audit()
+  expect cloud.excess == 0
   expect cloud.remotes.all(remote => remote.backlog == 0 or remote.limit == 0)
 }

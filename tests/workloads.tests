@@ -165,3 +165,18 @@ test "a limited broker whose messages never finish leaves the rest of the capaci
   expect cloud.remotes[0].delivered == 20
   expect percent_used(cloud, 100) >= if cloud.remotes.size == 2 { 78 } else { 58 }
 }
+
+test "a new capacity is in force within two rotations, and is then well used" {
+  var cloud = cloud_of(100, 50, each([endless, 0], [endless, endless], [0, 0]), each(true, false))
+  is_busy = cloud.remotes[0].backlog > 0
+  run(edit cloud, 10)
+  for capacity in [16, 200, 4, 100] {
+    cloud.resize(capacity)
+    run(edit cloud, 2)
+    expect cloud.excess == 0
+
+    for edit remote in cloud.remotes { remote.delivered = 0 }
+    run(edit cloud, 20)
+    if is_busy { expect percent_used(cloud, 20) >= 70 }
+  }
+}
