@@ -39,7 +39,7 @@ type Rotation struct {
 	Recalls []Recall
 }
 
-// Usage says where the capacity is. Its three parts always add up to it.
+// Usage says where the capacity is. Its three parts always add up to the one that's in force.
 type Usage struct {
 	Free        int
 	Outstanding int
@@ -94,6 +94,15 @@ func (d *Distributor) Close() {
 		freeNative(d.state)
 		d.state = nil
 	}
+}
+
+// SetCapacity sets a new capacity, which Refill and Rotate divide from then on. If more than that
+// is in use, the capacity only falls as room comes back: nothing is granted meanwhile, but messages
+// on earlier credit are still accepted. So keep the old room until Usage adds up to the new capacity.
+func (d *Distributor) SetCapacity(capacity int) error {
+	return d.report(func(s *native, result *C.credit_NothingOrRefusal) status {
+		return C.credit_try_Distributor_set_capacity(&s.heap, &s.handle, C.int64_t(capacity), result)
+	})
 }
 
 // Connect adds a broker, with no credit. Call it for each new connection, even to the same broker.

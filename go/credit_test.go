@@ -2,6 +2,7 @@ package credit_test
 
 import (
 	"errors"
+	"math"
 	"reflect"
 	"testing"
 
@@ -54,6 +55,8 @@ func TestRefusalsLeaveTheDistributorUsable(t *testing.T) {
 	d := must(credit.New(1))
 	defer d.Close()
 	a := must(d.Connect())
+	expectError(t, d.SetCapacity(0), credit.ErrBadCapacity)
+	expectError(t, d.SetCapacity(-1), credit.ErrBadCapacity)
 	expectError(t, d.Deliver(a, -1), credit.ErrNegativeCount)
 	expectError(t, d.Deliver(a, 1), credit.ErrExceedsCredit)
 	expectError(t, d.Finish(a, 1), credit.ErrExceedsUnfinished)
@@ -82,6 +85,7 @@ func TestCallsAfterCloseAreRefused(t *testing.T) {
 	expectError(t, d.Hint(a, 1), credit.ErrClosed)
 	expectError(t, d.Confirm(a, 1, 1), credit.ErrClosed)
 	expectError(t, d.Disconnect(a), credit.ErrClosed)
+	expectError(t, d.SetCapacity(1), credit.ErrClosed)
 	expectError(t, d.SetLimit(a, 1), credit.ErrClosed)
 	expectError(t, d.RemoveLimit(a), credit.ErrClosed)
 	expectError(t, errorOf(d.ConnectWithLimit(1)), credit.ErrClosed)
@@ -148,6 +152,23 @@ func TestLimitsAreSetListedAndRemoved(t *testing.T) {
 	expectEqual(t, must(d.Refill()), []credit.Grant{{a, 3 * unit}})
 	expectError(t, d.RemoveLimit(a), nil)
 	expectEqual(t, must(d.Refill()), []credit.Grant{{a, 3 * unit}})
+}
+
+func TestTheCapacityIsRaisedAndLowered(t *testing.T) {
+	d := must(credit.New(10))
+	defer d.Close()
+	a := must(d.Connect())
+	expectError(t, d.Hint(a, 500), nil)
+	must(d.Refill())
+	expectError(t, d.SetCapacity(math.MaxInt), nil)
+	expectEqual(t, must(d.Usage()), credit.Usage{Free: math.MaxInt - 10, Outstanding: 10})
+
+	expectError(t, d.SetCapacity(4), nil)
+	expectEqual(t, must(d.Usage()), credit.Usage{Outstanding: 10})
+	expectError(t, d.Deliver(a, 10), nil)
+	expectError(t, d.Finish(a, 7), nil)
+	expectEqual(t, must(d.Usage()), credit.Usage{Free: 1, Unfinished: 3})
+	expectEqual(t, must(d.Refill()), []credit.Grant{{a, 1}})
 }
 
 func TestHintsDecideTheShares(t *testing.T) {

@@ -124,6 +124,41 @@ func TestNoGrantSlipsPastALimit(t *testing.T) {
 	expectEqual(t, must(d.Usage()), credit.Usage{Free: capacity})
 }
 
+// Each goroutine keeps lowering and raising the capacity, while the others hold credit and refill.
+func TestGoroutinesChangeTheCapacity(t *testing.T) {
+	const least, most = 3, 40
+	d := must(credit.New(most))
+	defer d.Close()
+
+	var running sync.WaitGroup
+	for range 8 {
+		running.Add(1)
+		go func() {
+			defer running.Done()
+			for round := range 200 {
+				id := must(d.Connect())
+				expectError(t, d.Hint(id, 1000), nil)
+				expectError(t, d.SetCapacity(most-round%10), nil)
+				must(d.Refill())
+				granted := must(d.CreditOf(id))
+				expectError(t, d.SetCapacity(least), nil)
+				must(d.Rotate())
+				expectError(t, d.Deliver(id, granted), nil)
+
+				usage := must(d.Usage())
+				total := usage.Free + usage.Outstanding + usage.Unfinished
+				if usage.Free < 0 || total < least || total > most {
+					t.Errorf("got %+v", usage)
+				}
+				expectError(t, d.Disconnect(id), nil)
+				expectError(t, d.Finish(id, granted), nil)
+			}
+		}()
+	}
+	running.Wait()
+	expectEqual(t, must(d.Usage()), credit.Usage{Free: least})
+}
+
 func TestCloseDuringCalls(t *testing.T) {
 	d := must(credit.New(8))
 	var started, running sync.WaitGroup
