@@ -183,6 +183,12 @@ pub spec fn Broker.follows_delivery(self, before: Broker, count: Int, capacity: 
     and @active_rotations == before.active_rotations
 }
 
+pub spec fn Broker.follows_capacity(self, before: Broker, capacity: Int) -> Bool {
+  self == Broker { ..before, pace: @pace, is_doubted: @is_doubted }
+    and @pace == min(before.pace, capacity)
+    and @is_doubted == (before.is_doubted and before.pace < capacity)
+}
+
 pub spec fn Broker.follows_hint(self, before: Broker, backlog: Int) -> Bool {
   is_new_backlog = (before.backlog else 0) == 0 and backlog > 0
   @backlog == backlog

@@ -75,9 +75,22 @@ pub type Distributor {
   claim every _, broker in @brokers { broker.unused <= broker.credit }
   claim every _, broker in @brokers { 0 <= (broker.recall else 0) <= @rotation }
   claim every _, count in @unfinished { count > 0 }
-  claim every method { @capacity == old @capacity }
   claim every method { @last_id >= old @last_id }
   claim every method except [rotate, end_rotation] { @rotation == old @rotation }
+
+  // The capacity is the one that was last set, unless more is in use. Then no call adds to that.
+  claim @target >= 1 and @capacity == max(@target, @capacity - @free)
+  claim every method except [set_capacity] { @target == old @target }
+  claim every method except [set_capacity, disconnect, finish, confirm] {
+    @capacity == old @capacity
+  }
+
+  claim every pub method { @in_use() <= max(@target, (old self).in_use()) }
+
+  // Recent deliveries count up to the capacity, and a broker whose number is that high is believed.
+  claim every _, broker in @brokers {
+    if broker.is_doubted { broker.pace < @target } else { broker.pace <= @target }
+  }
 
   // No call takes a broker over its limit, or further over one that was lowered.
   claim every pub method { @keeps_within_limits(old self) }
@@ -111,12 +124,13 @@ pub type Distributor {
     every id: BrokerId { @has_delivered(id) == (old self).has_delivered(id) }
   }
 
-  // Only these three change how busy a broker is taken to be.
-  claim every pub method except [rotate, deliver, hint] { @keeps_estimates(old self) }
+  // Only these four change how busy a broker is taken to be.
+  claim every pub method except [rotate, deliver, hint, set_capacity] { @keeps_estimates(old self) }
 
-  // Nothing sets a waiting broker back, and credit that's owed to one is kept for it.
+  // Nothing sets a waiting broker back, and credit that's owed to one is kept for it, unless a
+  // lower capacity has no room for it.
   claim every pub method { @sets_nobody_back(old self) }
-  claim every pub method except [rotate] {
+  claim every pub method except [rotate, set_capacity] {
     if (old self).can_advance() { @can_advance() }
   }
 
@@ -133,6 +147,22 @@ export fn Distributor.new(capacity: Int) -> Distributor fails Refusal {
 // Sets a new capacity. If more than that is in use, the capacity only falls as room comes back, and
 // nothing is granted meanwhile. So the client has to keep its room until `usage` adds up to it.
 export fn Distributor.set_capacity(edit self, capacity: Int) fails Refusal {
+  claim if capacity < 1 { fails :bad_capacity } else { succeeds }
+  claim if fails or capacity == old @target { identical(self, old self) }
+  claim if succeeds {
+    @target == capacity and @free == max(capacity - (old self).in_use(), 0)
+  }
+
+  // Of all that it knows about the brokers, only the estimates that go by the capacity change.
+  claim identical(@unfinished, old @unfinished) and @rotations_to_turn == old @rotations_to_turn
+  claim every id: BrokerId {
+    match ((old @brokers).get(id), @brokers.get(id)) {
+      (some(was), some(now)) => now.follows_capacity(was, @target)
+      (none, none) => true
+      else => false
+    }
+  }
+
   if capacity < 1 { fail :bad_capacity }
   if capacity < @target {
     for _, edit broker in @brokers { broker.cap_pace(capacity) }
@@ -202,7 +232,7 @@ export fn Distributor.remove_limit(edit self, id: BrokerId) fails Refusal {
 export fn Distributor.disconnect(edit self, id: BrokerId) fails Refusal {
   claim if (old @brokers).has(id) { succeeds } else { fails :not_connected }
   claim if fails { identical(self, old self) }
-  claim not @brokers.has(id) and @free == old @free + (old self).credit_of(id)
+  claim not @brokers.has(id) and @takes_back(old self, (old self).credit_of(id))
   claim @leaves_others_alone(old self, id) and identical(@unfinished, old @unfinished)
 
   broker = @brokers.swap_remove(id) else fail :not_connected
@@ -245,6 +275,7 @@ export fn Distributor.finish(edit self, id: BrokerId, count: Int) fails Refusal 
   claim (fails :exceeds_unfinished) == (count > (old self).unfinished_of(id))
   claim if fails { identical(self, old self) }
   claim if succeeds { @unfinished_of(id) == (old self).unfinished_of(id) - count }
+  claim if succeeds { @takes_back(old self, count) }
   claim @leaves_others_alone(old self, id) and identical(@brokers, old @brokers)
 
   if count < 0 { fail :negative_count }
@@ -289,7 +320,7 @@ export fn Distributor.confirm(edit self, id: BrokerId, recall: RecallId, returne
     @unused_of(id) == max((old self).unused_of(id) - returned, 0)
   }
 
-  claim if succeeds { @free == old @free + returned and @recall_of(id) is none }
+  claim if succeeds { @takes_back(old self, returned) and @recall_of(id) is none }
   claim @leaves_others_alone(old self, id) and identical(@unfinished, old @unfinished)
 
   if returned < 0 { fail :negative_count }
@@ -311,6 +342,7 @@ export fn Distributor.refill(edit self) -> List<Grant> {
 
   claim identical(@unfinished, old @unfinished) and @keeps_recalls(old self)
   claim (old self).holds_back_from_recalled(result) and @follows_shares(old self)
+  claim result.is_empty() or @in_use() <= @target
   claim if (old self).can_advance() { @rotations_to_turn > 0 }
   claim every id: BrokerId {
     if (old self).has_idle_credit(id) { @has_idle_credit(id) }
@@ -356,6 +388,7 @@ export fn Distributor.rotate(edit self) -> Rotation {
 
   claim identical(@unfinished, old @unfinished) and @rotation == old @rotation + 1
   claim (old self).holds_back_from_recalled(result.grants)
+  claim result.grants.is_empty() or @in_use() <= @target
   claim @follows_shares((old self).with_rotation_ended())
 
   // A recall has a new id, can be confirmed, and is for credit that was held for a whole rotation
@@ -454,6 +487,7 @@ export fn Distributor.usage(self) -> Usage {
   claim result.outstanding == @brokers.values().sum(broker => broker.credit)
   claim result.unfinished == @unfinished.values().sum() and result.free == @free
   claim result.outstanding + result.unfinished <= @capacity
+  claim result.free == max(@target - result.outstanding - result.unfinished, 0)
 
   Usage { free: @free, outstanding: @outstanding, unfinished: @capacity - @free - @outstanding }
 }
@@ -504,7 +538,7 @@ fn Distributor.holding_of(self, id: BrokerId) -> Holding {
 
 // Room that comes back first brings the capacity down to its target, and only the rest is free.
 fn release(count: Count, edit free: Count, edit capacity: Count, target: Count) {
-  require target <= capacity
+  proved require target <= capacity and free + count <= capacity
 
   shed = min(count, capacity - target)
   capacity -= shed
@@ -659,6 +693,14 @@ fn Distributor.grant(edit self, id: BrokerId, amount: Amount) -> Grant {
 }
 
 // The rest of this file defines the terms that the claims use.
+
+spec fn Distributor.in_use(self) -> Int { @outstanding + @unfinished.values().sum() }
+
+// All of `count` is free, apart from what it takes to bring the capacity down to its target.
+spec fn Distributor.takes_back(self, before: Distributor, count: Int) -> Bool {
+  @capacity == max(before.capacity - count, @target)
+    and @free == before.free + count - (before.capacity - @capacity)
+}
 
 spec fn Distributor.unused_of(self, id: BrokerId) -> Int { @brokers.get(id)?.unused else 0 }
 

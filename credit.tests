@@ -409,6 +409,18 @@ test "the proved bound on a wait counts real rotations, and can nearly be reache
   expect distributor.credit_of(4) == 1
 }
 
+test "changes of capacity neither hasten nor put off a turn" {
+  var distributor = connected(1, 2), calls = List<Call>()
+  distributor.hint(1, 1_000_000)
+  for _ in 0..20 {
+    calls += [:rotate, :deliver(1, 1), :set_capacity(3), :set_capacity(1)]
+    calls += [:finish(1, 1), :set_capacity(2), :set_capacity(1), :refill]
+  }
+
+  expect rotations_waited(edit distributor, 2, calls) == 4
+  expect distributor.credit_of(2) == 1
+}
+
 test "a busy broker with a recall to answer gets only its forced turns" {
   var distributor = connected(10, 1), grants = List<Grant>()
   distributor.hint(1, 500)

@@ -35,7 +35,8 @@ pub fn Policy.new(
   spec counts = unfinished.entry_list()
   spec expected = total_expected(entries, counts)
   spec allowed = total_allowed(entries, counts)
-  spec quarter = (room + busy_unfinished(entries, counts)) / 4
+  spec shared = max(room + busy_unfinished(entries, counts), 0)
+  spec quarter = shared / 4
   spec wanting = total_quiet(entries, counts)
 
   // If there's room for all that the busy brokers would send and a credit for each quiet one,
@@ -44,11 +45,12 @@ pub fn Policy.new(
 
   // What's cut from the busy brokers' demands is just what doesn't fit beside the quiet ones'
   // places, so the pool has no room that isn't there. The two totals are the same but for limits.
-  claim allowed <= result.busy_shares.shortfall() + room - result.quiet_places <= expected
+  spec shared_room = shared - busy_unfinished(entries, counts)
+  claim allowed <= result.busy_shares.shortfall() + shared_room - result.quiet_places <= expected
 
   // However busy the others are, a quarter is kept for quiet brokers. They have more just if the
   // busy ones don't need it, or may not have it.
-  claim result.quiet_places == min(wanting, max(min(quarter, room), room - allowed))
+  claim result.quiet_places == min(wanting, max(max(min(quarter, room), room - allowed), 0))
   claim result.has_place_for_all == (result.quiet_places == wanting)
 
   proof counts_each_message_once(entries, counts)
@@ -76,6 +78,7 @@ pub fn Policy.new(
     demands.push(Demand { size: demand(broker, held), limit: broker.limit })
     spare -= min(broker.within_limit(broker.expected(), held), spare)
     spare_without_limits -= min(broker.expected(), spare_without_limits)
+    prove busy_unfinished(left, counts) >= held
     usable += held
   }
 

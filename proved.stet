@@ -18,6 +18,7 @@ pub type Call =
 
 // Makes the calls for as long as broker `id` is connected, has no credit and isn't full. Returns
 // how many of the rotations that it sat through had some credit free, if only for a moment.
+// Credit doesn't count if a lower capacity took it away before it could be granted.
 pub fn rotations_waited(edit distributor: Distributor, id: BrokerId, calls: [Call]) -> Size {
   claim result <= 4 * (old distributor).brokers.size
 
@@ -29,9 +30,14 @@ pub fn rotations_waited(edit distributor: Distributor, id: BrokerId, calls: [Cal
     invariant if had_credit { distributor.can_advance() }
 
     prove distributor.place_of(id) >= 1
-    had_credit = had_credit or distributor.usage().free > 0
+    was_free = distributor.usage().free > 0
+    had_credit = had_credit or was_free
     make(edit distributor, call) catch _ {}  // A client may carry on after a refusal.
     if not needs_turn(distributor, id) { return waited }
+    if call is :set_capacity(_) and was_free and distributor.usage().free == 0 {
+      had_credit = false
+    }
+
     if call is :rotate and had_credit {
       waited += 1
       had_credit = false
@@ -135,7 +141,7 @@ pub proof fn enough_capacity_meets_every_demand(distributor: Distributor, id: Br
   require distributor.expected_of(id) > 0
   require total_need(distributor.brokers, distributor.unfinished)
       + distributor.unfinished.values().sum()
-    <= distributor.capacity
+    <= distributor.target
 
   claim distributor.due_to(id)
     == if distributor.limit_of(id) is some(limit) {
@@ -147,7 +153,11 @@ pub proof fn enough_capacity_meets_every_demand(distributor: Distributor, id: Br
 
 fn make(edit distributor: Distributor, call: Call) {
   claim distributor.sets_nobody_back(old distributor)
-  claim if call is not :rotate and (old distributor).can_advance() { distributor.can_advance() }
+  claim if call is not :rotate and (old distributor).can_advance() {
+    distributor.can_advance()
+      or (call is :set_capacity(_) and (old distributor).free > 0 and distributor.free == 0)
+  }
+
   claim every id: BrokerId {
     if call is :rotate and (old distributor).can_advance() and distributor.is_waiting(id) {
       distributor.wait_left(id) < (old distributor).wait_left(id)
