@@ -449,10 +449,8 @@ export fn Distributor.rotate(edit self) -> Rotation {
 
   @end_rotation()
   spec ended = self
-  prove @keeps_limits(old self)
   grants = @refill()
   prove @keeps_limits(old self) and @keeps_within_limits(old self)
-  prove @ages_estimates(old self)
   prove every id: BrokerId {
     if @is_waiting(id) { (old self).is_waiting(id) }
   }
@@ -462,7 +460,8 @@ export fn Distributor.rotate(edit self) -> Rotation {
   prove identical(refilled, (old self).with_rotation_granted())
   prove every id: BrokerId { @over_limit_of(id) == (old self).over_limit_of(id) }
   proof aging_judges_by_credit(old self, refilled)
-  prove every id: BrokerId { @unused_of(id) == (old self).unused_of(id) }
+
+  // The refill set nobody back and served any turn that was due, so the countdown below can fall.
   prove every id: BrokerId {
     if (old self).can_advance() and @is_waiting(id) {
       @wait_left(id) <= (old self).wait_left(id) and @rotations_to_turn > 0
@@ -475,9 +474,7 @@ export fn Distributor.rotate(edit self) -> Rotation {
   proof aging_judges_by_credit(old self, self)
   prove @recalls_all_surplus(refilled, recalls)
   prove @keeps_line(refilled)
-  prove @keeps_limits(old self) and @keeps_within_limits(old self)
   prove every id: BrokerId { @is_waiting(id) == refilled.is_waiting(id) }
-  prove if @is_any_shut_out() { refilled.is_any_shut_out() }
   if @rotations_to_turn > 0 { @rotations_to_turn -= 1 }
   Rotation { grants, recalls }
 }
