@@ -1,6 +1,6 @@
 # credit
 
-Divides a consumer's limited room for messages among many brokers, each of which sends only when granted credit. It favors busy brokers, rotates credit through quiet ones when there isn't enough for all, and reclaims unused credit without being flooded by deliveries that are already on their way. The client can limit or pause any one broker, so that it can't hold up the rest.
+Divides a consumer's limited room for messages among many brokers, each of which sends only when granted credit. It favors busy brokers, rotates credit through quiet ones when there isn't enough for all, and reclaims unused credit without being flooded by deliveries that are already on their way. The client can limit or pause any one broker, so that it can't hold up the rest, and can change the capacity without reconnecting.
 
 It's a library written in Stet, for a Go client. The client owns the connections and the clock: it reports what happens, and sends the grants and recalls that it's handed.
 
@@ -61,6 +61,7 @@ func must[T any](value T, err error) T { check(err); return value }
 | A connection opens | `Connect()`, which returns a new id each time |
 | It should have a limit from the start | `ConnectWithLimit(limit)`, in place of `Connect` |
 | A broker should be limited, paused or let go again | `SetLimit(broker, limit)`, where 0 is a pause, and `RemoveLimit(broker)` |
+| The consumer has more room, or should use less | `SetCapacity(capacity)`. See below before you give up any room |
 | Messages arrive | `Deliver(broker, count)`. If that's refused, don't keep them |
 | Messages leave memory | `Finish(broker, count)`, even if the broker has gone |
 | A broker says how much it has waiting | `Hint(broker, backlog)`, which is optional |
@@ -75,11 +76,19 @@ A limit is the most that a broker's credit and unfinished messages may add up to
 
 With 50 brokers, a message's `Deliver`, `Finish` and `Refill` take about 2 µs together (`go test -bench .`). `Refill` and `Rotate` look at every broker, so with 1,000 that's about 25 µs.
 
+## Change the capacity
+Call `SetCapacity` *after* you add room, and *before* you take any away. You can call it at any time, and the latest call stands. It hands back nothing, so follow it with `Refill` as you would a report. Connections, limits, hints, places in line and unanswered recalls all carry on.
+
+- **If the new capacity covers what's in use,** which is the outstanding credit and the unfinished messages, it's in force at once, and `Usage` shows the rest as free. A broker with no hint grows into a higher one by doubling.
+- **If it doesn't, it isn't in force yet,** though the call succeeds. Brokers may still send on the credit that they have, so **keep the old room until `Usage`'s three figures add up to the new capacity.** Until then nothing is free, nobody is granted anything, and their sum falls with each finish, confirmation and disconnect.
+
+Rotations recall the credit that's beyond the new shares once it has been unused for a whole rotation, so expect those recalls from the first or second `Rotate`. Messages that never finish, or a recall that's never answered, can keep a lower capacity from coming into force, and so hold up every broker. `Holdings` shows whose they are, and setting a higher capacity ends the wait.
+
 ## How credit is divided
 - A broker is **busy** if it has hinted at a backlog or has been delivering, and otherwise **quiet**. Without hints, its credit doubles each time it's used up.
 - A broker that leaves credit unused for a whole rotation is judged by what it delivers, however large its backlog, until it shows that it can use more.
 - A broker is **full** while its unfinished messages are at or above its limit. It's then passed over, and counts as neither busy nor quiet, but keeps its place in line.
-- Unfinished messages from brokers that are quiet, full or gone come off the capacity first, which leaves the **usable** capacity.
+- Unfinished messages from brokers that are quiet, full or gone come first off the capacity that was last set, which leaves the **usable** capacity.
 - Quiet brokers get one credit each. They may have a quarter of the usable capacity, rounded down, or more if the busy ones don't need it. If that isn't enough for all, they take turns.
 - Busy brokers share the rest: half evenly, and the remainder in proportion to what they still want. A share covers a broker's unfinished messages as well as its credit.
 - A share stops at its broker's limit. What that cuts goes to the other busy brokers, in the same proportions, and to quiet ones if the busy ones can't take it.
@@ -89,10 +98,15 @@ With 50 brokers, a message's `Deliver`, `Finish` and `Refill` take about 2 µs t
 For any calls, in any order:
 
 **The books**
-- Outstanding credit plus unfinished messages never exceeds the capacity.
+- Outstanding credit plus unfinished messages never exceeds the capacity that's in force.
 - A recall frees nothing. A broker's credit rises by just the grants that the client is handed, and falls only by its deliveries, what it gives up in a confirmation, or a disconnect.
 - A delivery within a connected broker's credit is always accepted, recall or not. A refused report changes nothing, and gets the error that NOTES.md gives for its fault.
 - `Holdings` lists each broker that's connected or has unfinished messages, once and by id, with just what the books have for it.
+
+**Changing the capacity**
+- The capacity in force is the one that was last set, unless more than that was in use then and still is. In that case it's just what's in use: nothing is granted, no call adds to it, and all the room that comes back lowers it until it gets there.
+- No grant takes what's in use over the capacity that was last set.
+- Setting it changes no broker's connection, credit, unfinished messages, limit, hint, place in line or recall, and isn't a rotation. A capacity below 1 is refused, and no other is. That changes nothing, and nor does setting the same capacity again.
 
 **Limits**
 - No grant takes a broker's credit plus its unfinished messages over its limit, so a full broker gets none.
@@ -107,10 +121,10 @@ For any calls, in any order:
 - Sending a little doesn't help a broker keep credit. If it leaves some unused for a whole rotation and has no recall to answer, it's asked for all of that, or for enough to leave it half of its recent deliveries or 2 credits, whichever is more.
 
 **Turns**
-- A connected broker that has no credit and isn't full sits through at most **4 × n** rotations before it gets some, whatever is done to other brokers' limits. Here n is the number of brokers connected when its wait began, or when it stopped being full. That counts the rotations in which some credit was free, if only for a moment.
+- A connected broker that has no credit and isn't full sits through at most **4 × n** rotations before it gets some, whatever is done to other brokers' limits. Here n is the number of brokers connected when its wait began, or when it stopped being full. That counts the rotations in which some credit was free, if only for a moment, unless a lower capacity took the last of it before a refill. None is free while a lower capacity has yet to come into force.
 
 **Shares**
-- The number of messages that a broker is expected to send follows its hints and deliveries as NOTES.md says, for a hint of any size. A busy broker's demand is that number plus its unfinished messages.
+- The number of messages that a broker is expected to send follows its hints, its deliveries and the capacity as NOTES.md says, for a hint of any size. A busy broker's demand is that number plus its unfinished messages.
 - A busy broker with a larger demand never has a smaller share, unless that share is its whole limit. If the usable capacity covers every demand and a credit for each quiet broker, each share is the whole demand, or the limit if that's less.
 - The quiet brokers' places are at most a quarter of the usable capacity, or what the busy ones don't need or may not have. While no limit is below its broker's demand, the pool that busy brokers divide is just the usable capacity less those places.
 - Apart from a forced turn, no grant takes a busy broker beyond its share, or a quiet one beyond one credit.
@@ -124,10 +138,10 @@ The rules that span several calls are in proved.stet, and the rest are claims on
 - **Where a limit's cut goes.** For a given pool and demands, the formula is proved to shrink no other share, to take just the limit from the pool for a share that's cut, and to change nothing if none is. That it's given the right pool and limits, that nothing is left free while a broker wants it, and that a limit that's never reached changes no grant or recall, are only tested.
 - **Which quiet brokers get a credit,** other than by a forced turn. A quarter of the usable capacity is proved to be left out of the busy brokers' pool, as far as quiet ones need it and unfinished messages leave room, but handing it out is only tested.
 - **That the list's totals match `Usage`,** though each of its entries is proved.
-- **Throughput, and fairness over time,** on simulated workloads. A share is a target: while credit is short, a busier broker can hold less than one that was ahead of it in line.
+- **Throughput, fairness over time, and how soon a lower capacity comes into force,** on simulated workloads. A share is a target: while credit is short, a busier broker can hold less than one that was ahead of it in line.
 - **The Go wrapper,** its use of memory, and its locking, with the race detector.
 
-For the first three, every grant and recall is compared with a plain model's, for drawn capacities, hints, limits and reports.
+For the first three, every grant and recall is compared with a plain model's, for drawn capacities, changes of capacity, hints, limits and reports.
 
 That a grant goes to a connected broker is also checked on every call. If that check failed, or memory ran out, the call would return `ErrLost`. The library can only count what it's told, so all of this depends on the client's reports being true.
 
@@ -138,5 +152,5 @@ That a grant goes to a connected broker is also checked on every call. If that c
 | broker.stet | One broker's credit and limit, and the estimate of how busy it is |
 | policy.stet, division.stet | Who should have more or less |
 | proved.stet | The proofs over whole runs of calls |
-| tests/ | A plain model of the rules, cases for hints and limits, and simulated brokers with reordered packets and steady loads |
+| tests/ | A plain model of the rules, cases for hints, limits and changes of capacity, and simulated brokers with reordered packets and steady loads |
 | go/ | The Go package, its tests and the demo |
