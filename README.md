@@ -89,24 +89,25 @@ Rotations recall the credit that's beyond the new shares once it has been unused
 - A broker that leaves credit unused for a whole rotation is judged by what it delivers, however large its backlog, until it shows that it can use more.
 - A broker is **full** while its unfinished messages are at or above its limit. It's then passed over, and counts as neither busy nor quiet, but keeps its place in line.
 - Unfinished messages from brokers that are quiet, full or gone come first off the capacity that was last set, which leaves the **usable** capacity.
-- Quiet brokers get one credit each. They may have a quarter of the usable capacity, rounded down, or more if the busy ones don't need it. If that isn't enough for all, they take turns.
-- Busy brokers share the rest: half evenly, and the remainder in proportion to what they still want. A share covers a broker's unfinished messages as well as its credit.
+- Quiet brokers get one credit each, called a **place**. They may have a quarter of the usable capacity, rounded down, or more if the busy ones don't need it. If that isn't enough for all, they take turns.
+- Busy brokers share the rest: half evenly, and the remainder in proportion to what they still want. A **share** covers a broker's unfinished messages as well as its credit.
 - A share stops at its broker's limit. What that cuts goes to the other busy brokers, in the same proportions, and to quiet ones if the busy ones can't take it.
-- If the broker at the front of the line has waited there for four rotations, it gets the next free credit, whatever the shares say.
+- Brokers are served in a **line**, and each grant sends its broker to the back. If the first one with no credit has waited there for four rotations, it gets the next free credit, whatever the shares say. That's a **forced turn**.
 
 ## What's proved
 For any calls, in any order:
 
 **The books**
-- Outstanding credit plus unfinished messages never exceeds the capacity that's in force.
+- What's in use, which is the outstanding credit plus the unfinished messages, never exceeds the capacity, unless the client sets a capacity below it.
 - A recall frees nothing. A broker's credit rises by just the grants that the client is handed, and falls only by its deliveries, what it gives up in a confirmation, or a disconnect.
 - A delivery within a connected broker's credit is always accepted, recall or not. A refused report changes nothing, and gets the error that NOTES.md gives for its fault.
 - `Holdings` lists each broker that's connected or has unfinished messages, once and by id, with just what the books have for it.
 
 **Changing the capacity**
-- The capacity in force is the one that was last set, unless more than that was in use then and still is. In that case it's just what's in use: nothing is granted, no call adds to it, and all the room that comes back lowers it until it gets there.
 - No grant takes what's in use over the capacity that was last set.
-- Setting it changes no broker's connection, credit, unfinished messages, limit, hint, place in line or recall, and isn't a rotation. A capacity below 1 is refused, and no other is. That changes nothing, and nor does setting the same capacity again.
+- While more than that is in use, nothing is free, nothing is granted, and what's in use never rises.
+- Setting the capacity changes no broker's connection, credit, unfinished messages, limit, hint, place in line or recall, and isn't a rotation.
+- Only a capacity below 1 is refused. A refused call changes nothing, and nor does setting the same capacity again.
 
 **Limits**
 - No grant takes a broker's credit plus its unfinished messages over its limit, so a full broker gets none.
@@ -115,28 +116,29 @@ For any calls, in any order:
 
 **Recalls**
 - The client is handed every recall that the library waits for, once. It can be confirmed only once.
-- A broker has at most one recall to answer, and until it does, it's granted nothing but the one credit of a forced turn.
+- A broker has at most one recall to answer. Until it answers, it's granted nothing but forced turns.
 - Credit isn't recalled until its broker has had it for a whole rotation, unless it's over the limit. A broker may still give up newer credit of its own accord.
-- If a rotation leaves some broker that isn't paused with neither credit nor unfinished messages, then every broker that held credit throughout the last one and sent nothing has a recall to answer, whatever it hinted. If that recall is new, it's for all of that credit.
-- Sending a little doesn't help a broker keep credit. If it leaves some unused for a whole rotation and has no recall to answer, it's asked for all of that, or for enough to leave it half of its recent deliveries or 2 credits, whichever is more.
+- Idle credit is recalled when another broker has nothing. Suppose that a broker that isn't paused has neither credit nor unfinished messages after a `Rotate`. Then every broker that held credit for the whole rotation and sent nothing has a recall to answer, whatever it hinted. If that recall is new, it's for all of that credit.
+- A broker that leaves credit unused for a whole rotation is asked for that credit, unless it already has a recall to answer. It's spared some only if that leaves it with at most half of its recent deliveries, or at most 2 credits. With 2 each, many slow brokers can still hold most of the capacity.
 
 **Turns**
-- A connected broker that has no credit and isn't full sits through at most **4 × n** rotations before it gets some, whatever is done to other brokers' limits. Here n is the number of brokers connected when its wait began, or when it stopped being full. That counts the rotations in which some credit was free, if only for a moment, unless a lower capacity took the last of it before a refill. None is free while a lower capacity has yet to come into force.
+- A connected broker that has no credit and isn't full waits at most **4 × n** rotations for some, whatever is done to other brokers' limits. Here n is the number of brokers connected when its wait began, or when it stopped being full.
+- A rotation counts toward that only if some credit was free during it, even for a moment, and lowering the capacity didn't take the last of it. So there's no bound while stalled messages or unanswered recalls hold all of the room, or while more is in use than a lowered capacity allows, even if messages are finishing.
 
 **Shares**
 - The number of messages that a broker is expected to send follows its hints, its deliveries and the capacity as NOTES.md says, for a hint of any size. A busy broker's demand is that number plus its unfinished messages.
 - A busy broker with a larger demand never has a smaller share, unless that share is its whole limit. If the usable capacity covers every demand and a credit for each quiet broker, each share is the whole demand, or the limit if that's less.
-- The quiet brokers' places are at most a quarter of the usable capacity, or what the busy ones don't need or may not have. While no limit is below its broker's demand, the pool that busy brokers divide is just the usable capacity less those places.
+- The room that's set aside for quiet brokers is at most a quarter of the usable capacity, or what the busy ones can't take if that's more. While no limit is below its broker's demand, the pool that busy brokers divide is all of the rest.
 - Apart from a forced turn, no grant takes a busy broker beyond its share, or a quiet one beyond one credit.
-- A busy broker with no recall to answer is topped up to its share, unless the free credit runs out. Then none went to a broker behind it in line, forced turns aside.
+- `Refill` and `Rotate` bring each busy broker up to its share, unless it has a recall to answer. If the free credit runs out first, none of it went to a broker behind that one in line, forced turns aside.
 - A rotation asks each busy broker that has no recall to answer for just the unused credit that's beyond its share, or for the credit that's over its limit if that's more.
 
 The rules that span several calls are in proved.stet, and the rest are claims on the calls in credit.stet.
 
 ### Only tested
 - **The size of a share when there isn't enough for all.** The formula is proved to give half evenly and the rest in proportion, and the demands that it's given to have the right total, but that each is its own broker's is only tested.
-- **Where a limit's cut goes.** For a given pool and demands, the formula is proved to shrink no other share, to take just the limit from the pool for a share that's cut, and to change nothing if none is. That it's given the right pool and limits, that nothing is left free while a broker wants it, and that a limit that's never reached changes no grant or recall, are only tested.
-- **Which quiet brokers get a credit,** other than by a forced turn. A quarter of the usable capacity is proved to be left out of the busy brokers' pool, as far as quiet ones need it and unfinished messages leave room, but handing it out is only tested.
+- **Where a limit's cut goes.** For a given pool and demands, the formula is proved to shrink no other share, to take just the limit from the pool for a share that's cut, and to change nothing if none is. That leaves out a broker that's paused or full: the shares are worked out without it, which can shrink another's. That the formula is given the right pool and limits, that nothing is left free while a broker wants it, and that a limit that's never reached changes no grant or recall, are only tested.
+- **How many quiet brokers get a credit, and which,** other than by a forced turn. A quarter of the usable capacity is proved to be set aside, as far as they need it and unfinished messages leave room. That they're handed that much, and no more, is only tested.
 - **That the list's totals match `Usage`,** though each of its entries is proved.
 - **Throughput, fairness over time, and how soon a lower capacity comes into force,** on simulated workloads. A share is a target: while credit is short, a busier broker can hold less than one that was ahead of it in line.
 - **The Go wrapper,** its use of memory, and its locking, with the race detector.
