@@ -1,14 +1,14 @@
 # Notes
 
 ## Open questions about the spec
-- **What if the new capacity is less than what's in use?** The ticket allows it, but it can't be the capacity at once without breaking rule 1, and rules 2 and 3 forbid taking credit back unasked. We accept the call, and bring the capacity down as room comes back, granting nothing meanwhile. So the client has to keep its old room until the usage figures add up to the new capacity, and turns wait until then too. We could refuse the call instead, but a busy consumer has nothing free, so it could hardly ever lower its capacity.
+None.
 
 ## Rules that must always hold
-1. **The consumer is never flooded.** Outstanding credit plus unfinished messages never exceeds its capacity.
+1. **The consumer is never flooded.** Outstanding credit plus unfinished messages never exceeds the capacity that's in force. One that's set below what's in use comes into force as room comes back, so the client has to keep its old room until then.
 2. **Recalled credit isn't reused early.** It's free only once the broker confirms that recall, or disconnects.
 3. **A message that was sent on credit is never turned away** while its broker is connected, even after a recall.
 4. **No credit is lost or invented.** The books change by exactly what the client reported or was told to send, and a refused report changes nothing.
-5. **No broker is starved.** While credit keeps coming back, every connected broker that isn't full gets a turn within a bounded number of rotations, counted from when it was last full, whatever is done to other brokers' limits. It has a whole rotation to use that turn, unless its own limit is lowered.
+5. **No broker is starved.** While credit keeps coming back, every connected broker that isn't full gets a turn within a bounded number of rotations, counted from when it was last full, whatever is done to other brokers' limits. It has a whole rotation to use that turn, unless its own limit is lowered. If a capacity is set below what's in use, turns wait until it's in force.
 6. **Busy brokers are favored.** Among shares that no limit cuts, a busier broker's is never smaller, and credit that sits unused is recalled for those that need it.
 7. **No grant takes a broker over its limit,** counting its credit and its unfinished messages.
 8. **A change of capacity drops no connection, limit, hint or unanswered recall.** A refused one changes nothing, and nor does setting the capacity that was last set.
@@ -48,8 +48,8 @@
 - The list of holdings has each broker that's connected or has unfinished messages, by id and as of one moment. It adds up to the usage figures, and reading it changes nothing. It names an unanswered recall by its id, with an age that's 0 until the next rotation.
 
 ### Changing the capacity
-- The client may set any capacity of 1 or more, at any time, and the latest one stands. The call makes no grants or recalls, moves nobody in line, and isn't a rotation.
-- The capacity in force is the one that was last set, or the outstanding credit plus the unfinished messages if that's more. That's the one that rule 1 means, and that the usage figures add up to. Until the two are the same, room that comes back lowers it, and none is free for a grant or a forced turn.
+- The client may set any capacity of 1 or more, at any time, even one below what's in use, and the latest one stands. The call makes no grants or recalls, moves nobody in line, and isn't a rotation.
+- The capacity in force is the one that was last set, or the outstanding credit plus the unfinished messages if that's more. That's the one that the usage figures add up to. Until the two are the same, room that comes back lowers it, and none is free for a grant or a forced turn.
 - Shares, quiet places and what a broker is expected to send all go by the capacity that was last set, at once. If unfinished messages leave none of it, there are no quiet places.
 - Credit that's beyond a new share is recalled by the usual rules, so only once it has been unused for a whole rotation.
 - Lowering the capacity cuts each broker's number of recent deliveries down to it, and a doubted one whose number then reaches it is believed again. Raising it again doesn't undo either.
