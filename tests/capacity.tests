@@ -1,20 +1,10 @@
 // What a client sees when it changes the capacity.
 
-import ../credit { Distributor, Grant, OpenRecall, Recall, Rotation, Usage }
+import ../credit { Distributor, OpenRecall, Recall, Rotation, Usage }
+import ./helpers { amounts, hinting }
 
 const a = 1
 const b = 2
-
-// Its brokers have the ids 1, 2 and so on, and give these hints.
-fn hinting(capacity: Int, hints: [Int]) -> Distributor {
-  var distributor = Distributor.new(capacity)
-  for hint in hints { distributor.hint(distributor.connect(), hint) }
-  distributor
-}
-
-fn amounts(grants: [Grant]) -> List<(Int, Int)> {
-  grants.map(grant => (grant.broker, grant.amount))
-}
 
 test "a higher capacity is free at once" {
   var distributor = hinting(10, [500])

@@ -2,6 +2,7 @@
 
 import random
 import ../credit { Distributor, Grant, Holding, OpenRecall, Recall, Rotation, Usage }
+import ./helpers { amounts }
 
 const a = 1
 const b = 2
@@ -21,10 +22,6 @@ fn limited(capacity: Int, limits: [Int?], hint: Int? = none) -> Distributor {
   }
 
   distributor
-}
-
-fn amounts(grants: [Grant]) -> List<(Int, Int)> {
-  grants.map(grant => (grant.broker, grant.amount))
 }
 
 test "a limited broker whose messages never finish doesn't hold up the other" {
