@@ -1,6 +1,7 @@
 // What the other brokers get while one has yet to answer a recall.
 
-import ../credit { Distributor, Recall }
+import random
+import ../credit { Distributor, Holding, Recall }
 import ./helpers { amounts, hinting, send }
 
 const a = 1
@@ -41,4 +42,48 @@ test "a broker that never answers keeps its forced turns, and the other has all 
   }
 
   expect turns == 250
+}
+
+type Few = Int where 1 <= it <= 6
+
+// Broker A uses all that it's granted. The others do anything, and seldom answer a recall.
+test "free credit is only kept from a broker that wants it for one whose recall is new" (
+  others: Few,
+  extra_room: u8,
+  seed: u64,
+) {
+  capacity = 8 * others + extra_room
+  var distributor = hinting(capacity, [endless] + List.filled(others, 0)), rng = random.new(seed)
+  for _ in 0..40 {
+    _ = distributor.rotate()
+
+    // With more unfinished than this, places can be kept for quiet brokers that wait for a turn.
+    if distributor.usage().unfinished <= capacity / 2 { expect distributor.usage().free == 0 }
+
+    send(edit distributor, a, distributor.credit_of(a))
+    for holding in distributor.holdings()[1..] { act(edit distributor, holding, edit rng) }
+    _ = distributor.refill()
+
+    is_any_new = distributor.holdings().any(holding => holding.recall?.age == 0)
+    if distributor.usage().unfinished <= capacity / 2 and not is_any_new {
+      expect distributor.usage().free == 0
+    }
+  }
+}
+
+fn act(edit distributor: Distributor, holding: Holding, edit rng: random.Rng) {
+  id = holding.broker
+  match rng.below(12) {
+    0..=3 => distributor.deliver(id, holding.credit)
+    4 => distributor.deliver(id, rng.below(holding.credit + 1))
+    5 => distributor.hint(id, 0)
+    6..=7 => distributor.hint(id, 1 + rng.below(1 << rng.below(20)))
+    8 => distributor.set_limit(id, rng.below(100))
+    9 if holding.recall is some(recall) => {
+      distributor.confirm(id, recall.id, rng.below(holding.credit + 1))
+    }
+    else => {}
+  }
+
+  if rng.below(4) > 0 { distributor.finish(id, holding.unfinished) }
 }
