@@ -9,7 +9,7 @@ None.
 3. **A message that was sent on credit is never turned away** while its broker is connected, even after a recall.
 4. **No credit is lost or invented.** The books change by exactly what the client reported or was told to send, and a refused report changes nothing.
 5. **No broker is starved.** While credit keeps coming back, every connected broker that isn't full gets a turn within a bounded number of rotations, counted from when it was last full, whatever is done to other brokers' limits. It has a whole rotation to use that turn, unless its own limit is lowered. If a capacity is set below what's in use, turns wait until it's in force.
-6. **Busy brokers are favored.** Among shares that no limit cuts, a busier broker's is never smaller, and credit that sits unused is recalled for those that need it.
+6. **Busy brokers are favored.** Among shares that no limit or unanswered recall cuts, a busier broker's is never smaller, and credit that sits unused is recalled for those that need it.
 7. **No grant takes a broker over its limit,** counting its credit and its unfinished messages.
 8. **A change of capacity drops no connection, limit, hint or unanswered recall.** A refused one changes nothing, and nor does setting the capacity that was last set.
 
@@ -24,6 +24,7 @@ None.
 - The capacity is at least 1, and counts messages and not bytes.
 - A grant adds to a broker's credit. One list may have two for the same broker, and both count.
 - A broker has at most one recall to answer at a time. Until it does, it gets no grants apart from its forced turn.
+- From the rotation that makes a recall one rotation old, until it's answered, no free credit is kept back for its broker. Its share stops at the credit and unfinished messages that it holds, and the rest goes to the others as a limit's cut does. If it's quiet and has no credit, it takes no quiet place. It doesn't count as full, so idle credit is still recalled for its forced turns. Once it answers, its share is as usual.
 - A confirmation may give up more than the recall asked for, as a broker that can only drain would, but not more than the broker has.
 - A negative count is refused. A delivery or a finish of 0 does nothing.
 - A report with several faults is refused for the first of these: a negative count, a broker that isn't connected, a recall that isn't awaited, and a count that's too large.
@@ -31,7 +32,7 @@ None.
 - A broker with no hint is expected to send as many messages as it has delivered lately, up to the capacity. That number is halved by each rotation in which it leaves credit unused, and forgotten once it has been quiet for a whole one. After deliveries in two rotations, it also counts where it's more than the hint.
 - A broker that leaves credit unused for a whole rotation is doubted: its hint counts for no more than that number, or for 2 if the number is 1. If it sent nothing at all, it's quiet, whatever it hinted.
 - If a doubted broker uses up its credit with a recall still to answer, its messages were only late, and that number doubles. It's believed again once the number reaches the capacity, or its backlog goes from nothing to something.
-- Until a busy broker has delivered in two rotations, it's offered no more than its hint, if it has one, and its credit counts against the quiet brokers' places. Some credit can sit free meanwhile, though quiet brokers are waiting. It doesn't count while they have extra places because limits cut the busy brokers' shares.
+- Until a busy broker has delivered in two rotations, it's offered no more than its hint, if it has one, and its credit counts against the quiet brokers' places. Some credit can sit free meanwhile, though quiet brokers are waiting. It doesn't count while they have extra places because limits or unanswered recalls cut the busy brokers' shares.
 - Free credit goes to brokers in the order of their last grants, each up to its share. Shares are rounded up, so the last in line may get less than its share, even if it's the busiest.
 - A busy broker whose unfinished messages fill its share gets only forced turns until some of them finish.
 

@@ -92,6 +92,7 @@ Rotations recall the credit that's beyond the new shares once it has been unused
 - Quiet brokers get one credit each, called a **place**. They may have a quarter of the usable capacity, rounded down, or more if the busy ones don't need it. If that isn't enough for all, they take turns.
 - Busy brokers share the rest: half evenly, and the remainder in proportion to what they still want. A **share** covers a broker's unfinished messages as well as its credit.
 - A share stops at its broker's limit. What that cuts goes to the other busy brokers, in the same proportions, and to quiet ones if the busy ones can't take it.
+- A broker is **unresponsive** from the rotation that makes its recall one rotation old, until it answers. Its share then stops at the credit and unfinished messages that it holds, and what that cuts goes to the others in the same way.
 - Brokers are served in a **line**, and each grant sends its broker to the back. If the first one with no credit has waited there for four rotations, it gets the next free credit, whatever the shares say. That's a **forced turn**.
 
 ## What's proved
@@ -127,8 +128,8 @@ For any calls, in any order:
 
 **Shares**
 - The number of messages that a broker is expected to send follows its hints, its deliveries and the capacity as NOTES.md says, for a hint of any size. A busy broker's demand is that number plus its unfinished messages.
-- A busy broker with a larger demand never has a smaller share, unless that share is its whole limit. If the usable capacity covers every demand and a credit for each quiet broker, each share is the whole demand, or the limit if that's less.
-- The room that's set aside for quiet brokers is at most a quarter of the usable capacity, or what the busy ones can't take if that's more. While no limit is below its broker's demand, the pool that busy brokers divide is all of the rest.
+- Of the busy brokers that aren't unresponsive, one with a larger demand never has a smaller share, unless that share is its whole limit. If the usable capacity covers every demand and a credit for each quiet broker, each of their shares is the whole demand, or the limit if that's less.
+- The room that's set aside for quiet brokers is at most a quarter of the usable capacity, or what the busy ones can't take if that's more. While no limit is below its broker's demand and no broker is unresponsive, the pool that busy brokers divide is all of the rest.
 - Apart from a forced turn, no grant takes a busy broker beyond its share, or a quiet one beyond one credit.
 - `Refill` and `Rotate` bring each busy broker up to its share, unless it has a recall to answer. If the free credit runs out first, none of it went to a broker behind that one in line, forced turns aside.
 - A rotation asks each busy broker that has no recall to answer for just the unused credit that's beyond its share, or for the credit that's over its limit if that's more.
@@ -137,7 +138,7 @@ The rules that span several calls are in proved.stet, and the rest are claims on
 
 ### Only tested
 - **The size of a share when there isn't enough for all.** The formula is proved to give half evenly and the rest in proportion, and the demands that it's given to have the right total, but that each is its own broker's is only tested.
-- **Where a limit's cut goes.** For a given pool and demands, the formula is proved to shrink no other share, to take just the limit from the pool for a share that's cut, and to change nothing if none is. That leaves out a broker that's paused or full: the shares are worked out without it, which can shrink another's. That the formula is given the right pool and limits, that nothing is left free while a broker wants it, and that a limit that's never reached changes no grant or recall, are only tested.
+- **Where the cut goes, for a limit or an unresponsive broker.** For a given pool and demands, the formula is proved to shrink no other share, to take just the limit from the pool for a share that's cut, and to change nothing if none is. That leaves out a broker that's paused or full: the shares are worked out without it, which can shrink another's. That the formula is given the right pool and limits, including what an unresponsive broker holds, that nothing is left free while a broker wants it, and that a limit that's never reached changes no grant or recall, are only tested.
 - **How many quiet brokers get a credit, and which,** other than by a forced turn. A quarter of the usable capacity is proved to be set aside, as far as they need it and unfinished messages leave room. That they're handed that much, and no more, is only tested.
 - **That the list's totals match `Usage`,** though each of its entries is proved.
 - **Throughput, fairness over time, and how soon a lower capacity comes into force,** on simulated workloads. A share is a target: while credit is short, a busier broker can hold less than one that was ahead of it in line.

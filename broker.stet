@@ -51,6 +51,11 @@ pub fn Broker.within_limit(self, credit: Count, unfinished: Count) -> Count {
   min(credit, max(limit - unfinished, 0))
 }
 
+// Whether it has yet to answer a recall that was made before this rotation.
+pub fn Broker.is_unresponsive(self, rotation: Size) -> Bool {
+  @recall is some(id) and id < rotation
+}
+
 // Estimates how many messages it would send, given the credit.
 pub fn Broker.expected(self) -> Count {
   // A hint of any size is believed, and is all that counts until it has delivered in two rotations.

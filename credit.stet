@@ -341,7 +341,8 @@ export fn Distributor.refill(edit self) -> List<Grant> {
   }
 
   claim identical(@unfinished, old @unfinished) and @keeps_recalls(old self)
-  claim (old self).holds_back_from_recalled(result) and @follows_shares(old self)
+  claim (old self).holds_back_from_recalled(result)
+  claim @follows_shares((old self).with_turn_forced())
   claim result.is_empty() or @in_use() <= @target
   claim if (old self).can_advance() { @rotations_to_turn > 0 }
   claim every id: BrokerId {
@@ -350,28 +351,10 @@ export fn Distributor.refill(edit self) -> List<Grant> {
 
   if @free == 0 { return [] }
 
-  policy = @policy()
   var grants = List<Grant>()
   next = @next_in_line()
-  if next is some(id) and @rotations_to_turn == 0 { grants.push(@grant(id, 1)) }
-  requests = policy.requests(@brokers, @unfinished)
-
-  // A forced turn changed nobody's share, so the requests are for what was due at the start.
-  prove every id: BrokerId {
-    is_busy = (old self).expected_of(id) > 0 and (old self).recall_of(id) is none
-    if is_busy and @credit_of(id) < (old self).due_to(id) {
-      requests.any(request => request.0 == id)
-    }
-  }
-
-  prove every request in requests {
-    @credit_of(request.0) + request.1 == (old self).due_to(request.0)
-  }
-
-  @serve(requests, edit grants)
-  prove @only_grants(old self)
-  prove @stays_within_shares(old self)
-  prove @fills_shares(old self)
+  @force_turn(next, edit grants)
+  @share_out(edit grants)
 
   is_still_waiting = next is some(id) and @credit_of(id) == 0
   if not is_still_waiting { @rotations_to_turn = turn_interval }
@@ -389,7 +372,7 @@ export fn Distributor.rotate(edit self) -> Rotation {
   claim identical(@unfinished, old @unfinished) and @rotation == old @rotation + 1
   claim (old self).holds_back_from_recalled(result.grants)
   claim result.grants.is_empty() or @in_use() <= @target
-  claim @follows_shares((old self).with_rotation_ended())
+  claim @follows_shares((old self).with_rotation_ended().with_turn_forced())
 
   // A recall has a new id, can be confirmed, and is for credit that was held for a whole rotation
   // or is over a limit.
@@ -545,9 +528,9 @@ fn release(count: Count, edit free: Count, edit capacity: Count, target: Count) 
 fn Distributor.policy(self) -> Policy {
   // The claims about shares call this too, so they couldn't tell if it passed the wrong room.
   spec room = @target - @unfinished.values().sum()
-  claim identical(result, Policy.new(room, @brokers, @unfinished))
+  claim identical(result, Policy.new(room, @brokers, @unfinished, @rotation))
 
-  Policy.new(@free + @outstanding - (@capacity - @target), @brokers, @unfinished)
+  Policy.new(@free + @outstanding - (@capacity - @target), @brokers, @unfinished, @rotation)
 }
 
 fn Distributor.end_rotation(edit self) {
@@ -632,6 +615,27 @@ fn Distributor.next_in_line(self) -> BrokerId? {
   }
 
   (try first).0
+}
+
+// Gives one credit to the broker that's next in line, if it has waited long enough.
+fn Distributor.force_turn(edit self, next: BrokerId?, edit grants: List<Grant>) {
+  require @free > 0
+
+  if next is some(id) and @rotations_to_turn == 0 { grants.push(@grant(id, 1)) }
+}
+
+// Hands out free credit by the shares, and adds it to `grants`.
+fn Distributor.share_out(edit self, edit grants: List<Grant>) {
+  claim every id: BrokerId {
+    @credit_of(id) - (old self).credit_of(id) == granted(grants, id) - granted(old grants, id)
+  }
+
+  claim @moves_line_up(old self) and @only_grants(old self) and @follows_shares(old self)
+  claim every id: BrokerId {
+    if @recall_of(id) is not none { @credit_of(id) == (old self).credit_of(id) }
+  }
+
+  @serve(@policy().requests(@brokers, @unfinished), edit grants)
 }
 
 // Meets the requests in order, for as long as there's free credit, and adds them to `grants`.
@@ -863,28 +867,17 @@ spec fn Distributor.follows_shares(self, before: Distributor) -> Bool {
   @stays_within_shares(before) and @fills_shares(before)
 }
 
-// Only a forced turn takes a broker beyond its share.
 spec fn Distributor.stays_within_shares(self, before: Distributor) -> Bool {
   every id: BrokerId {
-    if @credit_of(id) > before.credit_of(id) {
-      @credit_of(id) <= before.due_to(id) or (@credit_of(id) == 1 and before.is_owed_turn(id))
-    }
+    if @credit_of(id) > before.credit_of(id) { @credit_of(id) <= before.due_to(id) }
   }
 }
 
-// A busy broker with no recall to answer is left short only if the credit ran out, and then none
-// went to a broker behind it in line, forced turns aside.
+// A busy broker with no recall to answer is left short only if the credit ran out.
 spec fn Distributor.fills_shares(self, before: Distributor) -> Bool {
   every id: BrokerId {
     is_busy = before.expected_of(id) > 0 and before.recall_of(id) is none
-    if is_busy and @credit_of(id) < before.due_to(id) {
-      @free == 0 and every other: BrokerId {
-        was_served = @credit_of(other) > before.credit_of(other)
-        if was_served and before.ticket_of(other) > before.ticket_of(id) {
-          before.is_owed_turn(id) or before.is_owed_turn(other)
-        }
-      }
-    }
+    if is_busy and @credit_of(id) < before.due_to(id) { @ran_out_at(before, id) }
   }
 }
 
@@ -897,7 +890,19 @@ spec fn Distributor.ran_out_at(self, before: Distributor, id: BrokerId) -> Bool 
   }
 }
 
-// The state from which a rotation works out its shares.
+// The state from which a refill works out its shares.
+fn Distributor.with_turn_forced(self) -> Distributor {
+  claim result.only_grants(self)
+  claim every id: BrokerId {
+    result.credit_of(id) == @credit_of(id) or (result.credit_of(id) == 1 and @is_owed_turn(id))
+  }
+
+  var forced = copy self, grants = List<Grant>()
+  if @free > 0 { forced.force_turn(@next_in_line(), edit grants) }
+  forced
+}
+
+// The state from which a rotation refills.
 fn Distributor.with_rotation_ended(self) -> Distributor {
   var ended = copy self
   ended.end_rotation()

@@ -9,7 +9,8 @@ import ./division { Demand, Division }
 // Busy brokers can't take the last quarter of the usable capacity from quiet ones that want a turn.
 const quiet_part = 4
 
-// The shares as they stand at one moment. Grants and recalls don't change them.
+// The shares as they stand at one moment. Recalls don't change them, and nor do grants, apart from
+// a forced turn for an unresponsive broker.
 pub type Policy {
   // A busy broker's share covers its unfinished messages too. When the consumer is slow and room
   // frees up one message at a time, that's what keeps the brokers in proportion.
@@ -17,7 +18,7 @@ pub type Policy {
   // How many quiet brokers may have a credit at once.
   quiet_places: Count,
   has_place_for_all: Bool,
-  // Whether some of those places were cut from busy brokers' shares by their limits.
+  // Whether some of those places were cut from busy brokers' shares.
   has_extra_places: Bool,
 }
 
@@ -28,23 +29,27 @@ pub fn Policy.new(
   room: Int,
   brokers: Map<BrokerId, Broker>,
   unfinished: Map<BrokerId, Count>,
+  rotation: Size,
 ) -> Policy {
   proved require room + unfinished.values().sum() <= Int.max_value()
+  proved require every id, broker in brokers {
+    broker.credit + (unfinished.get(id) else 0) <= Int.max_value()
+  }
 
   spec entries = brokers.entry_list()
   spec counts = unfinished.entry_list()
   spec expected = total_expected(entries, counts)
-  spec allowed = total_allowed(entries, counts)
+  spec allowed = total_allowed(entries, counts, rotation)
   spec shared = max(room + busy_unfinished(entries, counts), 0)
   spec quarter = shared / 4
-  spec wanting = total_quiet(entries, counts)
+  spec wanting = total_quiet(entries, counts, rotation)
 
   // If there's room for all that the busy brokers would send and a credit for each quiet one,
-  // only a limit cuts a share.
-  claim if total_need(brokers, unfinished) <= room { result.has_enough() }
+  // only a limit or an unanswered recall cuts a share.
+  claim if total_need(brokers, unfinished, rotation) <= room { result.has_enough() }
 
   // What's cut from the busy brokers' demands is just what doesn't fit beside the quiet ones'
-  // places, so the pool has no room that isn't there. The two totals are the same but for limits.
+  // places, so the pool has no room that isn't there. The two totals are the same but for cuts.
   spec shared_room = shared - busy_unfinished(entries, counts)
   claim allowed <= result.busy_shares.shortfall() + shared_room - result.quiet_places <= expected
 
@@ -56,28 +61,34 @@ pub fn Policy.new(
   proof counts_each_message_once(entries, counts)
 
   var demands = List<Demand>(), usable = room, quiet: Count = 0
-  var spare: Count = max(room, 0), spare_without_limits = spare
+  var spare: Count = max(room, 0), spare_without_cuts = spare
   for id, broker in brokers {
     spec left = _rest.entry_list()
     spec seen = expected - total_expected(left, counts)
-    spec seen_allowed = allowed - total_allowed(left, counts)
+    spec seen_allowed = allowed - total_allowed(left, counts, rotation)
 
     invariant usable - room + busy_unfinished(left, counts) == busy_unfinished(entries, counts)
-    invariant quiet + total_quiet(left, counts) == wanting
+    invariant quiet + total_quiet(left, counts, rotation) == wanting
     invariant demands.sum(each => each.size) == seen + usable - room
     invariant demands.sum(each => each.allowed()) == seen_allowed + usable - room
     invariant spare == max(room - seen_allowed, 0)
 
     if is_full(id, broker, unfinished) { continue }
+
+    // An unresponsive broker can't be granted any more, so its share stops at what it holds.
+    is_unresponsive = broker.is_unresponsive(rotation)
     if broker.is_quiet() {
-      quiet += 1
+      if broker.credit > 0 or not is_unresponsive { quiet += 1 }
       continue
     }
 
     held = unfinished.get(id) else 0
-    demands.push(Demand { size: demand(broker, held), limit: broker.limit })
-    spare -= min(broker.within_limit(broker.expected(), held), spare)
-    spare_without_limits -= min(broker.expected(), spare_without_limits)
+    wanted = broker.within_limit(broker.expected(), held)
+    allowed_credit = if is_unresponsive { min(wanted, broker.credit) } else { wanted }
+    limit: Count? = if is_unresponsive { held + allowed_credit } else { broker.limit }
+    demands.push(Demand { size: demand(broker, held), limit })
+    spare -= min(allowed_credit, spare)
+    spare_without_cuts -= min(broker.expected(), spare_without_cuts)
     prove busy_unfinished(left, counts) >= held
     usable += held
   }
@@ -88,7 +99,7 @@ pub fn Policy.new(
     busy_shares: Division.within_limits(max(usable - quiet_places, 0), demands),
     quiet_places,
     has_place_for_all: quiet_places == quiet,
-    has_extra_places: quiet_places > max(spare_without_limits, reserved),
+    has_extra_places: quiet_places > max(spare_without_cuts, reserved),
   }
 }
 
@@ -224,22 +235,28 @@ spec fn total_expected(
   entries.sum(entry => if has_room(entry, unfinished) { entry.value.expected() } else { 0 })
 }
 
-// How much of that the limits allow.
+// How much of that the limits allow, if an unresponsive broker may only have what it holds.
 spec fn total_allowed(
   entries: [MapEntry<BrokerId, Broker>],
   unfinished: [MapEntry<BrokerId, Count>],
+  rotation: Size,
 ) -> Int {
   entries.sum(entry => {
-    held = held_by(entry, unfinished)
-    max(entry.value.capped(entry.value.expected() + held) - held, 0)
+    (broker, held) = (entry.value, held_by(entry, unfinished))
+    allowed = max(broker.capped(broker.expected() + held) - held, 0)
+    if broker.is_unresponsive(rotation) { min(allowed, broker.credit) } else { allowed }
   })
 }
 
 spec fn total_quiet(
   entries: [MapEntry<BrokerId, Broker>],
   unfinished: [MapEntry<BrokerId, Count>],
+  rotation: Size,
 ) -> Int {
-  entries.count(entry => has_room(entry, unfinished) and entry.value.is_quiet())
+  entries.count(entry => {
+    may_have_credit = entry.value.credit > 0 or not entry.value.is_unresponsive(rotation)
+    has_room(entry, unfinished) and entry.value.is_quiet() and may_have_credit
+  })
 }
 
 spec fn busy_unfinished(
@@ -276,9 +293,13 @@ spec fn has_distinct_keys<V>(entries: [MapEntry<BrokerId, V>]) -> Bool {
   }
 }
 
-pub spec fn total_need(brokers: Map<BrokerId, Broker>, unfinished: Map<BrokerId, Count>) -> Int {
+pub spec fn total_need(
+  brokers: Map<BrokerId, Broker>,
+  unfinished: Map<BrokerId, Count>,
+  rotation: Size,
+) -> Int {
   (entries, counts) = (brokers.entry_list(), unfinished.entry_list())
-  total_expected(entries, counts) + total_quiet(entries, counts)
+  total_expected(entries, counts) + total_quiet(entries, counts, rotation)
 }
 
 pub spec fn Policy.has_enough(self) -> Bool { @busy_shares.has_enough() }
@@ -293,7 +314,8 @@ pub spec fn Policy.share_of(self, expected: Count, unfinished: Count) -> Int {
   @busy_shares.share(u64(expected) + u64(unfinished))
 }
 
-// The credit that a broker should have, supposing that a quiet one is given a place.
+// The credit that a broker should have, supposing that it isn't unresponsive, and that a quiet one
+// is given a place.
 pub spec fn Policy.due_to(self, broker: Broker, unfinished: Count) -> Int {
   share = if broker.expected() == 0 {
     unfinished + 1

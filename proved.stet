@@ -139,7 +139,7 @@ pub proof fn busier_is_never_due_less(distributor: Distributor, less: BrokerId, 
 
 pub proof fn enough_capacity_meets_every_demand(distributor: Distributor, id: BrokerId) {
   require distributor.expected_of(id) > 0
-  require total_need(distributor.brokers, distributor.unfinished)
+  require total_need(distributor.brokers, distributor.unfinished, distributor.rotation)
       + distributor.unfinished.values().sum()
     <= distributor.target
 

@@ -186,12 +186,26 @@ fn Model.headroom(self, member: Member) -> Int {
   max(limit - @unfinished[member.id - 1], 0)
 }
 
+// The most that its share may be, which is what it holds once its recall is a rotation old.
+fn Model.ceiling(self, member: Member) -> Int? {
+  if member.recall is none or member.recall == @rotations { return member.limit }
+  min(member.credit + @unfinished[member.id - 1], member.limit else Int.max_value())
+}
+
+// The most credit that its share may give it.
+fn Model.most_credit(self, member: Member) -> Int {
+  ceiling = @ceiling(member) else return Int.max_value()
+  max(ceiling - @unfinished[member.id - 1], 0)
+}
+
 // The line without the brokers that are full.
 fn Model.contenders(self) -> List<Member> { @line.filter(member => @headroom(member) > 0) }
 
 fn Model.busy(self) -> List<Member> { @contenders().filter(member => member.expected() > 0) }
 
-fn Model.quiet_count(self) -> Int { @contenders().count(member => member.expected() == 0) }
+fn Model.quiet_count(self) -> Int {
+  @line.count(member => member.expected() == 0 and @most_credit(member) > 0)
+}
 
 // The capacity, less the messages of brokers that are quiet, full or gone.
 fn Model.usable(self) -> Int {
@@ -207,13 +221,13 @@ fn Model.usable(self) -> Int {
 // Quiet brokers have a quarter of that, or all that the busy ones don't need or may not have.
 fn Model.quiet_places(self) -> Int {
   room = max(@capacity - @unfinished.sum(), 0)
-  spare = room - @line.sum(member => i128(min(member.expected(), @headroom(member))))
+  spare = room - @line.sum(member => i128(min(member.expected(), @most_credit(member))))
   Int(min(min(max(spare, @usable() / 4), room), @quiet_count()))
 }
 
 fn Model.places_taken(self) -> Int {
   var unlimited = copy self
-  unlimited.line = @contenders().map(member => Member { ..member, limit: none })
+  unlimited.line = @contenders().map(member => Member { ..member, limit: none, recall: none })
   has_extra_places = @quiet_places() > unlimited.quiet_places()
 
   @contenders().sum(member => {
@@ -227,7 +241,7 @@ fn Model.demand(self, member: Member) -> i128 {
 }
 
 // Half of the pool goes evenly, and the rest in proportion to what's still wanted, rounded up. A
-// broker whose share comes out over its limit has just that, and the rest is divided again.
+// broker whose share comes out over its ceiling has just that, and the rest is divided again.
 fn Model.allowance(self, member: Member) -> Int {
   if @headroom(member) == 0 { return 0 }
   var sharing = @busy(), pool = i128(@usable() - @quiet_places())
@@ -237,9 +251,9 @@ fn Model.allowance(self, member: Member) -> Int {
     shares = divide(pool, even, demands)
     var uncut = List<Member>(), own: i128 = 0
     for at, each in sharing {
-      if each.limit is some(limit) and shares[at] > limit {
-        if each.id == member.id { return @headroom(member) }
-        pool -= limit
+      if @ceiling(each) is some(ceiling) and shares[at] > ceiling {
+        if each.id == member.id { return @most_credit(member) }
+        pool -= ceiling
       } else {
         if each.id == member.id { own = shares[at] }
         uncut.push(each)

@@ -44,6 +44,24 @@ test "a broker that never answers keeps its forced turns, and the other has all 
   expect turns == 250
 }
 
+test "no quiet place is kept for a broker that isn't answering" {
+  var distributor = hinting(8, [8])
+  for _ in 0..2 { _ = distributor.rotate() }
+  send(edit distributor, a, 8)
+  distributor.hint(distributor.connect(), endless)
+  expect amounts(distributor.refill()) == [(b, 7)]
+  expect amounts(distributor.rotate().grants) == [(b, 1)]
+}
+
+test "what's cut from its share goes to quiet brokers if no busy one can take it" {
+  var distributor = hinting(8, [endless])
+  for _ in 0..2 { _ = distributor.rotate() }
+  send(edit distributor, a, 8)
+  for _ in 0..20 { _ = distributor.connect() }
+  expect distributor.refill().size == 2
+  expect distributor.rotate().grants.size == 6
+}
+
 type Few = Int where 1 <= it <= 6
 
 // Broker A uses all that it's granted. The others do anything, and seldom answer a recall.
