@@ -18,3 +18,10 @@ pub fn send(edit distributor: Distributor, id: Int, count: Int) {
   distributor.deliver(id, count)
   distributor.finish(id, count)
 }
+
+// Adds up the grants for each of the brokers with the ids 1 to `brokers`.
+pub fn totals(grants: [Grant], brokers: Int) -> List<Int> {
+  var sums = List.filled(brokers, 0)
+  for grant in grants { sums[grant.broker - 1] += grant.amount }
+  sums
+}

@@ -1,0 +1,38 @@
+// Who gets the credit when the shares aren't whole numbers.
+
+import ./helpers { hinting, send, totals }
+
+const endless = 1_000_000
+
+fn first_credits(capacity: Int, hints: [Int]) -> List<Int> {
+  var distributor = hinting(capacity, hints)
+  totals(distributor.refill(), hints.size)
+}
+
+test "many small brokers don't take the share of the busiest, though it's last in line" {
+  expect first_credits(100, List.filled(49, 2) + [endless]) == [2] + List.filled(48, 1) + [50]
+}
+
+expect first_credits(10, [1000; 3]) == [4, 3, 3]
+expect first_credits(2, [1000; 3]) == [1, 1, 0]
+
+test "a fast broker has its share beside forty-nine slow ones" {
+  var distributor = hinting(100, [endless; 50]), sent = List.filled(50, 0)
+  for round in 0..200 {
+    for recall in distributor.rotate().recalls {
+      distributor.confirm(recall.broker, recall.id, recall.amount)
+    }
+
+    _ = distributor.refill()
+    for id in 1..=50 {
+      count = if id < 50 { min(distributor.credit_of(id), 1) } else { distributor.credit_of(id) }
+      send(edit distributor, id, count)
+      if round >= 100 { sent[id - 1] += count }
+    }
+
+    _ = distributor.refill()
+  }
+
+  expect sent[49] >= 4500
+  expect sent[..49].all(count => count >= 90)
+}
