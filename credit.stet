@@ -8,7 +8,7 @@ part proved
 must only panic explicitly
 
 import ./broker { Amount, Broker, BrokerId, Count, RecallId }
-import ./policy { Policy, is_full, is_in_line_order, total_need }
+import ./policy { Policy, Rounding, is_full, is_in_line_order, total_need }
 
 // The broker at the front of the line waits at most this many rotations before it gets the next
 // free credit, whatever the policy says. A turn can last two, so this leaves busy brokers half of
@@ -837,9 +837,9 @@ spec fn Distributor.holds_back_from_recalled(self, grants: [Grant]) -> Bool {
   }
 }
 
-spec fn Distributor.due_to(self, id: BrokerId) -> Int {
+spec fn Distributor.due_to(self, id: BrokerId, rounding: Rounding) -> Int {
   broker = @brokers.get(id) else return 0
-  @policy().due_to(broker, @unfinished_of(id))
+  @policy().due_to(broker, @unfinished_of(id), rounding)
 }
 
 spec fn Distributor.is_right_recall(self, id: BrokerId, amount: Int) -> Bool {
@@ -864,12 +864,12 @@ spec fn Distributor.leaves_little_unused(self, id: BrokerId, amount: Int) -> Boo
 
 // The grants since `before` went by the shares as they stood then.
 spec fn Distributor.follows_shares(self, before: Distributor) -> Bool {
-  @stays_within_shares(before) and @fills_shares(before)
+  @stays_within_shares(before) and @fills_shares(before) and @rounds_up_last(before)
 }
 
 spec fn Distributor.stays_within_shares(self, before: Distributor) -> Bool {
   every id: BrokerId {
-    if @credit_of(id) > before.credit_of(id) { @credit_of(id) <= before.due_to(id) }
+    if @credit_of(id) > before.credit_of(id) { @credit_of(id) <= before.due_to(id, :up) }
   }
 }
 
@@ -877,7 +877,20 @@ spec fn Distributor.stays_within_shares(self, before: Distributor) -> Bool {
 spec fn Distributor.fills_shares(self, before: Distributor) -> Bool {
   every id: BrokerId {
     is_busy = before.expected_of(id) > 0 and before.recall_of(id) is none
-    if is_busy and @credit_of(id) < before.due_to(id) { @ran_out_at(before, id) }
+    if is_busy and @credit_of(id) < before.due_to(id, :up) { @ran_out_at(before, id) }
+  }
+}
+
+// While a busy broker with no recall to answer is short of its share rounded down, nobody is
+// granted a credit that only rounding up gives it, beyond its first.
+spec fn Distributor.rounds_up_last(self, before: Distributor) -> Bool {
+  every id: BrokerId {
+    is_busy = before.expected_of(id) > 0 and before.recall_of(id) is none
+    if is_busy and @credit_of(id) < before.due_to(id, :down) {
+      every other: BrokerId {
+        @credit_of(other) <= max(before.credit_of(other), before.due_to(other, :down))
+      }
+    }
   }
 }
 

@@ -145,6 +145,22 @@ pub fn Division.share(self, demand: u64) -> u64 {
   @even_share + u64(-(-weighted).floor_div(@unmet))
 }
 
+// Returns the same share rounded down, or 1 if that's more. Like any share, it's 0 if there's
+// nothing to divide.
+pub fn Division.share_rounded_down(self, demand: u64) -> u64 {
+  claim min(@share(demand), 1) <= result <= @share(demand)
+  claim if demand <= @even_share or @has_enough() { result == demand }
+  claim if demand > @even_share and not @has_enough() {
+    left_over = @rest * (demand - @even_share) - (result - @even_share) * @unmet
+    left_over < @unmet and (left_over >= 0 or result == 1)
+  }
+
+  if demand <= @even_share or @unmet <= @rest { return demand }
+  weighted = i128(@rest) * i128(demand - @even_share)
+  share = @even_share + u64(weighted / @unmet)
+  if share == 0 and @rest > 0 { 1 } else { share }
+}
+
 // How far the demands exceed the pool.
 pub spec fn Division.shortfall(self) -> Int { @unmet - @rest }
 

@@ -9,6 +9,9 @@ import ./division { Demand, Division }
 // Busy brokers can't take the last quarter of the usable capacity from quiet ones that want a turn.
 const quiet_part = 4
 
+// Which way a busy broker's share is rounded. Neither way takes it below 1.
+pub type Rounding = down | up
+
 // The shares as they stand at one moment. Recalls don't change them, and nor do grants, apart from
 // a forced turn for an unresponsive broker.
 pub type Policy {
@@ -199,7 +202,7 @@ fn Policy.open_places(
 // Returns the credit that a busy broker should have.
 fn Policy.allowance(self, broker: Broker, unfinished: Count) -> Count {
   claim result <= broker.expected()
-  claim result == max(broker.capped(@share_of(broker.expected(), unfinished)) - unfinished, 0)
+  claim result == max(broker.capped(@share_of(broker.expected(), unfinished, :up)) - unfinished, 0)
 
   share = @busy_shares.share(demand(broker, unfinished))
   if share <= u64(unfinished) { return 0 }
@@ -305,22 +308,25 @@ pub spec fn total_need(
 pub spec fn Policy.has_enough(self) -> Bool { @busy_shares.has_enough() }
 
 // What a busy broker's credit and unfinished messages should add up to, if it has no limit.
-pub spec fn Policy.share_of(self, expected: Count, unfinished: Count) -> Int {
+pub spec fn Policy.share_of(self, expected: Count, unfinished: Count, rounding: Rounding) -> Int {
   opaque
 
   claim result <= expected + unfinished
   claim if @has_enough() { result == expected + unfinished }
 
-  @busy_shares.share(u64(expected) + u64(unfinished))
+  match rounding {
+    :down => @busy_shares.share_rounded_down(u64(expected) + u64(unfinished))
+    :up => @busy_shares.share(u64(expected) + u64(unfinished))
+  }
 }
 
 // The credit that a broker should have, supposing that it isn't unresponsive, and that a quiet one
 // is given a place.
-pub spec fn Policy.due_to(self, broker: Broker, unfinished: Count) -> Int {
+pub spec fn Policy.due_to(self, broker: Broker, unfinished: Count, rounding: Rounding) -> Int {
   share = if broker.expected() == 0 {
     unfinished + 1
   } else {
-    @share_of(broker.expected(), unfinished)
+    @share_of(broker.expected(), unfinished, rounding)
   }
 
   broker.capped(share) - unfinished
@@ -328,7 +334,7 @@ pub spec fn Policy.due_to(self, broker: Broker, unfinished: Count) -> Int {
 
 // Whether a broker is busy, has no recall to answer, and has less than its share.
 pub spec fn Policy.is_short(self, broker: Broker, unfinished: Count) -> Bool {
-  broker.expected() > 0 and broker.recall is none and broker.credit < @due_to(broker, unfinished)
+  broker.expected() > 0 and broker.recall is none and broker.credit < @due_to(broker, unfinished, :up)
 }
 
 // A busy broker is asked for the unused credit that's beyond its share. A quiet one is asked for
@@ -341,7 +347,7 @@ pub spec fn Policy.is_right_recall(
   is_any_shut_out: Bool,
   amount: Int,
 ) -> Bool {
-  beyond_due = max(min(broker.credit - @due_to(broker, unfinished), broker.unused), 0)
+  beyond_due = max(min(broker.credit - @due_to(broker, unfinished, :up), broker.unused), 0)
   may_keep_due = broker.expected() > 0 or (@has_place_for_all and not is_any_shut_out)
   amount
     == max(if may_keep_due { beyond_due } else { broker.unused }, broker.over_limit(unfinished))
@@ -357,7 +363,7 @@ spec fn Policy.fills_shortfall(
   (id, amount) = request
   brokers.get(id) is some(broker)
     and broker.recall is none
-    and broker.credit + amount == @due_to(broker, unfinished.get(id) else 0)
+    and broker.credit + amount == @due_to(broker, unfinished.get(id) else 0, :up)
 }
 
 // No broker is named twice, and the lowest ticket comes first.

@@ -126,24 +126,24 @@ pub fn recalls_new_credit(edit distributor: Distributor, id: BrokerId, calls: [C
 
 // A broker's share is the credit that's due to it plus its unfinished messages. A busier one's is
 // only less if it's the whole of that broker's limit.
-pub proof fn busier_is_never_due_less(distributor: Distributor, less: BrokerId, more: BrokerId) {
+pub proof fn busier_is_never_due_less(distributor: Distributor, less: BrokerId, more: BrokerId, rounding: Rounding) {
   require distributor.expected_of(less) > 0 and distributor.expected_of(more) > 0
   require distributor.expected_of(less) + distributor.unfinished_of(less)
     <= distributor.expected_of(more) + distributor.unfinished_of(more)
 
-  claim distributor.due_to(less) + distributor.unfinished_of(less)
-      <= distributor.due_to(more) + distributor.unfinished_of(more)
+  claim distributor.due_to(less, rounding) + distributor.unfinished_of(less)
+      <= distributor.due_to(more, rounding) + distributor.unfinished_of(more)
     or (distributor.limit_of(more) is some(limit)
-      and limit == distributor.due_to(more) + distributor.unfinished_of(more))
+      and limit == distributor.due_to(more, rounding) + distributor.unfinished_of(more))
 }
 
-pub proof fn enough_capacity_meets_every_demand(distributor: Distributor, id: BrokerId) {
+pub proof fn enough_capacity_meets_every_demand(distributor: Distributor, id: BrokerId, rounding: Rounding) {
   require distributor.expected_of(id) > 0
   require total_need(distributor.brokers, distributor.unfinished, distributor.rotation)
       + distributor.unfinished.values().sum()
     <= distributor.target
 
-  claim distributor.due_to(id)
+  claim distributor.due_to(id, rounding)
     == if distributor.limit_of(id) is some(limit) {
       min(distributor.expected_of(id), limit - distributor.unfinished_of(id))
     } else {

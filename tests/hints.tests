@@ -45,9 +45,11 @@ test "no credit is wasted, and the busier broker gets more" (room: Drawn, drawn:
   for at, hint in hints {
     expect credits[at] <= max(hint, 1)
 
-    // Shares are rounded up, so the last in line can fall short by one for each of the others.
+    // Rounding costs the busier one a credit at most. But in so little room that shares can be
+    // below 1, the last in line can fall short by one for each of the others.
+    slack = if capacity >= 3 * hints.size { 1 } else { hints.size - 1 }
     for other, other_hint in hints {
-      if hint >= other_hint { expect credits[at] > credits[other] - hints.size }
+      if hint >= other_hint { expect credits[at] >= credits[other] - slack }
     }
   }
 }
