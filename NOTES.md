@@ -12,6 +12,7 @@ None.
 6. **Busy brokers are favored.** Among shares that no limit or unanswered recall cuts, a busier broker's is never smaller, and credit that sits unused is recalled for those that need it.
 7. **No grant takes a broker over its limit,** counting its credit and its unfinished messages.
 8. **A change of capacity drops no connection, limit, hint or unanswered recall.** A refused one changes nothing, and nor does setting the capacity that was last set.
+9. **Rounding up comes last.** No broker is granted a credit that only rounding up gives it, beyond its first, while a busy one with no recall to answer is short of its share rounded down.
 
 ## Other rules
 - The library has no clock, so a rotation is one call of `rotate`, which the client makes on a timer.
@@ -33,7 +34,9 @@ None.
 - A broker that leaves credit unused for a whole rotation is doubted: its hint counts for no more than that number, or for 2 if the number is 1. If it sent nothing at all, it's quiet, whatever it hinted.
 - If a doubted broker uses up its credit with a recall still to answer, its messages were only late, and that number doubles. It's believed again once the number reaches the capacity, or its backlog goes from nothing to something.
 - Until a busy broker has delivered in two rotations, it's offered no more than its hint, if it has one, and its credit counts against the quiet brokers' places. Some credit can sit free meanwhile, though quiet brokers are waiting. It doesn't count while they have extra places because limits or unanswered recalls cut the busy brokers' shares.
-- Free credit goes to brokers in the order of their last grants, each up to its share. Shares are rounded up, so the last in line may get less than its share, even if it's the busiest.
+- After any forced turn, free credit goes down the line twice. The first time, each busy broker gets up to its share rounded down, or 1 if that's more, and quiet ones get their places. The second time, what's left brings busy brokers up to their shares rounded up. Recalls go by shares rounded up.
+- The line is in the order of the last grants, so the second time, brokers that got nothing the first time come first.
+- In so little room that some shares are below 1, the first credits of small brokers can still leave the last in line short of its share rounded down, even if it's the busiest.
 - A busy broker whose unfinished messages fill its share gets only forced turns until some of them finish.
 
 ### Limits

@@ -94,6 +94,7 @@ Rotations recall the credit that's beyond the new shares once it has been unused
 - A share stops at its broker's limit. What that cuts goes to the other busy brokers, in the same proportions, and to quiet ones if the busy ones can't take it.
 - A broker is **unresponsive** from the rotation that makes its recall one rotation old, until it answers. Its share then stops at the credit and unfinished messages that it holds, and what that cuts goes to the others in the same way.
 - Brokers are served in a **line**, and each grant sends its broker to the back. If the first one with no credit has waited there for four rotations, it gets the next free credit, whatever the shares say. That's a **forced turn**.
+- Other free credit goes down the line twice: first for quiet places and for shares rounded down, though not below 1, and then for shares rounded up. So one list may have two grants for a broker. Recalls go by shares rounded up.
 
 ## What's proved
 For any calls, in any order:

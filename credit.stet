@@ -624,7 +624,8 @@ fn Distributor.force_turn(edit self, next: BrokerId?, edit grants: List<Grant>) 
   if next is some(id) and @rotations_to_turn == 0 { grants.push(@grant(id, 1)) }
 }
 
-// Hands out free credit by the shares, and adds it to `grants`.
+// Hands out free credit by the shares, and adds it to `grants`. It goes down the line twice, since
+// shares that are rounded up can add up to more than there is.
 fn Distributor.share_out(edit self, edit grants: List<Grant>) {
   claim every id: BrokerId {
     @credit_of(id) - (old self).credit_of(id) == granted(grants, id) - granted(old grants, id)
@@ -635,7 +636,11 @@ fn Distributor.share_out(edit self, edit grants: List<Grant>) {
     if @recall_of(id) is not none { @credit_of(id) == (old self).credit_of(id) }
   }
 
-  @serve(@policy().requests(@brokers, @unfinished), edit grants)
+  policy = @policy()
+  @serve(policy.requests(@brokers, @unfinished, :down), edit grants)
+  if @free > 0 {
+    @serve(policy.requests(@brokers, @unfinished, :up), edit grants)
+  }
 }
 
 // Meets the requests in order, for as long as there's free credit, and adds them to `grants`.

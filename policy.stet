@@ -106,27 +106,31 @@ pub fn Policy.new(
   }
 }
 
-// Returns the credit that each broker is short of, in the order that they should be served.
+// Returns the credit that each broker is short of, in the order that they should be served. Quiet
+// brokers get their places along with the shares rounded down.
 pub fn Policy.requests(
   self,
   brokers: Map<BrokerId, Broker>,
   unfinished: Map<BrokerId, Count>,
+  rounding: Rounding,
 ) -> List<(BrokerId, Amount)> {
-  claim every request in result { @fills_shortfall(request, brokers, unfinished) }
+  claim every request in result { @fills_shortfall(request, brokers, unfinished, rounding) }
   claim is_in_line_order(result, brokers)
 
   // No busy broker is left out.
   claim every id, broker in brokers {
-    if @is_short(broker, unfinished.get(id) else 0) { result.any(request => request.0 == id) }
+    if @is_short(broker, unfinished.get(id) else 0, rounding) {
+      result.any(request => request.0 == id)
+    }
   }
 
   var requests = List<(BrokerId, Amount)>()
-  var open_places = @open_places(brokers, unfinished)
+  var open_places = if rounding is :down { @open_places(brokers, unfinished) } else { 0 }
   var line = brokers.entry_list()
   line.sort_by_int(entry => entry.value.ticket)
 
   for at, entry in line {
-    invariant every request in requests { @fills_shortfall(request, brokers, unfinished) }
+    invariant every request in requests { @fills_shortfall(request, brokers, unfinished, rounding) }
     invariant every request in requests {
       every k in at..line.size {
         request.0 != line[k].key and brokers[request.0].ticket <= line[k].value.ticket
@@ -134,7 +138,7 @@ pub fn Policy.requests(
     }
 
     invariant every seen in line[..at] {
-      if @is_short(seen.value, unfinished.get(seen.key) else 0) {
+      if @is_short(seen.value, unfinished.get(seen.key) else 0, rounding) {
         requests.any(request => request.0 == seen.key)
       }
     }
@@ -146,7 +150,7 @@ pub fn Policy.requests(
     if is_full(id, broker, unfinished) { continue }
 
     if not broker.is_quiet() {
-      allowance = @allowance(broker, unfinished.get(id) else 0)
+      allowance = @allowance(broker, unfinished.get(id) else 0, rounding)
       if allowance > broker.credit { requests.push((id, allowance - broker.credit)) }
     } else if broker.credit == 0 and open_places > 0 {
       open_places -= 1
@@ -165,7 +169,7 @@ pub fn Policy.surplus(self, broker: Broker, unfinished: Count, is_any_shut_out: 
   claim @is_right_recall(broker, unfinished, is_any_shut_out, result)
 
   kept = if not broker.is_quiet() {
-    @allowance(broker, unfinished)
+    @allowance(broker, unfinished, :up)
   } else if @has_place_for_all and not is_any_shut_out {
     1
   } else {
@@ -200,11 +204,16 @@ fn Policy.open_places(
 }
 
 // Returns the credit that a busy broker should have.
-fn Policy.allowance(self, broker: Broker, unfinished: Count) -> Count {
+fn Policy.allowance(self, broker: Broker, unfinished: Count, rounding: Rounding) -> Count {
   claim result <= broker.expected()
-  claim result == max(broker.capped(@share_of(broker.expected(), unfinished, :up)) - unfinished, 0)
+  claim result
+    == max(broker.capped(@share_of(broker.expected(), unfinished, rounding)) - unfinished, 0)
 
-  share = @busy_shares.share(demand(broker, unfinished))
+  share = match rounding {
+    :down => @busy_shares.share_rounded_down(demand(broker, unfinished))
+    :up => @busy_shares.share(demand(broker, unfinished))
+  }
+
   if share <= u64(unfinished) { return 0 }
   broker.within_limit(Int(share - u64(unfinished)), unfinished)
 }
@@ -333,8 +342,10 @@ pub spec fn Policy.due_to(self, broker: Broker, unfinished: Count, rounding: Rou
 }
 
 // Whether a broker is busy, has no recall to answer, and has less than its share.
-pub spec fn Policy.is_short(self, broker: Broker, unfinished: Count) -> Bool {
-  broker.expected() > 0 and broker.recall is none and broker.credit < @due_to(broker, unfinished, :up)
+pub spec fn Policy.is_short(self, broker: Broker, unfinished: Count, rounding: Rounding) -> Bool {
+  broker.expected() > 0
+    and broker.recall is none
+    and broker.credit < @due_to(broker, unfinished, rounding)
 }
 
 // A busy broker is asked for the unused credit that's beyond its share. A quiet one is asked for
@@ -359,11 +370,12 @@ spec fn Policy.fills_shortfall(
   request: (BrokerId, Amount),
   brokers: Map<BrokerId, Broker>,
   unfinished: Map<BrokerId, Count>,
+  rounding: Rounding,
 ) -> Bool {
   (id, amount) = request
   brokers.get(id) is some(broker)
     and broker.recall is none
-    and broker.credit + amount == @due_to(broker, unfinished.get(id) else 0, :up)
+    and broker.credit + amount == @due_to(broker, unfinished.get(id) else 0, rounding)
 }
 
 // No broker is named twice, and the lowest ticket comes first.

@@ -126,7 +126,12 @@ pub fn recalls_new_credit(edit distributor: Distributor, id: BrokerId, calls: [C
 
 // A broker's share is the credit that's due to it plus its unfinished messages. A busier one's is
 // only less if it's the whole of that broker's limit.
-pub proof fn busier_is_never_due_less(distributor: Distributor, less: BrokerId, more: BrokerId, rounding: Rounding) {
+pub proof fn busier_is_never_due_less(
+  distributor: Distributor,
+  less: BrokerId,
+  more: BrokerId,
+  rounding: Rounding,
+) {
   require distributor.expected_of(less) > 0 and distributor.expected_of(more) > 0
   require distributor.expected_of(less) + distributor.unfinished_of(less)
     <= distributor.expected_of(more) + distributor.unfinished_of(more)
@@ -137,7 +142,11 @@ pub proof fn busier_is_never_due_less(distributor: Distributor, less: BrokerId, 
       and limit == distributor.due_to(more, rounding) + distributor.unfinished_of(more))
 }
 
-pub proof fn enough_capacity_meets_every_demand(distributor: Distributor, id: BrokerId, rounding: Rounding) {
+pub proof fn enough_capacity_meets_every_demand(
+  distributor: Distributor,
+  id: BrokerId,
+  rounding: Rounding,
+) {
   require distributor.expected_of(id) > 0
   require total_need(distributor.brokers, distributor.unfinished, distributor.rotation)
       + distributor.unfinished.values().sum()

@@ -115,18 +115,25 @@ pub fn Model.refill(edit self) -> List<Grant> {
   var places = @quiet_places()
   if places < @quiet_count() { places = Int(max(places - @places_taken(), 0)) }
 
-  line = @contenders()
-  for member in line {
+  first_line = @contenders()
+  for member in first_line {
     if member.recall is not none { continue }
     var wanted = 0
     if member.expected() > 0 {
-      wanted = @allowance(member) - member.credit
+      wanted = @allowance(member, is_rounded_up: false) - member.credit
     } else if member.credit == 0 and places > 0 {
       places -= 1
       wanted = 1
     }
 
     amount = min(wanted, @usage().free)
+    if amount > 0 { grants.push(@grant(member.id, amount)) }
+  }
+
+  second_line = @busy()
+  for member in second_line {
+    if member.recall is not none { continue }
+    amount = min(@allowance(member, is_rounded_up: true) - member.credit, @usage().free)
     if amount > 0 { grants.push(@grant(member.id, amount)) }
   }
 
@@ -158,7 +165,7 @@ pub fn Model.rotate(edit self) -> Rotation {
   quiet_keep = if @quiet_places() == @quiet_count() and not is_any_shut_out { 1 } else { 0 }
   var recalls = List<Recall>()
   for member in @line {
-    kept = if member.expected() > 0 { @allowance(member) } else { quiet_keep }
+    kept = if member.expected() > 0 { @allowance(member, is_rounded_up: true) } else { quiet_keep }
     amount = max(min(member.credit - kept, member.unused()), member.credit - @headroom(member))
     if amount > 0 and member.recall is none {
       recalls.push(Recall { broker: member.id, id: @rotations, amount })
@@ -240,9 +247,9 @@ fn Model.demand(self, member: Member) -> i128 {
   i128(member.expected()) + @unfinished[member.id - 1]
 }
 
-// Half of the pool goes evenly, and the rest in proportion to what's still wanted, rounded up. A
-// broker whose share comes out over its ceiling has just that, and the rest is divided again.
-fn Model.allowance(self, member: Member) -> Int {
+// Half of the pool goes evenly, and the rest in proportion to what's still wanted. A broker whose
+// share comes out over its ceiling has just that, and the rest is divided again.
+fn Model.allowance(self, member: Member, is_rounded_up: Bool) -> Int {
   if @headroom(member) == 0 { return 0 }
   var sharing = @busy(), pool = i128(@usable() - @quiet_places())
   even = pool / 2 / sharing.size
@@ -251,11 +258,14 @@ fn Model.allowance(self, member: Member) -> Int {
     shares = divide(pool, even, demands)
     var uncut = List<Member>(), own: i128 = 0
     for at, each in sharing {
-      if @ceiling(each) is some(ceiling) and shares[at] > ceiling {
+      if @ceiling(each) is some(ceiling) and shares[at].up > ceiling {
         if each.id == member.id { return @most_credit(member) }
         pool -= ceiling
       } else {
-        if each.id == member.id { own = shares[at] }
+        if each.id == member.id {
+          own = if is_rounded_up { shares[at].up } else { max(shares[at].down, 1) }
+        }
+
         uncut.push(each)
       }
     }
@@ -265,14 +275,20 @@ fn Model.allowance(self, member: Member) -> Int {
   }
 }
 
-fn divide(pool: i128, even: i128, demands: [i128]) -> List<i128> {
-  if demands.sum() <= pool { return copy demands }
+// A share, rounded each way.
+data Share { down: i128, up: i128 }
+
+fn divide(pool: i128, even: i128, demands: [i128]) -> List<Share> {
+  if demands.sum() <= pool {
+    return demands.map(demand => Share { down: demand, up: demand })
+  }
 
   given = demands.sum(demand => min(demand, even))
   (rest, unmet) = (pool - given, demands.sum() - given)
   demands.map(demand => {
     first_part = min(demand, even)
     weighted = rest * (demand - first_part)
-    first_part + weighted / unmet + if weighted % unmet == 0 { 0 } else { 1 }
+    down = first_part + weighted / unmet
+    Share { down, up: if weighted % unmet == 0 { down } else { down + 1 } }
   })
 }

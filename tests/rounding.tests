@@ -16,6 +16,17 @@ test "many small brokers don't take the share of the busiest, though it's last i
 expect first_credits(10, [1000; 3]) == [4, 3, 3]
 expect first_credits(2, [1000; 3]) == [1, 1, 0]
 
+test "equally busy brokers take turns at the credit that rounding up gives" {
+  var distributor = hinting(10, [endless; 3])
+  for credits in [[4, 3, 3], [3, 4, 3], [3, 3, 4], [4, 3, 3]] {
+    expect totals(distributor.refill(), 3) == credits
+    for id in 1..=3 {
+      send(edit distributor, id, credits[id - 1])
+      distributor.hint(id, endless)
+    }
+  }
+}
+
 test "a fast broker has its share beside forty-nine slow ones" {
   var distributor = hinting(100, [endless; 50]), sent = List.filled(50, 0)
   for round in 0..200 {

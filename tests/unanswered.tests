@@ -2,7 +2,7 @@
 
 import random
 import ../credit { Distributor, Holding, Recall }
-import ./helpers { amounts, hinting, send }
+import ./helpers { amounts, hinting, send, totals }
 
 const a = 1
 const b = 2
@@ -18,7 +18,7 @@ fn after_being_late() -> Distributor {
   expect rotation.recalls == [Recall { broker: a, id: 2, amount: 49 }]
 
   for id in [a, b] { send(edit distributor, id, 50) }
-  expect amounts(distributor.refill()) == [(b, 50)] and distributor.usage().free == 50
+  expect totals(distributor.refill(), 2) == [0, 50] and distributor.usage().free == 50
   distributor
 }
 
