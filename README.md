@@ -131,9 +131,10 @@ For any calls, in any order:
 - The number of messages that a broker is expected to send follows its hints, its deliveries and the capacity as NOTES.md says, for a hint of any size. A busy broker's demand is that number plus its unfinished messages.
 - Of the busy brokers that aren't unresponsive, one with a larger demand never has a smaller share, unless that share is its whole limit. If the usable capacity covers every demand and a credit for each quiet broker, each of their shares is the whole demand, or the limit if that's less.
 - The room that's set aside for quiet brokers is at most a quarter of the usable capacity, or what the busy ones can't take if that's more. While no limit is below its broker's demand and no broker is unresponsive, the pool that busy brokers divide is all of the rest.
-- Apart from a forced turn, no grant takes a busy broker beyond its share, or a quiet one beyond one credit.
-- `Refill` and `Rotate` bring each busy broker up to its share, unless it has a recall to answer. If the free credit runs out first, none of it went to a broker behind that one in line, forced turns aside.
-- A rotation asks each busy broker that has no recall to answer for just the unused credit that's beyond its share, or for the credit that's over its limit if that's more.
+- Apart from a forced turn, no grant takes a busy broker beyond its share rounded up, or a quiet one beyond one credit.
+- `Refill` and `Rotate` bring each busy broker up to its share rounded up, unless it has a recall to answer or the free credit runs out. Each time down the line, if it runs out, none of that time's credit went to a broker behind one that's left short.
+- While a busy broker with no recall to answer is left short of its share rounded down, no broker is granted a credit that only rounding up gives it, beyond its first and forced turns aside.
+- A rotation asks each busy broker that has no recall to answer for just the unused credit that's beyond its share rounded up, or for the credit that's over its limit if that's more.
 
 The rules that span several calls are in proved.stet, and the rest are claims on the calls in credit.stet.
 

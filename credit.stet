@@ -637,10 +637,59 @@ fn Distributor.share_out(edit self, edit grants: List<Grant>) {
   }
 
   policy = @policy()
-  @serve(policy.requests(@brokers, @unfinished, :down), edit grants)
-  if @free > 0 {
-    @serve(policy.requests(@brokers, @unfinished, :up), edit grants)
+  prove every id: BrokerId { @due_to(id, :down) <= @due_to(id, :up) }
+  @go_down_line(policy, :down, edit grants)
+  prove every id: BrokerId {
+    @credit_of(id) <= max((old self).credit_of(id), (old self).due_to(id, :down))
   }
+
+  prove every id: BrokerId {
+    if @is_short(old self, id, :down) { @ran_out_at(old self, id) }
+  }
+
+  if @free == 0 { return }
+
+  spec halfway = self
+  @go_down_line(policy, :up, edit grants)
+  prove every id: BrokerId { @credit_of(id) >= halfway.credit_of(id) }
+  prove every id: BrokerId {
+    @credit_of(id) <= max(halfway.credit_of(id), (old self).due_to(id, :up))
+  }
+
+  prove every id: BrokerId { not @is_short(old self, id, :down) }
+  prove @only_grants(old self)
+  prove every id, broker in @brokers {
+    policy.is_short(broker, @unfinished_of(id), :up) == @is_short(old self, id, :up)
+  }
+
+  prove every id: BrokerId {
+    if @is_short(old self, id, :up) { @ran_out_at(halfway, id) }
+  }
+}
+
+// Brings brokers up to what's due to them, in the order of the line as it now stands.
+fn Distributor.go_down_line(
+  edit self,
+  policy: Policy,
+  rounding: Rounding,
+  edit grants: List<Grant>,
+) {
+  claim every id: BrokerId {
+    @credit_of(id) - (old self).credit_of(id) == granted(grants, id) - granted(old grants, id)
+  }
+
+  claim @moves_line_up(old self) and @only_grants(old self)
+  claim every id, broker in old @brokers {
+    due = policy.due_to(broker, @unfinished_of(id), rounding)
+    most = if broker.recall is none { max(due, broker.credit) } else { broker.credit }
+    broker.credit <= @credit_of(id) <= most
+  }
+
+  claim every id, broker in @brokers {
+    if policy.is_short(broker, @unfinished_of(id), rounding) { @ran_out_at(old self, id) }
+  }
+
+  @serve(policy.requests(@brokers, @unfinished, rounding), edit grants)
 }
 
 // Meets the requests in order, for as long as there's free credit, and adds them to `grants`.
@@ -878,20 +927,30 @@ spec fn Distributor.stays_within_shares(self, before: Distributor) -> Bool {
   }
 }
 
-// A busy broker with no recall to answer is left short only if the credit ran out.
+// A busy broker is left short only if the credit ran out. If it's short of its share rounded down,
+// none went to a broker behind it in line.
 spec fn Distributor.fills_shares(self, before: Distributor) -> Bool {
   every id: BrokerId {
-    is_busy = before.expected_of(id) > 0 and before.recall_of(id) is none
-    if is_busy and @credit_of(id) < before.due_to(id, :up) { @ran_out_at(before, id) }
+    if @is_short(before, id, :down) {
+      @ran_out_at(before, id)
+    } else {
+      @free == 0 or not @is_short(before, id, :up)
+    }
   }
+}
+
+// Whether a broker is busy, has no recall to answer, and has less than was due to it `before`.
+spec fn Distributor.is_short(self, before: Distributor, id: BrokerId, rounding: Rounding) -> Bool {
+  before.expected_of(id) > 0
+    and before.recall_of(id) is none
+    and @credit_of(id) < before.due_to(id, rounding)
 }
 
 // While a busy broker with no recall to answer is short of its share rounded down, nobody is
 // granted a credit that only rounding up gives it, beyond its first.
 spec fn Distributor.rounds_up_last(self, before: Distributor) -> Bool {
   every id: BrokerId {
-    is_busy = before.expected_of(id) > 0 and before.recall_of(id) is none
-    if is_busy and @credit_of(id) < before.due_to(id, :down) {
+    if @is_short(before, id, :down) {
       every other: BrokerId {
         @credit_of(other) <= max(before.credit_of(other), before.due_to(other, :down))
       }

@@ -25,6 +25,9 @@ pub type Policy {
   has_extra_places: Bool,
 }
 
+// The credit that a broker lacks, and its place in line.
+data Shortfall { id: BrokerId, amount: Amount, ticket: Size, is_quiet: Bool }
+
 // `room` is the capacity that unfinished messages leave. The shares divide that and the busy
 // brokers' own messages, since those of a broker that's quiet, full or gone are in nobody's share.
 // It's negative if the capacity was lowered to less than the unfinished messages.
@@ -124,38 +127,58 @@ pub fn Policy.requests(
     }
   }
 
-  var requests = List<(BrokerId, Amount)>()
-  var open_places = if rounding is :down { @open_places(brokers, unfinished) } else { 0 }
-  var line = brokers.entry_list()
-  line.sort_by_int(entry => entry.value.ticket)
-
-  for at, entry in line {
-    invariant every request in requests { @fills_shortfall(request, brokers, unfinished, rounding) }
-    invariant every request in requests {
-      every k in at..line.size {
-        request.0 != line[k].key and brokers[request.0].ticket <= line[k].value.ticket
-      }
+  // Few brokers are short at any one moment, so only those are put in order.
+  var line = List<Shortfall>()
+  for id, broker in brokers {
+    invariant every each in line {
+      @is_true_shortfall(each, brokers, unfinished, rounding) and not _rest.has(each.id)
     }
 
-    invariant every seen in line[..at] {
-      if @is_short(seen.value, unfinished.get(seen.key) else 0, rounding) {
-        requests.any(request => request.0 == seen.key)
+    invariant has_distinct_ids(line)
+    invariant every seen, other in brokers {
+      if not _rest.has(seen) and @is_short(other, unfinished.get(seen) else 0, rounding) {
+        line.any(each => each.id == seen)
       }
     }
-
-    (id, broker) = (entry.key, entry.value)
 
     // A broker that isn't answering mustn't soak up more credit.
     if broker.recall is not none { continue }
     if is_full(id, broker, unfinished) { continue }
 
-    if not broker.is_quiet() {
-      allowance = @allowance(broker, unfinished.get(id) else 0, rounding)
-      if allowance > broker.credit { requests.push((id, allowance - broker.credit)) }
-    } else if broker.credit == 0 and open_places > 0 {
-      open_places -= 1
-      requests.push((id, 1))
+    is_quiet = broker.is_quiet()
+    due = if is_quiet { 1 } else { @allowance(broker, unfinished.get(id) else 0, rounding) }
+    if due > broker.credit {
+      line.push(Shortfall { id, amount: due - broker.credit, ticket: broker.ticket, is_quiet })
     }
+  }
+
+  line.sort_by_int(shortfall => shortfall.ticket)
+  prove every each in line { @is_true_shortfall(each, brokers, unfinished, rounding) }
+  prove has_distinct_ids(line)
+  prove every id, broker in brokers {
+    if @is_short(broker, unfinished.get(id) else 0, rounding) { line.any(each => each.id == id) }
+  }
+
+  var requests = List<(BrokerId, Amount)>()
+  var open_places = if rounding is :down { @open_places(brokers, unfinished) } else { 0 }
+  for at, shortfall in line {
+    invariant every request in requests { @fills_shortfall(request, brokers, unfinished, rounding) }
+    invariant every request in requests {
+      every k in at..line.size {
+        request.0 != line[k].id and brokers[request.0].ticket <= line[k].ticket
+      }
+    }
+
+    invariant every seen in line[..at] {
+      seen.is_quiet or requests.any(request => request.0 == seen.id)
+    }
+
+    if shortfall.is_quiet {
+      if open_places == 0 { continue }
+      open_places -= 1
+    }
+
+    requests.push((shortfall.id, shortfall.amount))
   }
 
   requests
@@ -322,6 +345,10 @@ pub spec fn Policy.share_of(self, expected: Count, unfinished: Count, rounding: 
 
   claim result <= expected + unfinished
   claim if @has_enough() { result == expected + unfinished }
+  claim result <= @busy_shares.share(u64(expected) + u64(unfinished))
+  claim if rounding is :up {
+    result == @busy_shares.share(u64(expected) + u64(unfinished))
+  }
 
   match rounding {
     :down => @busy_shares.share_rounded_down(u64(expected) + u64(unfinished))
@@ -376,6 +403,25 @@ spec fn Policy.fills_shortfall(
   brokers.get(id) is some(broker)
     and broker.recall is none
     and broker.credit + amount == @due_to(broker, unfinished.get(id) else 0, rounding)
+}
+
+spec fn Policy.is_true_shortfall(
+  self,
+  shortfall: Shortfall,
+  brokers: Map<BrokerId, Broker>,
+  unfinished: Map<BrokerId, Count>,
+  rounding: Rounding,
+) -> Bool {
+  @fills_shortfall((shortfall.id, shortfall.amount), brokers, unfinished, rounding)
+    and brokers.get(shortfall.id) is some(broker)
+    and shortfall.ticket == broker.ticket
+    and shortfall.is_quiet == broker.is_quiet()
+}
+
+spec fn has_distinct_ids(line: [Shortfall]) -> Bool {
+  every i in 0..line.size {
+    every j in 0..i { line[i].id != line[j].id }
+  }
 }
 
 // No broker is named twice, and the lowest ticket comes first.
