@@ -1,0 +1,51 @@
+// When a rotation forgets a broker's recent deliveries.
+
+import ../credit { Distributor, Grant }
+import ./helpers { amounts, hinting, send }
+
+const a = 1
+
+// Broker A is quiet, and sends the one message that `turn` allows. Returns what it's then granted.
+fn credit_after(edit distributor: Distributor, turn: [Grant]) -> List<(Int, Int)> {
+  expect amounts(turn) == [(a, 1)]
+  send(edit distributor, a, 1)
+  amounts(distributor.refill())
+}
+
+test "they're kept for a broker that's let go just before a rotation" {
+  var distributor = hinting(100, [40])
+  expect amounts(distributor.refill()) == [(a, 40)]
+  send(edit distributor, a, 40)
+  distributor.set_limit(a, 0)
+  _ = distributor.rotate()
+
+  distributor.remove_limit(a)
+  turn = distributor.rotate().grants
+  expect credit_after(edit distributor, turn) == [(a, 41)]
+}
+
+test "they're kept for a full broker whose messages finish just before a rotation" {
+  var distributor = Distributor.new(100)
+  distributor.hint(distributor.connect_with_limit(40), 40)
+  expect amounts(distributor.refill()) == [(a, 40)]
+  distributor.deliver(a, 40)
+  _ = distributor.rotate()
+
+  distributor.finish(a, 40)
+  turn = distributor.rotate().grants
+  expect credit_after(edit distributor, turn) == [(a, 40)]
+}
+
+test "they're kept for a broker that hints 0, until it has been quiet for a whole rotation" {
+  var distributor = hinting(40, [1000])
+  expect amounts(distributor.refill()) == [(a, 40)]
+  distributor.deliver(a, 40)
+  _ = distributor.rotate()
+
+  distributor.hint(a, 0)
+  (rotations, granted) = each((1, 40), (2, 1))
+  for _ in 0..rotations { _ = distributor.rotate() }
+  distributor.finish(a, 40)
+  turn = distributor.refill()
+  expect credit_after(edit distributor, turn) == [(a, granted)]
+}
