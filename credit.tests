@@ -318,6 +318,16 @@ test "only a real delivery shows that a broker isn't sitting on its credit" {
   expect amounts(distributor.refill()) == [(1, 1), (2, 1)]
 }
 
+test "a moment of being busy or paused is enough to keep a broker's recent deliveries" {
+  var distributor = connected(4, 1)
+  distributor.hint(1, 4)
+  _ = distributor.refill()
+  distributor.deliver(1, 4)
+  calls: List<Call> = each([:hint(1, 5), :hint(1, 0)], [:set_limit(1, 0), :remove_limit(1)])
+  expect not misjudges_deliveries(edit distributor, 1, calls)
+  expect distributor.brokers[1].pace == 4
+}
+
 test "a new backlog wakes a quiet broker" {
   var distributor = connected(10, 1)
   for _ in 0..5 { _ = distributor.rotate() }

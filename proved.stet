@@ -124,6 +124,33 @@ pub fn recalls_new_credit(edit distributor: Distributor, id: BrokerId, calls: [C
   distributor.rotate().recalls.any(recall => recall.broker == id and recall.amount > left)
 }
 
+// Makes the calls between two rotations, up to any `rotate` among them, and looks at broker `id`
+// after each. If it left no credit unused, the second rotation should forget its recent deliveries
+// just if it was resting throughout and sent nothing. Returns whether it did anything else to them.
+pub fn misjudges_deliveries(edit distributor: Distributor, id: BrokerId, calls: [Call]) -> Bool {
+  claim not result
+
+  _ = distributor.rotate()
+  var has_rested = is_resting(distributor, id)
+  for call in calls {
+    if call is :rotate { break }
+    make(edit distributor, call) catch _ { continue }
+    has_sent = call is :deliver(sender, count) and sender == id and count > 0
+    has_rested = has_rested and is_resting(distributor, id) and not has_sent
+  }
+
+  before = distributor.brokers.get(id) else return false
+  if before.unused > 0 { return false }
+  _ = distributor.rotate()
+  distributor.brokers.get(id)?.pace != if has_rested { 0 } else { before.pace }
+}
+
+// Whether it's quiet, and isn't full with no credit.
+fn is_resting(distributor: Distributor, id: BrokerId) -> Bool {
+  broker = distributor.brokers.get(id) else return false
+  broker.is_quiet() and not (is_full(id, broker, distributor.unfinished) and broker.credit == 0)
+}
+
 // A broker's share is the credit that's due to it plus its unfinished messages. A busier one's is
 // only less if it's the whole of that broker's limit.
 pub proof fn busier_is_never_due_less(
