@@ -30,7 +30,8 @@ None.
 - A negative count is refused. A delivery or a finish of 0 does nothing.
 - A report with several faults is refused for the first of these: a negative count, a broker that isn't connected, a recall that isn't awaited, and a count that's too large.
 - A hint replaces the last one, and deliveries count it down. It's dropped once the broker delivers more than it said.
-- A broker with no hint is expected to send as many messages as it has delivered lately, up to the capacity. That number is halved by each rotation in which it leaves credit unused, and forgotten once it has been quiet for a whole one. After deliveries in two rotations, it also counts where it's more than the hint.
+- A broker with no hint is expected to send as many messages as it has delivered lately, up to the capacity. That number is halved by each rotation in which it leaves credit unused. After deliveries in two rotations, it also counts where it's more than the hint.
+- A rotation forgets those recent deliveries only if the broker sent nothing in it, and either left credit unused throughout, or was quiet from its start to its end and was at no moment full with no credit.
 - A broker that leaves credit unused for a whole rotation is doubted: its hint counts for no more than that number, or for 2 if the number is 1. If it sent nothing at all, it's quiet, whatever it hinted.
 - If a doubted broker uses up its credit with a recall still to answer, its messages were only late, and that number doubles. It's believed again once the number reaches the capacity, or its backlog goes from nothing to something.
 - Until a busy broker has delivered in two rotations, it's offered no more than its hint, if it has one, and its credit counts against the quiet brokers' places. Some credit can sit free meanwhile, though quiet brokers are waiting. It doesn't count while they have extra places because limits or unanswered recalls cut the busy brokers' shares.

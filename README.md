@@ -113,7 +113,7 @@ For any calls, in any order:
 
 **Limits**
 - No grant takes a broker's credit plus its unfinished messages over its limit, so a full broker gets none.
-- Setting or removing a limit changes nothing else, and a limit lasts until it's changed or its connection ends.
+- Setting or removing a limit changes nothing else, except to note if it leaves its broker full with no credit. A limit lasts until it's changed or its connection ends.
 - After a rotation, every broker with credit over its limit has a recall to answer. If that recall is new, it's for at least that credit.
 
 **Recalls**
@@ -129,6 +129,7 @@ For any calls, in any order:
 
 **Shares**
 - The number of messages that a broker is expected to send follows its hints, its deliveries and the capacity as NOTES.md says, for a hint of any size. A busy broker's demand is that number plus its unfinished messages.
+- If a broker left no credit unused for a whole rotation, that rotation forgets its recent deliveries just if it sent nothing, was quiet from start to end, and was at no moment full with no credit. Otherwise it leaves them as they are.
 - Of the busy brokers that aren't unresponsive, one with a larger demand never has a smaller share, unless that share is its whole limit. If the usable capacity covers every demand and a credit for each quiet broker, each of their shares is the whole demand, or the limit if that's less.
 - The room that's set aside for quiet brokers is at most a quarter of the usable capacity, or what the busy ones can't take if that's more. While no limit is below its broker's demand and no broker is unresponsive, the pool that busy brokers divide is all of the rest.
 - Apart from a forced turn, no grant takes a busy broker beyond its share rounded up, or a quiet one beyond one credit.

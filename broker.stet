@@ -31,6 +31,8 @@ pub data Broker {
   pace: Count = 0,
   // Whether it has delivered anything in this rotation.
   has_delivered: Bool = false,
+  // Whether it has been resting since this rotation began, and has sent nothing.
+  has_rested: Bool = false,
   // Whether it left credit unused for a whole rotation, and has yet to show that it can use more.
   is_doubted: Bool = false,
   // How many past rotations it has delivered in, since it was last quiet for a whole one.
@@ -87,6 +89,16 @@ pub fn Broker.expected(self) -> Count {
 
 pub fn Broker.is_quiet(self) -> Bool { @expected() == 0 }
 
+// Whether it's quiet by choice. One that's full with no credit has no way to send.
+pub fn Broker.is_resting(self, is_full: Bool) -> Bool {
+  @is_quiet() and not (is_full and @credit == 0)
+}
+
+// Call this after any change that could make it busy, or leave it full with no credit.
+pub fn Broker.note_change(edit self, is_full: Bool) {
+  if not @is_resting(is_full) { @has_rested = false }
+}
+
 // Whether it has delivered for longer than a burst takes, such as the few messages that it had
 // saved up for its turn.
 pub fn Broker.is_steady(self) -> Bool { @active_rotations >= 2 }
@@ -99,6 +111,7 @@ pub fn Broker.note_delivery(edit self, count: Count, capacity: Count) {
   // can be above it, if the credit was granted before the capacity was lowered.
   @pace = min(@pace, capacity - count) + count
   @has_delivered = true
+  @has_rested = false
 
   // If it uses up credit that's being recalled, those messages were only late. That makes up for
   // the pace that it lost, so that a distant broker's credit can still grow.
@@ -123,12 +136,10 @@ pub fn Broker.note_hint(edit self, backlog: Count) {
 
 // Lowers the estimate if it left credit unused for the whole of the rotation that's ending. A
 // broker that ran out of credit has shown nothing about how many messages it has.
-pub fn Broker.end_rotation(edit self, is_full: Bool) {
+pub fn Broker.end_rotation(edit self) {
   proved require @unused <= @credit
-  claim @follows_rotation(old self, is_full)
+  claim @follows_rotation(old self)
 
-  // One that's full with no credit had no way to send, so it hasn't been quiet by choice.
-  is_held_back = is_full and @credit == 0
   if @unused > 0 {
     @pace = if @has_delivered { @pace / 2 } else { 0 }
     @is_doubted = true
@@ -136,15 +147,16 @@ pub fn Broker.end_rotation(edit self, is_full: Bool) {
 
   if @has_delivered {
     @active_rotations += 1
-  } else if @is_quiet() and not is_held_back {
+  } else if @unused > 0 or @has_rested {
     @active_rotations = 0
     @pace = 0
   }
 }
 
-pub fn Broker.begin_rotation(edit self) {
+pub fn Broker.begin_rotation(edit self, is_full: Bool) {
   @unused = @credit
   @has_delivered = false
+  @has_rested = @is_resting(is_full)
 }
 
 // These say what a limit means, for the claims.
@@ -202,11 +214,11 @@ pub spec fn Broker.follows_hint(self, before: Broker, backlog: Int) -> Bool {
     and @active_rotations == before.active_rotations
 }
 
-pub spec fn Broker.follows_rotation(self, before: Broker, was_full: Bool) -> Bool {
+pub spec fn Broker.follows_rotation(self, before: Broker) -> Bool {
   had_too_much = before.unused > 0
   (pace, active_rotations) = if before.has_delivered {
     (if had_too_much { before.pace / 2 } else { before.pace }, before.active_rotations + 1)
-  } else if had_too_much or (before.expected() == 0 and not (was_full and before.credit == 0)) {
+  } else if had_too_much or before.has_rested {
     (0, 0)
   } else {
     (before.pace, before.active_rotations)

@@ -92,6 +92,17 @@ pub type Distributor {
     if broker.is_doubted { broker.pace < @target } else { broker.pace <= @target }
   }
 
+  // A broker has rested for a whole rotation only if it's resting after every call.
+  claim every id, broker in @brokers {
+    if broker.has_rested { @is_resting(id) and not broker.has_delivered }
+  }
+
+  claim every pub method except [rotate, deliver] {
+    every id: BrokerId {
+      @has_rested(id) == ((old self).has_rested(id) and @is_resting(id))
+    }
+  }
+
   // No call takes a broker over its limit, or further over one that was lowered.
   claim every pub method { @keeps_within_limits(old self) }
 
@@ -216,6 +227,7 @@ export fn Distributor.set_limit(edit self, id: BrokerId, limit: Int) fails Refus
   if limit < 0 { fail :negative_count }
   edit broker = @brokers.get(id) else fail :not_connected
   broker.limit = limit
+  broker.note_change(is_full(id, broker, @unfinished))
 }
 
 // Removes a broker's limit, if it has one.
@@ -299,6 +311,7 @@ export fn Distributor.hint(edit self, id: BrokerId, backlog: Int) fails Refusal 
   if backlog < 0 { fail :negative_count }
   edit broker = @brokers.get(id) else fail :not_connected
   broker.note_hint(backlog)
+  broker.note_change(is_full(id, broker, @unfinished))
 }
 
 // Reports that a broker answered a recall by giving up `returned` credits, which may be more or
@@ -330,6 +343,7 @@ export fn Distributor.confirm(edit self, id: BrokerId, recall: RecallId, returne
 
   broker.spend(returned)
   broker.recall = none
+  broker.note_change(is_full(id, broker, @unfinished))
   @outstanding -= returned
   release(returned, edit @free, edit @capacity, @target)
 }
@@ -381,6 +395,7 @@ export fn Distributor.rotate(edit self) -> Rotation {
   claim @recalls_all_surplus((old self).with_rotation_granted(), result.recalls)
   claim every id: BrokerId { @unused_of(id) == @credit_of(id) }
   claim every _, broker in @brokers { not broker.has_delivered }
+  claim every id: BrokerId { @has_rested(id) == @is_resting(id) }
   claim @keeps_recalls(old self)
 
   // Credit that's over a limit is all asked for, unless there's an earlier recall to answer.
@@ -542,7 +557,7 @@ fn Distributor.end_rotation(edit self) {
     if (old self).sat_on_credit(id) { @has_idle_credit(id) }
   }
 
-  for id, edit broker in @brokers { broker.end_rotation(is_full(id, broker, @unfinished)) }
+  for _, edit broker in @brokers { broker.end_rotation() }
   @rotation += 1
 }
 
@@ -550,8 +565,9 @@ fn Distributor.begin_rotation(edit self) {
   claim @keeps_line(old self) and @has_same_recalls(old self) and @keeps_estimates(old self)
   claim every id: BrokerId { @unused_of(id) == @credit_of(id) }
   claim every _, broker in @brokers { not broker.has_delivered }
+  claim every id: BrokerId { @has_rested(id) == @is_resting(id) }
 
-  for _, edit broker in @brokers { broker.begin_rotation() }
+  for id, edit broker in @brokers { broker.begin_rotation(is_full(id, broker, @unfinished)) }
 }
 
 fn Distributor.recall_unused(edit self) -> List<Recall> {
@@ -763,6 +779,14 @@ spec fn Distributor.has_delivered(self, id: BrokerId) -> Bool {
   @brokers.get(id) is some(broker) and broker.has_delivered
 }
 
+spec fn Distributor.has_rested(self, id: BrokerId) -> Bool {
+  @brokers.get(id) is some(broker) and broker.has_rested
+}
+
+spec fn Distributor.is_resting(self, id: BrokerId) -> Bool {
+  @brokers.has(id) and @expected_of(id) == 0 and not (@is_full(id) and @credit_of(id) == 0)
+}
+
 spec fn Distributor.recall_of(self, id: BrokerId) -> RecallId? { (try @brokers.get(id)).recall }
 
 spec fn Distributor.keeps_recalls(self, before: Distributor) -> Bool {
@@ -803,7 +827,7 @@ spec fn Distributor.keeps_estimates(self, before: Distributor) -> Bool {
 spec fn Distributor.ages_estimates(self, before: Distributor) -> Bool {
   every id: BrokerId {
     if before.brokers.get(id) is some(was) {
-      @brokers.get(id) is some(now) and now.follows_rotation(was, before.is_full(id))
+      @brokers.get(id) is some(now) and now.follows_rotation(was)
     }
   }
 }
@@ -851,7 +875,7 @@ spec fn Distributor.keeps_within_limits(self, before: Distributor) -> Bool {
 spec fn Distributor.changes_only_limit(self, before: Distributor, id: BrokerId) -> Bool {
   @brokers.get(id) is some(now)
     and before.brokers.get(id) is some(was)
-    and now == Broker { ..was, limit: now.limit }
+    and now == Broker { ..was, limit: now.limit, has_rested: now.has_rested }
     and @leaves_others_alone(before, id)
     and identical(@unfinished, before.unfinished)
     and @free == before.free

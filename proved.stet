@@ -133,10 +133,12 @@ pub fn misjudges_deliveries(edit distributor: Distributor, id: BrokerId, calls: 
   _ = distributor.rotate()
   var has_rested = is_resting(distributor, id)
   for call in calls {
+    invariant has_rested == distributor.has_rested(id)
+
     if call is :rotate { break }
     make(edit distributor, call) catch _ { continue }
     has_sent = call is :deliver(sender, count) and sender == id and count > 0
-    has_rested = has_rested and is_resting(distributor, id) and not has_sent
+    if has_sent or not is_resting(distributor, id) { has_rested = false }
   }
 
   before = distributor.brokers.get(id) else return false
@@ -145,10 +147,11 @@ pub fn misjudges_deliveries(edit distributor: Distributor, id: BrokerId, calls: 
   distributor.brokers.get(id)?.pace != if has_rested { 0 } else { before.pace }
 }
 
-// Whether it's quiet, and isn't full with no credit.
 fn is_resting(distributor: Distributor, id: BrokerId) -> Bool {
+  claim result == distributor.is_resting(id)
+
   broker = distributor.brokers.get(id) else return false
-  broker.is_quiet() and not (is_full(id, broker, distributor.unfinished) and broker.credit == 0)
+  broker.is_resting(is_full(id, broker, distributor.unfinished))
 }
 
 // A broker's share is the credit that's due to it plus its unfinished messages. A busier one's is
@@ -198,6 +201,12 @@ fn make(edit distributor: Distributor, call: Call) {
     if call is :rotate and (old distributor).can_advance() and distributor.is_waiting(id) {
       distributor.wait_left(id) < (old distributor).wait_left(id)
     }
+  }
+
+  claim every id: BrokerId {
+    has_sent = succeeds and call is :deliver(sender, count) and sender == id and count > 0
+    rests_on = (old distributor).has_rested(id) and (fails or distributor.is_resting(id))
+    call is :rotate or distributor.has_rested(id) == (rests_on and not has_sent)
   }
 
   match call {

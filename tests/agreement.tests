@@ -53,6 +53,7 @@ fn Pair.change_limit(edit self, at: Int) {
   (id, limit) = (@model.line[at].id, @draw_limit())
   if limit is some(most) { @distributor.set_limit(id, most) } else { @distributor.remove_limit(id) }
   @model.line[at].limit = limit
+  @model.watch()
 }
 
 // Sets the same capacity again, one that's near what's in use, a small one, or any up to `ceiling`.
@@ -68,6 +69,7 @@ fn Pair.change_capacity(edit self, ceiling: Int) {
 
   @distributor.set_capacity(capacity)
   @model.set_capacity(capacity)
+  @model.watch()
   expect @distributor.usage() == @model.usage()
 }
 
@@ -97,6 +99,8 @@ fn Pair.report(edit self, at: Int, hint_bits: Int) {
     }
     else => {}
   }
+
+  @model.watch()
 }
 
 fn Pair.finish_some(edit self) {
@@ -106,6 +110,8 @@ fn Pair.finish_some(edit self) {
     @distributor.finish(at + 1, count)
     @model.unfinished[at] -= count
   }
+
+  @model.watch()
 }
 
 // Each broker makes about `reports` reports in a rotation, in two batches.

@@ -16,6 +16,9 @@ pub data Member {
   opening_credit: Int = 0,
   sent: i128 = 0,
   returned: i128 = 0,
+  // Whether it was so at any moment since the last rotation.
+  was_busy: Bool = false,
+  was_full_with_no_credit: Bool = false,
 }
 
 fn Member.unused(self) -> Int { Int(max(@opening_credit - @sent - @returned, 0)) }
@@ -60,6 +63,16 @@ pub fn Model.holdings(self) -> List<Holding> {
   }
 
   holdings
+}
+
+// Looks at every broker. Call this after each change.
+pub fn Model.watch(edit self) {
+  for at in 0..@line.size {
+    if @line[at].expected() > 0 { @line[at].was_busy = true }
+    if @headroom(@line[at]) == 0 and @line[at].credit == 0 {
+      @line[at].was_full_with_no_credit = true
+    }
+  }
 }
 
 pub fn Model.set_capacity(edit self, capacity: Int) {
@@ -144,14 +157,11 @@ pub fn Model.refill(edit self) -> List<Grant> {
 // Its recalls are in the order of their brokers' ids.
 pub fn Model.rotate(edit self) -> Rotation {
   @rotations += 1
-  held_back = @line.filter(each => @headroom(each) == 0 and each.credit == 0).map(each => each.id)
   for edit member in @line {
     if member.sent > 0 {
       member.rotations_active += 1
       if member.unused() > 0 { member.recent /= 2 }
-    } else if held_back.has(member.id) {
-      continue
-    } else if member.unused() > 0 or member.expected() == 0 {
+    } else if member.unused() > 0 or not (member.was_busy or member.was_full_with_no_credit) {
       member.rotations_active = 0
       member.recent = 0
     }
@@ -175,8 +185,11 @@ pub fn Model.rotate(edit self) -> Rotation {
   for edit member in @line {
     if recalls.any(recall => recall.broker == member.id) { member.recall = @rotations }
     member = Member { ..member, opening_credit: member.credit, sent: 0, returned: 0 }
+    member.was_busy = false
+    member.was_full_with_no_credit = false
   }
 
+  @watch()
   @front_has_waited += 1
   Rotation { grants, recalls: recalls.sorted_by(recall => recall.broker) }
 }
