@@ -73,13 +73,21 @@ type connection struct {
 
 // consume connects to each broker, and runs until all of their messages are finished.
 func consume(capacity int, brokers []broker) (summary, error) {
-	d, err := credit.New(capacity)
+	c, err := newClient(capacity, brokers)
 	if err != nil {
 		return summary{}, err
 	}
-	defer d.Close()
+	defer c.close()
+	err = c.run()
+	return c.summary, err
+}
 
-	c := client{
+func newClient(capacity int, brokers []broker) (*client, error) {
+	d, err := credit.New(capacity)
+	if err != nil {
+		return nil, err
+	}
+	return &client{
 		summary:     summary{received: make([]int, len(brokers))},
 		capacity:    capacity,
 		d:           d,
@@ -87,12 +95,14 @@ func consume(capacity int, brokers []broker) (summary, error) {
 		connections: map[credit.BrokerID]*connection{},
 		frames:      make(chan any),
 		finished:    make(chan credit.BrokerID, capacity),
-	}
-	err = c.run()
+	}, nil
+}
+
+func (c *client) close() {
 	for _, connection := range c.connections {
 		close(connection.commands)
 	}
-	return c.summary, err
+	c.d.Close()
 }
 
 func (c *client) run() error {
@@ -117,12 +127,8 @@ func (c *client) run() error {
 				continue
 			}
 		case id := <-c.finished:
-			c.held--
 			remaining--
-			if connection, isOpen := c.connections[id]; isOpen {
-				connection.stalledFor = 0
-			}
-			err = c.d.Finish(id, 1)
+			err = c.finish(id)
 		case <-ticker.C:
 			for number := range c.brokers {
 				c.brokers[number].tick(c.finished)
@@ -177,6 +183,14 @@ func (c *client) receive(frame any) error {
 		return c.d.Confirm(frame.from, frame.recall, frame.returned)
 	}
 	return nil
+}
+
+func (c *client) finish(id credit.BrokerID) error {
+	c.held--
+	if connection, isOpen := c.connections[id]; isOpen {
+		connection.stalledFor = 0
+	}
+	return c.d.Finish(id, 1)
 }
 
 // inspect looks for brokers that are holding up the rest.
