@@ -1,8 +1,13 @@
 package main
 
 import (
+	"fmt"
 	"math"
+	"math/rand/v2"
+	"slices"
 	"testing"
+
+	"credit"
 )
 
 // A rig drives a client one event at a time, with no clock. Its brokers never answer a recall, and
@@ -40,15 +45,27 @@ func (r rig) check(err error) {
 	}
 }
 
-// send has a broker use all of its credit.
-func (r rig) send(number int) {
+func (r rig) idOf(number int) credit.BrokerID {
 	for id, connection := range r.connections {
 		if connection.number == number {
-			for range must(r.d.CreditOf(id)) {
-				r.check(r.receive(message{from: id, backlog: 1000}))
-			}
+			return id
 		}
 	}
+	panic("every broker has an open connection")
+}
+
+// send has a broker use all of its credit.
+func (r rig) send(number int) {
+	id := r.idOf(number)
+	for range must(r.d.CreditOf(id)) {
+		r.check(r.receive(message{from: id, backlog: 1000}))
+	}
+}
+
+func (r rig) finishOne(number, at int) {
+	broker := &r.brokers[number]
+	r.check(r.finish(broker.stuck[at]))
+	broker.stuck = slices.Delete(broker.stuck, at, at+1)
 }
 
 func (r rig) rotate() {
@@ -75,5 +92,58 @@ func TestAStalledBrokerStaysWithinItsLimitWhenItReconnects(t *testing.T) {
 	}
 	if r.held != limit {
 		t.Errorf("it has %d unfinished messages, want %d", r.held, limit)
+	}
+}
+
+// A stall is the broker's, whichever of its connections the messages came by. While it lasts, the
+// open connection's limit should be just what the closed ones leave, and otherwise there's none.
+func TestALimitCoversAllOfABrokersConnections(t *testing.T) {
+	const brokers = 3
+	for seed := range uint64(300) {
+		random := rand.New(rand.NewPCG(seed, 0))
+		capacity := 1 + random.IntN(60)
+		r := newRig(t, capacity, brokers)
+		var stalledFor [brokers]int
+		var isLimited [brokers]bool
+
+		for step := range 200 {
+			number := random.IntN(brokers)
+			switch draw := random.IntN(10); {
+			case draw < 4:
+				for each, broker := range r.brokers {
+					if len(broker.stuck) > 0 {
+						stalledFor[each]++
+					}
+					isLimited[each] = stalledFor[each] >= stallTimeout
+				}
+				r.rotate()
+			case draw < 7:
+				r.send(number)
+			case draw < 8:
+				r.check(r.reconnect(r.idOf(number)))
+			case len(r.brokers[number].stuck) > 0:
+				r.finishOne(number, random.IntN(len(r.brokers[number].stuck)))
+				stalledFor[number] = 0
+			}
+			must(r.d.Refill())
+
+			for _, holding := range must(r.d.Holdings()) {
+				if !holding.IsConnected {
+					continue
+				}
+				number := r.connections[holding.Broker].number
+				got, want := "none", "none"
+				if holding.Limit != nil {
+					got = fmt.Sprint(*holding.Limit)
+				}
+				if isLimited[number] {
+					earlier := len(r.brokers[number].stuck) - holding.Unfinished
+					want = fmt.Sprint(max(capacity/4-earlier, 0))
+				}
+				if got != want {
+					t.Fatalf("seed %d, step %d: broker %d's limit is %s, want %s", seed, step, number, got, want)
+				}
+			}
+		}
 	}
 }
