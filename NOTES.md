@@ -41,7 +41,7 @@ None.
 - A busy broker whose unfinished messages fill its share gets only forced turns until some of them finish.
 
 ### Limits
-- A limit is the most that a broker's credit and unfinished messages may add up to. It can be given on connecting, and set, changed or removed while the broker is connected. It ends with the connection.
+- A limit is the most that a broker's credit and unfinished messages may add up to. It can be given on connecting, and set, changed or removed while the broker is connected. It covers one connection and ends with it, so the unfinished messages of a broker's earlier connections count against it only if the client takes them off.
 - A limit of 0 is a pause, and one above the capacity is allowed. A negative one is refused as a negative count, and on connecting that adds no broker and uses no id.
 - Setting a limit frees nothing, and a limited broker's reports are taken like any other's, hints included.
 - A limit is only a ceiling. It doesn't make a broker count as less busy, and one that's never reached changes nothing. What it cuts from a share goes to other brokers, within their own limits, and doesn't sit free while they want it.

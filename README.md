@@ -17,7 +17,7 @@ To use it in your own Go module, where DIR is this folder:
     go mod edit -require credit@v0.0.0 -replace credit=DIR/go
 
 ## Use it
-This follows one recall. For a client to start from, with its event loop and its errors, see [go/cmd/demo/main.go](go/cmd/demo/main.go). It also limits a broker whose work stalls, and closes a connection whose recall is overdue.
+This follows one recall. For a client to start from, with its event loop and its errors, see [go/cmd/demo/main.go](go/cmd/demo/main.go). It also limits a broker whose work stalls, closes a connection whose recall is overdue, and keeps the limit across that reconnection.
 
 ```go
 package main
@@ -70,9 +70,14 @@ func must[T any](value T, err error) T { check(err); return value }
 | After any of those, or a batch of them | `Refill()`, and send its grants |
 | On a timer, every few round trips to the farthest broker | `Rotate()`, and send its grants and recalls |
 
-`Usage()` and `CreditOf(broker)` read the books, and `Holdings()` lists what each broker holds, with the age of any recall that it has yet to answer. Any goroutine may make any call. A broker that never answers a recall keeps that credit, which may be most of it, so close its connection once that age is too high.
+`Usage()` and `CreditOf(broker)` read the books, and `Holdings()` lists what each broker holds, with the age of any recall that it has yet to answer. Any goroutine may make any call. A broker that never answers a recall keeps that credit, which may be most of it, so close its connection once that age is too high. If it has a limit, reconnect it as below.
 
 A limit is the most that a broker's credit and unfinished messages may add up to. Setting one frees nothing: the next rotation recalls any credit that's over it, and messages that the broker has already sent keep their room until they're finished. So if a broker's work may stall, limit it before it does.
+
+**A limit covers one connection,** since only the client knows that two connections are one broker. Unfinished messages outlast their connection, so a stalled broker that reconnects with the same limit takes that much room again each time, until the others have none. To keep it within its limit:
+1. After `Disconnect`, count the unfinished messages of all its earlier connections. `Holdings` lists them by their old ids.
+2. Call `ConnectWithLimit` with its limit less that count, or with 0 if they fill it.
+3. As those messages finish, raise the new connection's limit to match, with `SetLimit`.
 
 With 50 brokers, a message's `Deliver`, `Finish` and `Refill` take about 2 µs together (`go test -bench .`). `Refill` and `Rotate` look at every broker, so with 1,000 that's about 25 µs.
 

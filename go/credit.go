@@ -117,7 +117,9 @@ func (d *Distributor) Connect() (BrokerID, error) {
 }
 
 // ConnectWithLimit is Connect for a broker that has a limit from the start, so that no grant can
-// come before it. See SetLimit.
+// come before it. See SetLimit. A limit covers only this connection, so if the broker is
+// reconnecting, take its earlier connections' unfinished messages off the limit, and raise it as
+// they finish.
 func (d *Distributor) ConnectWithLimit(limit int) (BrokerID, error) {
 	var result C.credit_IntOrRefusal
 	err := d.call(func(s *native) status {

@@ -2,7 +2,7 @@
 
 import random
 import ../credit { Distributor, Grant, Holding, OpenRecall, Recall, Rotation, Usage }
-import ./helpers { amounts }
+import ./helpers { amounts, send }
 
 const a = 1
 const b = 2
@@ -135,6 +135,25 @@ test "a limit ends with its connection" {
     == [Holding { broker: a, is_connected: false, unfinished: 3 }, other]
   distributor.finish(a, 3)
   expect distributor.holdings() == [other]
+}
+
+test "a stalled broker that reconnects with what's left of its limit takes no more room" {
+  var distributor = limited(100, [20, none], hint: 1_000_000), newest = a
+  expect amounts(distributor.refill()) == [(a, 20), (b, 80)]
+  distributor.deliver(a, 20)
+  for _ in 0..5 {
+    distributor.disconnect(newest)
+    earlier = distributor.holdings().filter(holding => not holding.is_connected)
+    newest = distributor.connect_with_limit(20 - earlier.sum(holding => holding.unfinished))
+    distributor.hint(newest, 1_000_000)
+    send(edit distributor, b, 80)
+    expect distributor.rotate()
+      == Rotation { grants: [Grant { broker: b, amount: 80 }], recalls: [] }
+  }
+
+  distributor.finish(a, 5)
+  distributor.set_limit(newest, 5)
+  expect amounts(distributor.refill()) == [(newest, 5)]
 }
 
 test "a negative limit is refused, and then a broker that isn't connected" {

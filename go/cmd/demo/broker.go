@@ -13,7 +13,7 @@ type broker struct {
 	isDeaf bool
 	// The rotations for which work on its messages is stuck, from when the first one arrives.
 	stall int
-	stuck []credit.BrokerID
+	stuck []job
 }
 
 // A message comes with a hint of how many more are waiting.
@@ -73,23 +73,23 @@ func (b *broker) dial(id credit.BrokerID, received int, frames chan<- any) chan<
 	return commands
 }
 
-// work starts on a message, and sends its connection's id to finished when it's done.
-func (b *broker) work(from credit.BrokerID, finished chan<- credit.BrokerID) {
+// work starts on a message, and sends its job to finished when it's done.
+func (b *broker) work(job job, finished chan<- job) {
 	if b.stall > 0 {
-		b.stuck = append(b.stuck, from)
+		b.stuck = append(b.stuck, job)
 		return
 	}
-	time.AfterFunc(workTime, func() { finished <- from })
+	time.AfterFunc(workTime, func() { finished <- job })
 }
 
 // tick counts one rotation of a stall, and restarts the work at its end.
-func (b *broker) tick(finished chan<- credit.BrokerID) {
+func (b *broker) tick(finished chan<- job) {
 	if len(b.stuck) == 0 {
 		return
 	}
 	if b.stall--; b.stall == 0 {
-		for _, from := range b.stuck {
-			b.work(from, finished)
+		for _, job := range b.stuck {
+			b.work(job, finished)
 		}
 		b.stuck = nil
 	}

@@ -58,17 +58,32 @@ type client struct {
 	capacity    int
 	d           *credit.Distributor
 	brokers     []broker
+	accounts    []account
 	connections map[credit.BrokerID]*connection
 	frames      chan any
-	finished    chan credit.BrokerID
+	finished    chan job
 	held        int
 }
 
 type connection struct {
 	number   int
 	commands chan<- any
+}
+
+// An account covers all of one broker's connections, which the library can't tell are the same.
+type account struct {
+	open credit.BrokerID
+	// Its unfinished messages, and how many of those came by connections that are now closed.
+	unfinished, earlier int
 	// The rotations for which it has had unfinished messages, and none has finished.
 	stalledFor int
+	isLimited  bool
+}
+
+// A job is the work on one message.
+type job struct {
+	number int
+	from   credit.BrokerID
 }
 
 // consume connects to each broker, and runs until all of their messages are finished.
@@ -92,9 +107,10 @@ func newClient(capacity int, brokers []broker) (*client, error) {
 		capacity:    capacity,
 		d:           d,
 		brokers:     brokers,
+		accounts:    make([]account, len(brokers)),
 		connections: map[credit.BrokerID]*connection{},
 		frames:      make(chan any),
-		finished:    make(chan credit.BrokerID, capacity),
+		finished:    make(chan job, capacity),
 	}, nil
 }
 
@@ -126,9 +142,9 @@ func (c *client) run() error {
 			if err = c.receive(frame); errors.Is(err, credit.ErrNotConnected) {
 				continue
 			}
-		case id := <-c.finished:
+		case job := <-c.finished:
 			remaining--
-			err = c.finish(id)
+			err = c.finish(job)
 		case <-ticker.C:
 			for number := range c.brokers {
 				c.brokers[number].tick(c.finished)
@@ -158,10 +174,20 @@ func (c *client) run() error {
 }
 
 func (c *client) connect(number int) error {
-	id, err := c.d.Connect()
+	account := &c.accounts[number]
+	account.earlier = account.unfinished
+
+	var id credit.BrokerID
+	var err error
+	if account.isLimited {
+		id, err = c.d.ConnectWithLimit(c.limitFor(account))
+	} else {
+		id, err = c.d.Connect()
+	}
 	if err != nil {
 		return err
 	}
+	account.open = id
 	commands := c.brokers[number].dial(id, c.received[number], c.frames)
 	c.connections[id] = &connection{number: number, commands: commands}
 	return nil
@@ -174,7 +200,8 @@ func (c *client) receive(frame any) error {
 			return err
 		}
 		number := c.connections[frame.from].number
-		c.brokers[number].work(frame.from, c.finished)
+		c.brokers[number].work(job{number: number, from: frame.from}, c.finished)
+		c.accounts[number].unfinished++
 		c.held++
 		c.mostHeld = max(c.mostHeld, c.held)
 		c.received[number]++
@@ -185,12 +212,24 @@ func (c *client) receive(frame any) error {
 	return nil
 }
 
-func (c *client) finish(id credit.BrokerID) error {
-	c.held--
-	if connection, isOpen := c.connections[id]; isOpen {
-		connection.stalledFor = 0
+func (c *client) finish(job job) error {
+	if err := c.d.Finish(job.from, 1); err != nil {
+		return err
 	}
-	return c.d.Finish(id, 1)
+	c.held--
+	account := &c.accounts[job.number]
+	account.unfinished--
+	account.stalledFor = 0
+	if job.from == account.open {
+		return nil
+	}
+
+	// It came by a closed connection, so the open one may now have its room.
+	account.earlier--
+	if account.isLimited {
+		return c.d.SetLimit(account.open, c.limitFor(account))
+	}
+	return nil
 }
 
 // inspect looks for brokers that are holding up the rest.
@@ -200,14 +239,14 @@ func (c *client) inspect() error {
 		return err
 	}
 	for _, holding := range holdings {
-		switch {
-		case !holding.IsConnected:
-		case holding.Recall != nil && holding.Recall.Age >= recallTimeout:
-			err = c.reconnect(holding.Broker)
-		default:
-			err = c.limitWhileStalled(holding)
+		if holding.Recall != nil && holding.Recall.Age >= recallTimeout {
+			if err := c.reconnect(holding.Broker); err != nil {
+				return err
+			}
 		}
-		if err != nil {
+	}
+	for number := range c.accounts {
+		if err := c.limitWhileStalled(number); err != nil {
 			return err
 		}
 	}
@@ -228,18 +267,25 @@ func (c *client) reconnect(id credit.BrokerID) error {
 
 // limitWhileStalled keeps a broker to a quarter of the capacity until its work moves again. If it
 // already holds more, it keeps that, so a client that can't risk it should use ConnectWithLimit.
-func (c *client) limitWhileStalled(holding credit.Holding) error {
-	connection := c.connections[holding.Broker]
-	if holding.Unfinished > 0 {
-		connection.stalledFor++
+func (c *client) limitWhileStalled(number int) error {
+	account := &c.accounts[number]
+	if account.unfinished > 0 {
+		account.stalledFor++
 	}
-	isStalled, isLimited := connection.stalledFor >= stallTimeout, holding.Limit != nil
-	switch {
-	case isStalled && !isLimited:
-		c.limited = append(c.limited, connection.number)
-		return c.d.SetLimit(holding.Broker, c.capacity/4)
-	case isLimited && !isStalled:
-		return c.d.RemoveLimit(holding.Broker)
+	switch isStalled := account.stalledFor >= stallTimeout; {
+	case isStalled && !account.isLimited:
+		account.isLimited = true
+		c.limited = append(c.limited, number)
+		return c.d.SetLimit(account.open, c.limitFor(account))
+	case account.isLimited && !isStalled:
+		account.isLimited = false
+		return c.d.RemoveLimit(account.open)
 	}
 	return nil
+}
+
+// limitFor returns the limit for a stalled broker's open connection. A limit covers only that one,
+// so the unfinished messages of its earlier ones have to come off it.
+func (c *client) limitFor(account *account) int {
+	return max(c.capacity/4-account.earlier, 0)
 }
