@@ -28,5 +28,13 @@ expect_lines plain '[{1 10}]' '[]' '[{2 7}]'
 
 cp -R plain vendored
 (cd vendored && go mod vendor)
+diff -r package/go/lib vendored/vendor/credit/lib
 mv package out_of_reach
 expect_lines vendored '[{1 10}]' '[]' '[{2 7}]'
+mv out_of_reach package
+
+# The program that doesn't vendor picks up a rebuilt library, in which the first id is 101.
+sed 's/last_id: BrokerId = 0/last_id: BrokerId = 100/' package/credit.stet > edited
+mv edited package/credit.stet
+build_library
+expect_lines plain '[{101 10}]' '[]' '[{102 7}]'
