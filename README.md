@@ -16,6 +16,8 @@ To use it in your own Go module, where DIR is this folder:
 
     go mod edit -require credit@v0.0.0 -replace credit=DIR/go
 
+If you vendor your dependencies, build the library first, and run `go mod vendor` again after each rebuild. The vendored copy then needs neither this folder nor Stet.
+
 ## Use it
 This follows one recall. For a client to start from, with its event loop and its errors, see [go/cmd/demo/main.go](go/cmd/demo/main.go). It also limits a broker whose work stalls, closes a connection whose recall is overdue, and keeps the limit across that reconnection.
 
@@ -150,7 +152,8 @@ The rules that span several calls are in proved.stet, and the rest are claims on
 - **How many quiet brokers get a credit, and which,** other than by a forced turn. A quarter of the usable capacity is proved to be set aside, as far as they need it and unfinished messages leave room. That they're handed that much, and no more, is only tested.
 - **That the list's totals match `Usage`,** though each of its entries is proved.
 - **Throughput, fairness over time, and how soon a lower capacity comes into force,** on simulated workloads. A share is a target: while credit is short, a busier broker can hold less than one that was ahead of it in line.
-- **The Go wrapper,** its use of memory, and its locking, with the race detector.
+- **The Go wrapper,** its use of memory, and its locking, with the race detector. The example above is run from a module of its own, with and without vendoring.
+- **The demo,** including that it keeps a stalled broker's limit across reconnections.
 
 For the first three, every grant and recall is compared with a plain model's, for drawn capacities, changes of capacity, hints, limits and reports.
 

@@ -10,17 +10,18 @@ package credit
 import "C"
 
 import (
-	_ "embed"
+	"embed"
 	"errors"
 	"fmt"
 	"runtime"
 	"unsafe"
 )
 
-// Go's cache doesn't look at an archive in LDFLAGS, so this makes it notice each new build.
+// Go only knows of the files in lib if they're embedded. That makes it copy them when it vendors
+// this package, and notice each new build. The linker leaves the unused copy out of the program.
 //
-//go:embed lib/libcredit.a
-var _ string
+//go:embed lib
+var _ embed.FS
 
 // A call that returns one of these was refused, and changed nothing.
 var (
