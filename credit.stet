@@ -504,7 +504,12 @@ export fn Distributor.holdings(self) -> List<Holding> {
     if @brokers.has(id) or @unfinished_of(id) > 0 { ids.has(id) }
   }
 
+  prove every i in 0..ids.size {
+    every j in 0..i { ids[j] != ids[i] }
+  }
+
   ids.sort()
+  prove every i in 1..ids.size { ids[i - 1] < ids[i] }
   prove every id in ids { @brokers.has(id) or @unfinished_of(id) > 0 }
   prove every id: BrokerId {
     if @brokers.has(id) or @unfinished_of(id) > 0 { ids.has(id) }
