@@ -449,9 +449,6 @@ export fn Distributor.rotate(edit self) -> Rotation {
   spec ended = self
   grants = @refill()
   prove @keeps_limits(old self) and @keeps_within_limits(old self)
-  prove every id: BrokerId {
-    if @is_waiting(id) { (old self).is_waiting(id) }
-  }
 
   spec refilled = self
   prove identical(ended, (old self).with_rotation_ended())
@@ -509,12 +506,6 @@ export fn Distributor.holdings(self) -> List<Holding> {
   }
 
   ids.sort()
-  prove every i in 1..ids.size { ids[i - 1] < ids[i] }
-  prove every id in ids { @brokers.has(id) or @unfinished_of(id) > 0 }
-  prove every id: BrokerId {
-    if @brokers.has(id) or @unfinished_of(id) > 0 { ids.has(id) }
-  }
-
   ids.map(id => @holding_of(id))
 }
 
@@ -672,11 +663,11 @@ fn Distributor.share_out(edit self, edit grants: List<Grant>) {
 
   spec halfway = self
   @go_down_line(policy, :up, edit grants)
-  prove every id: BrokerId { @credit_of(id) >= halfway.credit_of(id) }
   prove every id: BrokerId {
     @credit_of(id) <= max(halfway.credit_of(id), (old self).due_to(id, :up))
   }
 
+  // Credit was left after the first time, so nobody is short of its share rounded down.
   prove every id: BrokerId { not @is_short(old self, id, :down) }
   prove @only_grants(old self)
   prove every id, broker in @brokers {

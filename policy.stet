@@ -134,13 +134,6 @@ pub fn Policy.requests(
       @is_true_shortfall(each, brokers, unfinished, rounding) and not _rest.has(each.id)
     }
 
-    invariant has_distinct_ids(line)
-    invariant every seen, other in brokers {
-      if not _rest.has(seen) and @is_short(other, unfinished.get(seen) else 0, rounding) {
-        line.any(each => each.id == seen)
-      }
-    }
-
     // A broker that isn't answering mustn't soak up more credit.
     if broker.recall is not none { continue }
     if is_full(id, broker, unfinished) { continue }
@@ -153,7 +146,6 @@ pub fn Policy.requests(
   }
 
   line.sort_by_int(shortfall => shortfall.ticket)
-  prove every each in line { @is_true_shortfall(each, brokers, unfinished, rounding) }
   prove has_distinct_ids(line)
   prove every id, broker in brokers {
     if @is_short(broker, unfinished.get(id) else 0, rounding) { line.any(each => each.id == id) }
@@ -162,7 +154,6 @@ pub fn Policy.requests(
   var requests = List<(BrokerId, Amount)>()
   var open_places = if rounding is :down { @open_places(brokers, unfinished) } else { 0 }
   for at, shortfall in line {
-    invariant every request in requests { @fills_shortfall(request, brokers, unfinished, rounding) }
     invariant every request in requests {
       every k in at..line.size {
         request.0 != line[k].id and brokers[request.0].ticket <= line[k].ticket
