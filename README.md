@@ -166,5 +166,6 @@ That a grant goes to a connected broker is also checked on every call. If that c
 | broker.stet | One broker's credit and limit, and the estimate of how busy it is |
 | policy.stet, division.stet | Who should have more or less |
 | proved.stet | The proofs over whole runs of calls |
-| tests/ | A plain model of the rules, cases for hints, limits and changes of capacity, and simulated brokers with reordered packets and steady loads |
+| tests/ | A plain model of the rules, cases for each part of the policy, and simulated brokers with reordered packets and steady loads |
 | go/ | The Go package, its tests and the demo |
+| test/ | Scripts that run the Go tests, and the example above with and without vendoring |
