@@ -45,7 +45,7 @@ None.
 - A limit of 0 is a pause, and one above the capacity is allowed. A negative one is refused as a negative count, and on connecting that adds no broker and uses no id.
 - Setting a limit frees nothing, and a limited broker's reports are taken like any other's, hints included.
 - A limit is only a ceiling. It doesn't make a broker count as less busy, and one that's never reached changes nothing. What it cuts from a share goes to other brokers, within their own limits, and doesn't sit free while they want it.
-- What a limit cuts goes to the busy brokers first, in proportion to what they still want, so that none of their shares shrinks. Quiet ones get what the busy ones can't take.
+- What a limit cuts goes to the busy brokers first, in proportion to what they still want, so that none of their shares shrinks. Quiet ones get what the busy ones can't take. A paused or full broker is the exception: the shares are worked out without it, which can shrink another's.
 - A limit is reached when the broker's share would be more than it, or the broker is full or holds more than it. So a limit can raise the others' shares before its own broker has been granted that much.
 - A broker is full while its unfinished messages are at or above its limit, so a paused one always is. It gets no turns, not even forced ones, holds up nobody in line and takes no quiet place. Nothing is recalled from others on its behalf, and its unfinished messages come off the capacity first.
 - Time spent full with no credit doesn't count against a broker: it keeps its place in line, and its recent deliveries aren't forgotten. Credit that it leaves unused while it's full counts as usual.
