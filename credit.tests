@@ -208,6 +208,14 @@ test "the busier broker is still favored beside leftover messages" {
   expect distributor.credit_of(busier) > 2 * distributor.credit_of(busy)
 }
 
+test "a new burst's credit counts against the quiet ones' places, though that leaves some free" {
+  var distributor = connected(100, 1)
+  distributor.hint(1, 50)
+  expect amounts(distributor.refill()) == [(1, 50)]
+  for _ in 0..60 { _ = distributor.connect() }
+  expect distributor.refill().is_empty() and distributor.usage().free == 50
+}
+
 test "a steady broker that has gone quiet takes up one of the quiet ones' places" {
   var distributor = connected(8, 1)
   distributor.hint(1, 3)

@@ -1,7 +1,7 @@
 // What a client sees when it changes the capacity.
 
 import ../credit { Distributor, OpenRecall, Recall, Rotation, Usage }
-import ./helpers { amounts, hinting }
+import ./helpers { amounts, hinting, send }
 
 const a = 1
 const b = 2
@@ -96,6 +96,22 @@ test "a capacity below what's in use turns no message away, and comes into force
   // The turn that fell due meanwhile is the first thing to be granted.
   distributor.finish(a, 3)
   expect amounts(distributor.refill()) == [(a, 1), (a, 2)]
+}
+
+test "stalled messages beyond a lower capacity hold up every broker, until it's raised" {
+  var distributor = hinting(100, [1_000_000, 1_000_000])
+  distributor.set_limit(a, 20)
+  expect amounts(distributor.refill()) == [(a, 20), (b, 80)]
+  distributor.deliver(a, 20)
+  send(edit distributor, b, 80)
+  distributor.set_capacity(16)
+  for _ in 0..10 {
+    expect distributor.rotate() == Rotation { grants: [], recalls: [] }
+  }
+
+  expect distributor.usage() == Usage { free: 0, outstanding: 0, unfinished: 20 }
+  distributor.set_capacity(30)
+  expect amounts(distributor.refill()) == [(b, 1), (b, 9)]
 }
 
 test "a disconnect frees only what fits in a lower capacity" {

@@ -1,6 +1,6 @@
 // When a rotation forgets a broker's recent deliveries.
 
-import ../credit { Distributor, Grant }
+import ../credit { Distributor, Grant, Recall }
 import ./helpers { amounts, hinting, send }
 
 const a = 1
@@ -18,6 +18,20 @@ test "they're kept for a broker that's let go just before a rotation" {
   send(edit distributor, a, 40)
   distributor.set_limit(a, 0)
   _ = distributor.rotate()
+
+  distributor.remove_limit(a)
+  turn = distributor.rotate().grants
+  expect credit_after(edit distributor, turn) == [(a, 41)]
+}
+
+test "they're kept for a paused broker that gives up its credit" {
+  var distributor = hinting(100, [40])
+  expect amounts(distributor.refill()) == [(a, 40)]
+  send(edit distributor, a, 40)
+  expect amounts(distributor.refill()) == [(a, 1)]
+  distributor.set_limit(a, 0)
+  expect distributor.rotate().recalls == [Recall { broker: a, id: 1, amount: 1 }]
+  distributor.confirm(a, 1, 1)
 
   distributor.remove_limit(a)
   turn = distributor.rotate().grants

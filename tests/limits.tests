@@ -2,7 +2,7 @@
 
 import random
 import ../credit { Distributor, Grant, Holding, OpenRecall, Recall, Rotation, Usage }
-import ./helpers { amounts, send }
+import ./helpers { amounts, hinting, send, totals }
 
 const a = 1
 const b = 2
@@ -48,6 +48,22 @@ expect first_grants([60, none]) == [(a, 50), (b, 50)]
 expect first_grants([Int.max_value(), none]) == [(a, 50), (b, 50)]
 expect first_grants([40, none]) == [(a, 40), (b, 60)]
 expect first_grants([30, 30]) == [(a, 30), (b, 30)]
+
+// Returns what A and B are first granted, beside eight small brokers that each have this limit.
+fn credits_beside_small_brokers(limit: Int?) -> List<Int> {
+  var distributor = hinting(1000, [1_000_000, 1000] + List.filled(8, 2))
+  if limit is some(most) {
+    for id in 3..=10 { distributor.set_limit(id, most) }
+  }
+
+  totals(distributor.refill(), 10)[..2]
+}
+
+test "limits shrink no other broker's share, but pauses can" {
+  expect credits_beside_small_brokers(limit: none) == [934, 50]
+  expect credits_beside_small_brokers(limit: 1) == [942, 50]
+  expect credits_beside_small_brokers(limit: 0) == [750, 250]
+}
 
 test "a pause frees nothing until its recall is answered, and costs the broker nothing after" {
   var distributor = limited(10, [none], hint: 500)

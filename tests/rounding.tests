@@ -1,6 +1,6 @@
 // Who gets the credit when the shares aren't whole numbers.
 
-import ./helpers { hinting, send, totals }
+import ./helpers { amounts, hinting, send, totals }
 
 const endless = 1_000_000
 
@@ -15,6 +15,16 @@ test "many small brokers don't take the share of the busiest, though it's last i
 
 expect first_credits(10, [1000; 3]) == [4, 3, 3]
 expect first_credits(2, [1000; 3]) == [1, 1, 0]
+
+test "the credit that rounding up gives comes last, as a grant of its own" {
+  var distributor = hinting(10, [1000; 3])
+  expect amounts(distributor.refill()) == [(1, 3), (2, 3), (3, 3), (1, 1)]
+}
+
+test "where shares are below 1, the line decides whether the busiest broker has its share" {
+  expect first_credits(4, [1, 1, 1, endless]) == [1, 1, 1, 1]
+  expect first_credits(4, [endless, 1, 1, 1]) == [3, 1, 0, 0]
+}
 
 test "equally busy brokers take turns at the credit that rounding up gives" {
   var distributor = hinting(10, [endless; 3])

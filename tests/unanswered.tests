@@ -8,15 +8,20 @@ const a = 1
 const b = 2
 const endless = 1_000_000
 
-// Broker A was late, and has since used up its credit. Its recall is new, and B has 50 credits.
-fn after_being_late() -> Distributor {
+// Each broker has 50 credits, and A, which has sent nothing, has just been asked for 49.
+fn with_new_recall() -> Distributor {
   var distributor = hinting(100, [endless, endless])
   expect amounts(distributor.rotate().grants) == [(a, 50), (b, 50)]
   send(edit distributor, b, 50)
   rotation = distributor.rotate()
   expect amounts(rotation.grants) == [(b, 50)]
   expect rotation.recalls == [Recall { broker: a, id: 2, amount: 49 }]
+  distributor
+}
 
+// Broker A was late, and has since used up its credit. Its recall is new, and B has 50 credits.
+fn after_being_late() -> Distributor {
+  var distributor = with_new_recall()
   for id in [a, b] { send(edit distributor, id, 50) }
   expect totals(distributor.refill(), 2) == [0, 50] and distributor.usage().free == 50
   distributor
@@ -42,6 +47,19 @@ test "a broker that never answers keeps its forced turns, and the other has all 
   }
 
   expect turns == 250
+}
+
+test "the room that an unresponsive broker's messages leave goes to the other as they finish" {
+  var distributor = with_new_recall()
+  distributor.deliver(a, 50)
+  distributor.finish(a, 30)
+  send(edit distributor, b, 50)
+  expect totals(distributor.refill(), 2) == [0, 50]
+
+  rotation = distributor.rotate()
+  expect totals(rotation.grants, 2) == [0, 30] and rotation.recalls.is_empty()
+  distributor.finish(a, 20)
+  expect totals(distributor.refill(), 2) == [0, 20]
 }
 
 test "no quiet place is kept for a broker that isn't answering" {
