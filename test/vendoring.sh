@@ -6,7 +6,7 @@ set -eu
 work=$(mktemp -d)
 trap 'rm -rf "$work"' EXIT
 mkdir -p "$work/package/go" "$work/plain"
-cp ./*.stet "$work/package"
+cp -R ./*.stet distributor "$work/package"
 cp go/go.mod go/*.go go/*.c "$work/package/go"
 sed -n '/^```go$/,/^```$/p' README.md | sed '/^```/d' > "$work/plain/main.go"
 cd "$work"
@@ -34,7 +34,7 @@ expect_lines vendored '[{1 10}]' '[]' '[{2 7}]'
 mv out_of_reach package
 
 # The program that doesn't vendor picks up a rebuilt library, in which the first id is 101.
-sed 's/last_id: BrokerId = 0/last_id: BrokerId = 100/' package/credit.stet > edited
-mv edited package/credit.stet
+sed 's/last_id: BrokerId = 0/last_id: BrokerId = 100/' package/distributor/books.stet > edited
+mv edited package/distributor/books.stet
 build_library
 expect_lines plain '[{101 10}]' '[]' '[{102 7}]'
