@@ -6,6 +6,7 @@
 part distributor/books
 part distributor/line
 part distributor/grants
+part distributor/recalls
 part proved
 
 must only panic explicitly
@@ -437,47 +438,7 @@ fn Distributor.begin_rotation(edit self) {
   for id, edit broker in @brokers { broker.begin_rotation(is_full(id, broker, @unfinished)) }
 }
 
-fn Distributor.recall_unused(edit self) -> List<Recall> {
-  claim @keeps_line(old self) and @keeps_recalls(old self) and @keeps_estimates(old self)
-  claim every recall in result { @is_new_recall(old self, recall) }
-  claim @lists_new_recalls(old self, result)
-  claim @recalls_all_surplus(old self, result)
-  claim every recall in result {
-    (old self).leaves_little_unused(recall.broker, recall.amount)
-  }
-
-  claim every id: BrokerId {
-    if @recall_of(id) is none { (old self).leaves_little_unused(id, 0) }
-  }
-
-  claim every id: BrokerId {
-    if (old self).is_any_shut_out() and (old self).has_idle_credit(id) {
-      @recall_of(id) is not none
-    }
-  }
-
-  policy = @policy()
-  is_any_shut_out = @brokers.any((id, broker) => {
-    broker.credit == 0 and @unfinished_of(id) == 0 and broker.limit != 0
-  })
-
-  prove is_any_shut_out == @is_any_shut_out()
-
-  var recalls = List<Recall>()
-  for id, edit broker in @brokers {
-    if broker.recall is not none { continue }
-    amount = policy.surplus(broker, @unfinished.get(id) else 0, is_any_shut_out)
-    if amount == 0 { continue }
-    broker.recall = @rotation
-    recalls.push(Recall { broker: id, id: @rotation, amount })
-  }
-
-  recalls
-}
-
 // The rest of this file defines the terms that the claims use.
-
-spec fn Distributor.unused_of(self, id: BrokerId) -> Int { @brokers.get(id)?.unused else 0 }
 
 spec fn Distributor.has_delivered(self, id: BrokerId) -> Bool {
   @brokers.get(id) is some(broker) and broker.has_delivered
@@ -489,31 +450,6 @@ spec fn Distributor.has_rested(self, id: BrokerId) -> Bool {
 
 spec fn Distributor.is_resting(self, id: BrokerId) -> Bool {
   @brokers.has(id) and @expected_of(id) == 0 and not (@is_full(id) and @credit_of(id) == 0)
-}
-
-spec fn Distributor.recall_of(self, id: BrokerId) -> RecallId? { (try @brokers.get(id)).recall }
-
-spec fn Distributor.keeps_recalls(self, before: Distributor) -> Bool {
-  every id: BrokerId {
-    before.recall_of(id) is none or @recall_of(id) == before.recall_of(id)
-  }
-}
-
-spec fn Distributor.has_same_recalls(self, before: Distributor) -> Bool {
-  every id: BrokerId { @recall_of(id) == before.recall_of(id) }
-}
-
-// Each recall that was entered in the books is listed once, and there are no others. One that the
-// client never heard of could never be confirmed, so its broker would keep that credit for good.
-spec fn Distributor.lists_new_recalls(self, before: Distributor, recalls: [Recall]) -> Bool {
-  every id: BrokerId {
-    listed = recalls.count(recall => recall.broker == id)
-    if @recall_of(id) == before.recall_of(id) {
-      listed == 0
-    } else {
-      listed == 1 and @recall_of(id) == @rotation
-    }
-  }
 }
 
 spec fn Distributor.expected_of(self, id: BrokerId) -> Int {
@@ -583,26 +519,6 @@ spec fn Distributor.changes_only_limit(self, before: Distributor, id: BrokerId) 
     and @free == before.free
 }
 
-spec fn Distributor.is_right_recall(self, id: BrokerId, amount: Int) -> Bool {
-  @brokers.get(id) is some(broker)
-    and @policy().is_right_recall(broker, @unfinished_of(id), @is_any_shut_out(), amount)
-}
-
-// Each recall is for just its broker's surplus, and a broker that's left with no recall had none.
-spec fn Distributor.recalls_all_surplus(self, before: Distributor, recalls: [Recall]) -> Bool {
-  are_right = every recall in recalls { before.is_right_recall(recall.broker, recall.amount) }
-  are_right and every id: BrokerId {
-    if before.brokers.has(id) and @recall_of(id) is none { before.is_right_recall(id, 0) }
-  }
-}
-
-// The recall takes all of the unused credit, or else leaves no more than the broker can use.
-spec fn Distributor.leaves_little_unused(self, id: BrokerId, amount: Int) -> Bool {
-  may_keep_some = @expected_of(id) > 0 or not @is_any_shut_out()
-  amount >= @unused_of(id)
-    or (may_keep_some and @credit_of(id) - amount <= max(@expected_of(id), 1))
-}
-
 // The state from which a refill works out its shares.
 fn Distributor.with_turn_forced(self) -> Distributor {
   claim result.only_grants(self)
@@ -627,27 +543,4 @@ fn Distributor.with_rotation_granted(self) -> Distributor {
   var refilled = @with_rotation_ended()
   _ = refilled.refill()
   refilled
-}
-
-spec fn Distributor.is_any_shut_out(self) -> Bool {
-  any id: BrokerId { @is_waiting(id) and @unfinished_of(id) == 0 }
-}
-
-spec fn Distributor.sat_on_credit(self, id: BrokerId) -> Bool {
-  @unused_of(id) > 0 and not @has_delivered(id)
-}
-
-// The most credit that a broker may keep if it leaves some unused for a whole rotation.
-spec fn Distributor.earned_by(self, id: BrokerId) -> Int {
-  max((@brokers.get(id)?.pace else 0) / 2, 2)
-}
-
-spec fn Distributor.has_idle_credit(self, id: BrokerId) -> Bool {
-  @brokers.get(id) is some(broker) and broker.unused > 0 and broker.is_quiet()
-}
-
-spec fn Distributor.is_new_recall(self, before: Distributor, recall: Recall) -> Bool {
-  recall.id == @rotation
-    and @recall_of(recall.broker) == recall.id
-    and recall.amount <= max(before.unused_of(recall.broker), before.over_limit_of(recall.broker))
 }
