@@ -3,12 +3,8 @@
 // The client owns the connections and the clock. It reports what happens, and is told whose credit
 // to raise or recall.
 
-part distributor/books
-part distributor/line
-part distributor/grants
-part distributor/recalls
-part distributor/estimates
-part distributor/limits
+part distributor/books, distributor/line, distributor/grants, distributor/recalls
+part distributor/estimates, distributor/limits, distributor/stages
 part proved
 
 must only panic explicitly
@@ -417,31 +413,3 @@ export fn Distributor.holdings(self) -> List<Holding> {
 
 // Returns a broker's outstanding credit, which is 0 once it has disconnected.
 export fn Distributor.credit_of(self, id: BrokerId) -> Count { @brokers.get(id)?.credit else 0 }
-
-// The rest of this file defines the terms that the claims use.
-
-// The state from which a refill works out its shares.
-fn Distributor.with_turn_forced(self) -> Distributor {
-  claim result.only_grants(self)
-  claim every id: BrokerId {
-    result.credit_of(id) == @credit_of(id) or (result.credit_of(id) == 1 and @is_owed_turn(id))
-  }
-
-  var forced = copy self, grants = List<Grant>()
-  if @free > 0 { forced.force_turn(@next_in_line(), edit grants) }
-  forced
-}
-
-// The state from which a rotation refills.
-fn Distributor.with_rotation_ended(self) -> Distributor {
-  var ended = copy self
-  ended.end_rotation()
-  ended
-}
-
-// The state from which a rotation works out its recalls.
-fn Distributor.with_rotation_granted(self) -> Distributor {
-  var refilled = @with_rotation_ended()
-  _ = refilled.refill()
-  refilled
-}
