@@ -50,41 +50,44 @@ pub type Refusal =
 // Makes a distributor for a consumer that can hold `capacity` messages.
 export fn Distributor.new(capacity: Int) -> Distributor fails Refusal {
   claim if capacity < 1 { fails :bad_capacity } else { succeeds }
-  claim if succeeds { result.capacity == capacity and result.free == capacity }
+  claim if succeeds {
+    result.capacity_in_force == capacity and result.free == capacity
+  }
+
   claim if succeeds { result.brokers.is_empty() }
 
   if capacity < 1 { fail :bad_capacity }
-  Distributor { capacity, target: capacity, free: capacity }
+  Distributor { capacity, capacity_in_force: capacity, free: capacity }
 }
 
 // Sets a new capacity. If more than that is in use, the capacity only falls as room comes back, and
 // nothing is granted meanwhile. So the client has to keep its room until `usage` adds up to it.
 export fn Distributor.set_capacity(edit self, capacity: Int) fails Refusal {
   claim if capacity < 1 { fails :bad_capacity } else { succeeds }
-  claim if fails or capacity == old @target { identical(self, old self) }
+  claim if fails or capacity == old @capacity { identical(self, old self) }
   claim if succeeds {
-    @target == capacity and @free == max(capacity - (old self).in_use(), 0)
+    @capacity == capacity and @free == max(capacity - (old self).in_use(), 0)
   }
 
   // Of all that it knows about the brokers, only the estimates that go by the capacity change.
   claim identical(@unfinished, old @unfinished) and @rotations_to_turn == old @rotations_to_turn
   claim every id: BrokerId {
     match ((old @brokers).get(id), @brokers.get(id)) {
-      (some(was), some(now)) => now.follows_capacity(was, @target)
+      (some(was), some(now)) => now.follows_capacity(was, @capacity)
       (none, none) => true
       else => false
     }
   }
 
   if capacity < 1 { fail :bad_capacity }
-  if capacity < @target {
+  if capacity < @capacity {
     for _, edit broker in @brokers { broker.cap_pace(capacity) }
   }
 
-  in_use = @capacity - @free
-  @target = capacity
-  @capacity = max(capacity, in_use)
-  @free = @capacity - in_use
+  in_use = @capacity_in_force - @free
+  @capacity = capacity
+  @capacity_in_force = max(capacity, in_use)
+  @free = @capacity_in_force - in_use
 }
 
 // Adds a broker at the back of the line, with no credit, under an id that was never used before.
@@ -151,7 +154,7 @@ export fn Distributor.disconnect(edit self, id: BrokerId) fails Refusal {
 
   broker = @brokers.swap_remove(id) else fail :not_connected
   @outstanding -= broker.credit
-  release(broker.credit, edit @free, edit @capacity, @target)
+  release(broker.credit, edit @free, edit @capacity_in_force, @capacity)
 }
 
 // Reports that `count` messages arrived. If that's refused there's no room for them, so the client
@@ -166,7 +169,7 @@ export fn Distributor.deliver(edit self, id: BrokerId, count: Int) fails Refusal
   claim if succeeds { @unfinished_of(id) == (old self).unfinished_of(id) + count }
   claim if succeeds { @unused_of(id) == max((old self).unused_of(id) - count, 0) }
   claim if succeeds and count > 0 {
-    @has_delivered(id) and @brokers[id].follows_delivery((old @brokers)[id], count, @target)
+    @has_delivered(id) and @brokers[id].follows_delivery((old @brokers)[id], count, @capacity)
   }
 
   claim @free == old @free and @leaves_others_alone(old self, id) and @keeps_recalls(old self)
@@ -177,7 +180,7 @@ export fn Distributor.deliver(edit self, id: BrokerId, count: Int) fails Refusal
   if count == 0 { return }
 
   broker.spend(count)
-  broker.note_delivery(count, @target)
+  broker.note_delivery(count, @capacity)
   @outstanding -= count
   @unfinished.get_or_insert(id, 0) += count
 }
@@ -196,7 +199,7 @@ export fn Distributor.finish(edit self, id: BrokerId, count: Int) fails Refusal 
   left = @unfinished_of(id) - count
   if left < 0 { fail :exceeds_unfinished }
   if left == 0 { _ = @unfinished.swap_remove(id) } else { @unfinished[id] = left }
-  release(count, edit @free, edit @capacity, @target)
+  release(count, edit @free, edit @capacity_in_force, @capacity)
 }
 
 // Reports how many messages a broker has waiting for this consumer. Hints are optional, and a wrong
@@ -247,7 +250,7 @@ export fn Distributor.confirm(edit self, id: BrokerId, recall: RecallId, returne
   broker.recall = none
   broker.note_change(is_full(id, broker, @unfinished))
   @outstanding -= returned
-  release(returned, edit @free, edit @capacity, @target)
+  release(returned, edit @free, edit @capacity_in_force, @capacity)
 }
 
 // Hands out free credit. The grants count as outstanding at once, so the client has to send them.
@@ -259,7 +262,7 @@ export fn Distributor.refill(edit self) -> List<Grant> {
   claim identical(@unfinished, old @unfinished) and @keeps_recalls(old self)
   claim (old self).holds_back_from_recalled(result)
   claim @follows_shares((old self).with_turn_forced())
-  claim result.is_empty() or @in_use() <= @target
+  claim result.is_empty() or @in_use() <= @capacity
   claim if (old self).can_advance() { @rotations_to_turn > 0 }
   claim every id: BrokerId {
     if (old self).has_idle_credit(id) { @has_idle_credit(id) }
@@ -287,7 +290,7 @@ export fn Distributor.rotate(edit self) -> Rotation {
 
   claim identical(@unfinished, old @unfinished) and @rotation == old @rotation + 1
   claim (old self).holds_back_from_recalled(result.grants)
-  claim result.grants.is_empty() or @in_use() <= @target
+  claim result.grants.is_empty() or @in_use() <= @capacity
   claim @follows_shares((old self).with_rotation_ended().with_turn_forced())
 
   // A recall has a new id, can be confirmed, and is for credit that was held for a whole rotation
@@ -380,10 +383,14 @@ export fn Distributor.rotate(edit self) -> Rotation {
 export fn Distributor.usage(self) -> Usage {
   claim result.outstanding == @brokers.values().sum(broker => broker.credit)
   claim result.unfinished == @unfinished.values().sum() and result.free == @free
-  claim result.outstanding + result.unfinished <= @capacity
-  claim result.free == max(@target - result.outstanding - result.unfinished, 0)
+  claim result.outstanding + result.unfinished <= @capacity_in_force
+  claim result.free == max(@capacity - result.outstanding - result.unfinished, 0)
 
-  Usage { free: @free, outstanding: @outstanding, unfinished: @capacity - @free - @outstanding }
+  Usage {
+    free: @free,
+    outstanding: @outstanding,
+    unfinished: @capacity_in_force - @free - @outstanding,
+  }
 }
 
 // Lists each broker that's connected or has unfinished messages, in the order of their ids.

@@ -180,7 +180,7 @@ pub proof fn enough_capacity_meets_every_demand(
   require distributor.expected_of(id) > 0
   require total_need(distributor.brokers, distributor.unfinished, distributor.rotation)
       + distributor.unfinished.values().sum()
-    <= distributor.target
+    <= distributor.capacity
 
   claim distributor.due_to(id, rounding)
     == if distributor.limit_of(id) is some(limit) {

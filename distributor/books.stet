@@ -4,10 +4,10 @@ part of credit
 
 // The credit of one consumer.
 pub type Distributor {
-  // The capacity that's in force. It's above `target` only while more than that is in use.
-  capacity: Count,
   // The capacity that the client last set, which is the one that's divided.
-  target: Count,
+  capacity: Count,
+  // The room that the consumer has to keep. It's above `capacity` only while more is in use.
+  capacity_in_force: Count,
   free: Count,
   outstanding: Count = 0,
   brokers: Map<BrokerId, Broker> = Map(),
@@ -20,7 +20,7 @@ pub type Distributor {
 }
   // The consumer is never flooded, and no credit is lost.
   claim @outstanding == @brokers.values().sum(broker => broker.credit)
-  claim @outstanding + @unfinished.values().sum() + @free == @capacity
+  claim @outstanding + @unfinished.values().sum() + @free == @capacity_in_force
   claim every id, broker in @brokers { id <= @last_id and broker.ticket <= @last_ticket }
   claim every _, broker in @brokers { broker.unused <= broker.credit }
   claim every _, broker in @brokers { 0 <= (broker.recall else 0) <= @rotation }
@@ -28,18 +28,18 @@ pub type Distributor {
   claim every method { @last_id >= old @last_id }
   claim every method except [rotate, end_rotation] { @rotation == old @rotation }
 
-  // The capacity is the one that was last set, unless more is in use. Then no call adds to that.
-  claim @target >= 1 and @capacity == max(@target, @capacity - @free)
-  claim every method except [set_capacity] { @target == old @target }
+  // The capacity that was last set is in force, unless more is in use. Then no call adds to that.
+  claim @capacity >= 1 and @capacity_in_force == max(@capacity, @capacity_in_force - @free)
+  claim every method except [set_capacity] { @capacity == old @capacity }
   claim every method except [set_capacity, disconnect, finish, confirm] {
-    @capacity == old @capacity
+    @capacity_in_force == old @capacity_in_force
   }
 
-  claim every pub method { @in_use() <= max(@target, (old self).in_use()) }
+  claim every pub method { @in_use() <= max(@capacity, (old self).in_use()) }
 
   // Recent deliveries count up to the capacity, and a broker whose number is that high is believed.
   claim every _, broker in @brokers {
-    if broker.is_doubted { broker.pace < @target } else { broker.pace <= @target }
+    if broker.is_doubted { broker.pace < @capacity } else { broker.pace <= @capacity }
   }
 
   // A broker has rested for a whole rotation only if it's resting after every call.
@@ -110,12 +110,12 @@ fn Distributor.holding_of(self, id: BrokerId) -> Holding {
   }
 }
 
-// Room that comes back first brings the capacity down to its target, and only the rest is free.
-fn release(count: Count, edit free: Count, edit capacity: Count, target: Count) {
-  proved require target <= capacity and free + count <= capacity
+// Room that comes back first brings `capacity_in_force` down to `capacity`. Only the rest is free.
+fn release(count: Count, edit free: Count, edit capacity_in_force: Count, capacity: Count) {
+  proved require capacity <= capacity_in_force and free + count <= capacity_in_force
 
-  shed = min(count, capacity - target)
-  capacity -= shed
+  shed = min(count, capacity_in_force - capacity)
+  capacity_in_force -= shed
   free += count - shed
 }
 
@@ -123,10 +123,10 @@ fn release(count: Count, edit free: Count, edit capacity: Count, target: Count) 
 
 spec fn Distributor.in_use(self) -> Int { @outstanding + @unfinished.values().sum() }
 
-// All of `count` is free, apart from what it takes to bring the capacity down to its target.
+// All of `count` is free, apart from what it takes to bring a lower capacity into force.
 spec fn Distributor.takes_back(self, before: Distributor, count: Int) -> Bool {
-  @capacity == max(before.capacity - count, @target)
-    and @free == before.free + count - (before.capacity - @capacity)
+  @capacity_in_force == max(before.capacity_in_force - count, @capacity)
+    and @free == before.free + count - (before.capacity_in_force - @capacity_in_force)
 }
 
 spec fn Distributor.leaves_others_alone(self, before: Distributor, id: BrokerId) -> Bool {

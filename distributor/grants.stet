@@ -4,10 +4,15 @@ part of credit
 
 fn Distributor.policy(self) -> Policy {
   // The claims about shares call this too, so they couldn't tell if it passed the wrong room.
-  spec room = @target - @unfinished.values().sum()
+  spec room = @capacity - @unfinished.values().sum()
   claim identical(result, Policy.new(room, @brokers, @unfinished, @rotation))
 
-  Policy.new(@free + @outstanding - (@capacity - @target), @brokers, @unfinished, @rotation)
+  Policy.new(
+    @free + @outstanding - (@capacity_in_force - @capacity),
+    @brokers,
+    @unfinished,
+    @rotation,
+  )
 }
 
 // Hands out free credit by the shares, and adds it to `grants`. It goes down the line twice, since
