@@ -10,8 +10,9 @@ import ./broker { Count }
 // Backlogs come from outside and can be any Int, so their totals need more bits.
 pub type Total = i128 where it >= 0
 
-// What one broker wants, and the most that it may have.
-pub data Demand { size: u64, limit: Count? = none }
+// What one broker wants, and the most that its share may be. That ceiling comes from its limit, or
+// from what it holds if it's unresponsive.
+pub data Demand { size: u64, ceiling: Count? = none }
 
 pub type Division { even_share: u64, rest: Count, unmet: Total }
 
@@ -42,52 +43,52 @@ pub fn Division.new(pool: Count, demands: [Demand]) -> Division {
   Division { even_share: u64(even_share), rest, unmet }
 }
 
-// Divides the pool, and then passes on what the limits cut from the shares. The even share stays as
-// it was, since working it out again for fewer demands could shrink a modest one's share.
-pub fn Division.within_limits(pool: Count, demands: [Demand]) -> Division {
-  spec unlimited = Division.new(pool, demands)
+// Divides the pool, and then passes on what the ceilings cut from the shares. The even share stays
+// as it was, since working it out again for fewer demands could shrink a modest one's share.
+pub fn Division.within_ceilings(pool: Count, demands: [Demand]) -> Division {
+  spec original = Division.new(pool, demands)
 
-  // No limit makes another share smaller, and those that cut nothing change nothing.
-  claim result.gives_no_less_than(unlimited)
-  claim if every demand in demands { not unlimited.cuts(demand) } { result == unlimited }
+  // No ceiling makes another share smaller, and those that cut nothing change nothing.
+  claim result.gives_no_less_than(original)
+  claim if every demand in demands { not original.cuts(demand) } { result == original }
 
-  // A demand that's cut takes just its limit from the pool, and the others divide what's left.
-  claim result.even_share == unlimited.even_share
-  claim result.unmet == unlimited.unmet - demands.sum(demand => result.unmet_settled(demand))
+  // A demand that's cut takes just its ceiling from the pool, and the others divide what's left.
+  claim result.even_share == original.even_share
+  claim result.unmet == original.unmet - demands.sum(demand => result.unmet_settled(demand))
   claim result.shortfall() == demands.sum(demand => result.counted(demand)) - pool
   claim demands.sum(demand => demand.allowed())
     <= result.shortfall() + pool
     <= demands.sum(demand => demand.size)
 
   var division = Division.new(pool, demands)
-  var uncut = demands.filter(demand => demand.limit is not none)
+  var uncut = demands.filter(demand => demand.ceiling is not none)
   spec var settled = List<Demand>()
 
-  // Each cut raises the other shares, which can take them over their own limits.
+  // Each cut raises the other shares, which can take them over their own ceilings.
   loop {
     decreases uncut.size
     invariant is_split(demands, settled, uncut)
-    invariant division.has_settled(unlimited, settled)
+    invariant division.has_settled(original, settled)
 
     var still_uncut = List<Demand>()
     for at, demand in uncut {
       invariant is_split(demands, settled, still_uncut + uncut[at..])
-      invariant division.has_settled(unlimited, settled)
+      invariant division.has_settled(original, settled)
       invariant still_uncut.size <= at
       invariant if still_uncut.size == at {
         every each in still_uncut { not division.cuts(each) }
       }
 
-      if demand.limit is some(limit) and division.share(demand.size) > u64(limit) {
+      if demand.ceiling is some(ceiling) and division.share(demand.size) > u64(ceiling) {
         proof can_settle(
-          unlimited,
+          original,
           division,
           demands,
           settled,
           demand,
           still_uncut + uncut[at + 1..],
         )
-        division.cut(demand.size, limit)
+        division.cut(demand.size, ceiling)
         spec settled = settled + [demand]
       } else {
         still_uncut.push(demand)
@@ -95,7 +96,7 @@ pub fn Division.within_limits(pool: Count, demands: [Demand]) -> Division {
     }
 
     if still_uncut.size == uncut.size {
-      proof settles_every_cut(unlimited, division, demands, settled, still_uncut)
+      proof settles_every_cut(original, division, demands, settled, still_uncut)
       return division
     }
 
@@ -103,18 +104,18 @@ pub fn Division.within_limits(pool: Count, demands: [Demand]) -> Division {
   }
 }
 
-// Settles a demand at its limit, which leaves the rest of its share to the others.
-fn Division.cut(edit self, demand: u64, limit: Count) {
-  proved require @share(demand) > limit
+// Settles a demand at its ceiling, which leaves the rest of its share to the others.
+fn Division.cut(edit self, demand: u64, ceiling: Count) {
+  proved require @share(demand) > ceiling
   proved require demand - min(demand, @even_share) <= @unmet
   proved require @rest + min(demand, @even_share) <= Int.max_value()
   claim @gives_no_less_than(old self) and @even_share == old @even_share
   claim @unmet == old @unmet - (demand - min(demand, @even_share))
-  claim @shortfall() == (old self).shortfall() - (demand - limit)
+  claim @shortfall() == (old self).shortfall() - (demand - ceiling)
 
   spec before = self
   met = min(demand, @even_share)
-  @rest += Int(met) - limit
+  @rest += Int(met) - ceiling
   @unmet -= i128(demand - met)
 
   // It took less than its part of the rest, so there's more for each message that's still unmet.
@@ -124,7 +125,7 @@ fn Division.cut(edit self, demand: u64, limit: Count) {
   }
 }
 
-// Returns the share for one of the demands, before its own limit is applied. It's rounded up, so
+// Returns the share for one of the demands, before its own ceiling is applied. It's rounded up, so
 // that nobody's share is nothing and no capacity is left idle. The shares can therefore add up to a
 // little more than the pool.
 pub fn Division.share(self, demand: u64) -> u64 {
@@ -172,37 +173,38 @@ pub proof fn more_demand_never_gets_less(division: Division, less: u64, more: u6
   claim division.share(less) <= division.share(more)
 }
 
-// The rest of this file has the terms and the lemmas for the claims about limits.
+// The rest of this file has the terms and the lemmas for the claims about ceilings.
 
 pub spec fn Demand.allowed(self) -> Int {
-  if @limit is some(limit) { min(@size, limit) } else { @size }
+  if @ceiling is some(ceiling) { min(@size, ceiling) } else { @size }
 }
 
-// Whether a demand's limit is less than its share.
+// Whether a demand's ceiling is less than its share.
 pub spec fn Division.cuts(self, demand: Demand) -> Bool {
-  demand.limit is some(limit) and @share(demand.size) > limit
+  demand.ceiling is some(ceiling) and @share(demand.size) > ceiling
 }
 
 pub spec fn Division.gives_no_less_than(self, other: Division) -> Bool {
   every size: u64 { @share(size) >= other.share(size) }
 }
 
-// What a demand asks of the pool: its limit if that cuts it, and otherwise all of it.
+// What a demand asks of the pool: its ceiling if that cuts it, and otherwise all of it.
 pub spec fn Division.counted(self, demand: Demand) -> Int {
-  if @cuts(demand) { demand.limit else 0 } else { demand.size }
+  if @cuts(demand) { demand.ceiling else 0 } else { demand.size }
 }
 
 spec fn Division.unmet_settled(self, demand: Demand) -> Int {
   if @cuts(demand) { max(demand.size - @even_share, 0) } else { 0 }
 }
 
-// It's what `unlimited` becomes once these demands have been cut.
-spec fn Division.has_settled(self, unlimited: Division, settled: [Demand]) -> Bool {
-  @even_share == unlimited.even_share
-    and @unmet == unlimited.unmet - settled.sum(each => max(each.size - unlimited.even_share, 0))
-    and @shortfall() == unlimited.shortfall() - settled.sum(each => each.size - (each.limit else 0))
-    and @gives_no_less_than(unlimited)
-    and (self == unlimited or any each in settled { unlimited.cuts(each) })
+// It's what `original` becomes once these demands have been cut.
+spec fn Division.has_settled(self, original: Division, settled: [Demand]) -> Bool {
+  @even_share == original.even_share
+    and @unmet == original.unmet - settled.sum(each => max(each.size - original.even_share, 0))
+    and @shortfall()
+      == original.shortfall() - settled.sum(each => each.size - (each.ceiling else 0))
+    and @gives_no_less_than(original)
+    and (self == original or any each in settled { original.cuts(each) })
     and every each in settled { @cuts(each) }
 }
 
@@ -213,15 +215,15 @@ proof fn higher_rate_never_gives_less(low: Division, high: Division, size: u64) 
   claim low.share(size) <= high.share(size)
 }
 
-// The demands that have limits are just those that are settled and those that are uncut.
+// The demands that have ceilings are just those that are settled and those that are uncut.
 spec fn is_split(demands: [Demand], settled: [Demand], uncut: [Demand]) -> Bool {
-  is_permutation(settled + uncut, demands.filter(demand => demand.limit is not none))
+  is_permutation(settled + uncut, demands.filter(demand => demand.ceiling is not none))
 }
 
 proof fn split_sum(demands: [Demand], settled: [Demand], uncut: [Demand], f: fn(Demand) -> Int) {
   require is_split(demands, settled, uncut)
   claim settled.sum(f) + uncut.sum(f)
-    == demands.sum(each => if each.limit is not none { f(each) } else { 0 })
+    == demands.sum(each => if each.ceiling is not none { f(each) } else { 0 })
 }
 
 proof fn settled_sum_is_less(
@@ -254,18 +256,18 @@ proof fn settled_sum_is_of_cuts(
 
 // A demand that's yet to be settled is still in the totals, so cutting it can't overflow them.
 proof fn can_settle(
-  unlimited: Division,
+  original: Division,
   division: Division,
   demands: [Demand],
   settled: [Demand],
   next: Demand,
   uncut: [Demand],
 ) {
-  spec even = unlimited.even_share
+  spec even = original.even_share
 
-  require is_split(demands, settled + [next], uncut), division.has_settled(unlimited, settled)
-  require unlimited.rest + demands.sum(each => min(each.size, even)) <= Int.max_value()
-  require unlimited.unmet
+  require is_split(demands, settled + [next], uncut), division.has_settled(original, settled)
+  require original.rest + demands.sum(each => min(each.size, even)) <= Int.max_value()
+  require original.unmet
     == demands.sum(each => each.size) - demands.sum(each => min(each.size, even))
 
   claim next.size - min(next.size, even) <= division.unmet
@@ -273,36 +275,42 @@ proof fn can_settle(
 
   settled_sum_is_less(demands, settled + [next], uncut, each => min(each.size, even))
   settled_sum_is_less(demands, settled + [next], uncut, each => max(each.size - even, 0))
-  prove unlimited.unmet == demands.sum(each => max(each.size - even, 0))
-  prove settled.sum(each => each.size - (each.limit else 0))
+  prove original.unmet == demands.sum(each => max(each.size - even, 0))
+  prove settled.sum(each => each.size - (each.ceiling else 0))
       - settled.sum(each => max(each.size - even, 0))
     <= settled.sum(each => min(each.size, even))
 }
 
 // Once a pass cuts nothing, the settled demands are just those that the final shares cut.
 proof fn settles_every_cut(
-  unlimited: Division,
+  original: Division,
   division: Division,
   demands: [Demand],
   settled: [Demand],
   uncut: [Demand],
 ) {
-  require is_split(demands, settled, uncut), division.has_settled(unlimited, settled)
+  require is_split(demands, settled, uncut), division.has_settled(original, settled)
   require every each in uncut { not division.cuts(each) }
-  claim division.unmet == unlimited.unmet - demands.sum(each => division.unmet_settled(each))
-  claim division.shortfall() - unlimited.shortfall()
+  claim division.unmet == original.unmet - demands.sum(each => division.unmet_settled(each))
+  claim division.shortfall() - original.shortfall()
     == demands.sum(each => division.counted(each)) - demands.sum(each => each.size)
-  claim if every each in demands { not unlimited.cuts(each) } { division == unlimited }
+  claim if every each in demands { not original.cuts(each) } { division == original }
 
   settled_sum_is_of_cuts(
     demands,
     settled,
     uncut,
     division,
-    each => max(each.size - unlimited.even_share, 0),
+    each => max(each.size - original.even_share, 0),
   )
-  settled_sum_is_of_cuts(demands, settled, uncut, division, each => each.size - (each.limit else 0))
+  settled_sum_is_of_cuts(
+    demands,
+    settled,
+    uncut,
+    division,
+    each => each.size - (each.ceiling else 0),
+  )
   prove every each in settled { demands.has(each) }
-  prove demands.sum(each => if division.cuts(each) { each.size - (each.limit else 0) } else { 0 })
+  prove demands.sum(each => if division.cuts(each) { each.size - (each.ceiling else 0) } else { 0 })
     == demands.sum(each => each.size) - demands.sum(each => division.counted(each))
 }

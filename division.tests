@@ -1,14 +1,14 @@
 fn shares(pool: Count, demands: [u64]) -> List<u64> {
-  limited_shares(pool, demands.map(size => Demand { size }))
+  capped_shares(pool, demands.map(size => Demand { size }))
 }
 
-fn limited_shares(pool: Count, demands: [Demand]) -> List<u64> {
-  division = Division.within_limits(pool, demands)
+fn capped_shares(pool: Count, demands: [Demand]) -> List<u64> {
+  division = Division.within_ceilings(pool, demands)
   demands.map(demand => demand.capped(division.share(demand.size)))
 }
 
 fn Demand.capped(self, share: u64) -> u64 {
-  if @limit is some(limit) { min(share, u64(limit)) } else { share }
+  if @ceiling is some(ceiling) { min(share, u64(ceiling)) } else { share }
 }
 
 expect shares(10, []).is_empty()
@@ -33,20 +33,20 @@ test "the shares fill the pool, and exceed it only by rounding" (pool: Count, de
   }
 }
 
-test "what one limit cuts can take another share over its limit" {
-  demands = [50, 35, 10].map(limit => Demand { size: 1000, limit }) + [Demand { size: 1000 }]
-  expect limited_shares(120, demands) == [38, 35, 10, 38]
+test "what one ceiling cuts can take another share over its ceiling" {
+  demands = [50, 35, 10].map(ceiling => Demand { size: 1000, ceiling }) + [Demand { size: 1000 }]
+  expect capped_shares(120, demands) == [38, 35, 10, 38]
 }
 
-test "a limit on a huge backlog doesn't shrink a modest one's share" {
+test "a ceiling on a huge backlog doesn't shrink a modest one's share" {
   others = [Demand { size: 1_000_000 }, Demand { size: 20 }]
-  expect limited_shares(100, [Demand { size: 1_000_000_000 }] + others) == [68, 17, 17]
-  expect limited_shares(100, [Demand { size: 1_000_000_000, limit: 60 }] + others) == [60, 24, 17]
+  expect capped_shares(100, [Demand { size: 1_000_000_000 }] + others) == [68, 17, 17]
+  expect capped_shares(100, [Demand { size: 1_000_000_000, ceiling: 60 }] + others) == [60, 24, 17]
 }
 
 fn expect_cuts_passed_on(pool: Count, demands: [Demand]) {
   before = shares(pool, demands.map(demand => demand.size))
-  after = limited_shares(pool, demands)
+  after = capped_shares(pool, demands)
   for at, demand in demands { expect after[at] >= demand.capped(before[at]) }
   if every at in 0..demands.size { demands[at].capped(before[at]) == before[at] } {
     expect after == before
@@ -61,11 +61,12 @@ fn expect_cuts_passed_on(pool: Count, demands: [Demand]) {
   }
 }
 
-test "what limits cut goes to the others" (pool: Count, demands: List<Demand>) {
+test "what ceilings cut goes to the others" (pool: Count, demands: List<Demand>) {
   expect_cuts_passed_on(pool, demands)
 }
 
 test "it does so too when the numbers are close" (pool: u8, drawn: List<(u8, u8?)>) {
-  demands = drawn.map(((size, limit)) => Demand { size, limit: limit.map(most => Int(most) / 4) })
+  demands =
+    drawn.map(((size, ceiling)) => Demand { size, ceiling: ceiling.map(most => Int(most) / 4) })
   expect_cuts_passed_on(pool, demands)
 }

@@ -91,8 +91,8 @@ pub fn Policy.new(
     held = unfinished.get(id) else 0
     wanted = broker.within_limit(broker.expected(), held)
     allowed_credit = if is_unresponsive { min(wanted, broker.credit) } else { wanted }
-    limit: Count? = if is_unresponsive { held + allowed_credit } else { broker.limit }
-    demands.push(Demand { size: demand(broker, held), limit })
+    ceiling: Count? = if is_unresponsive { held + allowed_credit } else { broker.limit }
+    demands.push(Demand { size: demand(broker, held), ceiling })
     spare -= min(allowed_credit, spare)
     spare_without_cuts -= min(broker.expected(), spare_without_cuts)
     prove busy_unfinished(left, counts) >= held
@@ -102,7 +102,7 @@ pub fn Policy.new(
   reserved = min(usable / quiet_part, room)
   quiet_places = min(quiet, max(spare, reserved))
   Policy {
-    busy_shares: Division.within_limits(max(usable - quiet_places, 0), demands),
+    busy_shares: Division.within_ceilings(max(usable - quiet_places, 0), demands),
     quiet_places,
     has_place_for_all: quiet_places == quiet,
     has_extra_places: quiet_places > max(spare_without_cuts, reserved),

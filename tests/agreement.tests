@@ -10,7 +10,7 @@ data Pair {
   rng: random.Rng,
   has_limits: Bool,
   // If the capacity changes, this is the most that it's usually set to.
-  ceiling: Int? = none,
+  top_capacity: Int? = none,
 }
 
 // Draws a number of up to `bits` bits. Each size is as likely as any other.
@@ -56,15 +56,16 @@ fn Pair.change_limit(edit self, at: Int) {
   @model.watch()
 }
 
-// Sets the same capacity again, one that's near what's in use, a small one, or any up to `ceiling`.
-fn Pair.change_capacity(edit self, ceiling: Int) {
+// Sets the same capacity again, one that's near what's in use, a small one, or any up to
+// `top_capacity`.
+fn Pair.change_capacity(edit self, top_capacity: Int) {
   usage = @model.usage()
   in_use = min(usage.outstanding + usage.unfinished, Int.max_value() - 1)
   capacity = match @rng.below(6) {
     0 => @model.capacity
     1 => max(in_use + 1 - @rng.below(3), 1)
     2 => 1 + @rng.below(8)
-    else => 1 + @rng.below(ceiling)
+    else => 1 + @rng.below(top_capacity)
   }
 
   @distributor.set_capacity(capacity)
@@ -121,7 +122,10 @@ fn Pair.run(edit self, rotations: Int, reports: Int, hint_bits: Int) {
       batch = @rng.below(reports * @model.line.size + 1)
       for _ in 0..batch { @report(@rng.below(@model.line.size), hint_bits) }
       if @has_limits and @rng.below(3) == 0 { @change_limit(@rng.below(@model.line.size)) }
-      if @ceiling is some(ceiling) and @rng.below(5) == 0 { @change_capacity(ceiling) }
+      if @top_capacity is some(top_capacity) and @rng.below(5) == 0 {
+        @change_capacity(top_capacity)
+      }
+
       if @rng.below(3) > 0 { @finish_some() }
       if @rng.below(3) > 0 { expect @distributor.refill() == @model.refill() }
     }
@@ -176,18 +180,22 @@ test "the model agrees over a long life, in which brokers come and go" {
   expect pair.model.unfinished.size > 60
 }
 
-test "the model agrees while a scarce capacity changes" (ceiling: Scarce, brokers: Few, seed: u64) {
-  var pair = pair_of(ceiling, brokers, seed, has_limits: each(false, true))
-  pair.ceiling = ceiling
+test "the model agrees while a scarce capacity changes" (
+  top_capacity: Scarce,
+  brokers: Few,
+  seed: u64,
+) {
+  var pair = pair_of(top_capacity, brokers, seed, has_limits: each(false, true))
+  pair.top_capacity = top_capacity
   pair.run(rotations: 40, reports: 1 + pair.rng.below(6), hint_bits: 6)
 }
 
 test "the model agrees while a capacity of any size changes" (brokers: Few, seed: u64) {
   has_limits = each(false, true)
   for bits in [7, 12, 40, 63] {
-    ceiling = Int.max_value() >> (63 - bits)
-    var pair = pair_of(ceiling, brokers, seed, has_limits)
-    pair.ceiling = ceiling
+    top_capacity = Int.max_value() >> (63 - bits)
+    var pair = pair_of(top_capacity, brokers, seed, has_limits)
+    pair.top_capacity = top_capacity
     pair.run(rotations: 20, reports: 4, hint_bits: min(bits + pair.rng.below(20), 63))
   }
 }
