@@ -35,7 +35,8 @@ pub data Broker {
   has_rested: Bool = false,
   // Whether it left credit unused for a whole rotation, and has yet to show that it can use more.
   is_doubted: Bool = false,
-  // How many past rotations it has delivered in, since it was last quiet for a whole one.
+  // How many past rotations it has delivered in. Like `pace`, it starts again after a rotation in
+  // which it sent nothing, and either left credit unused or rested throughout.
   active_rotations: Size = 0,
 }
 
@@ -95,7 +96,7 @@ pub fn Broker.is_resting(self, is_full: Bool) -> Bool {
 }
 
 // Call this after any change that could make it busy, or leave it full with no credit.
-pub fn Broker.note_change(edit self, is_full: Bool) {
+pub fn Broker.note_if_rest_ended(edit self, is_full: Bool) {
   if not @is_resting(is_full) { @has_rested = false }
 }
 

@@ -132,7 +132,7 @@ export fn Distributor.set_limit(edit self, id: BrokerId, limit: Int) fails Refus
   if limit < 0 { fail :negative_count }
   edit broker = @brokers.get(id) else fail :not_connected
   broker.limit = limit
-  broker.note_change(is_full(id, broker, @unfinished))
+  broker.note_if_rest_ended(is_full(id, broker, @unfinished))
 }
 
 // Removes a broker's limit, if it has one.
@@ -216,7 +216,7 @@ export fn Distributor.hint(edit self, id: BrokerId, backlog: Int) fails Refusal 
   if backlog < 0 { fail :negative_count }
   edit broker = @brokers.get(id) else fail :not_connected
   broker.note_hint(backlog)
-  broker.note_change(is_full(id, broker, @unfinished))
+  broker.note_if_rest_ended(is_full(id, broker, @unfinished))
 }
 
 // Reports that a broker answered a recall by giving up `returned` credits, which may be more or
@@ -248,7 +248,7 @@ export fn Distributor.confirm(edit self, id: BrokerId, recall: RecallId, returne
 
   broker.spend(returned)
   broker.recall = none
-  broker.note_change(is_full(id, broker, @unfinished))
+  broker.note_if_rest_ended(is_full(id, broker, @unfinished))
   @outstanding -= returned
   release(returned, edit @free, edit @capacity_in_force, @capacity)
 }
@@ -368,7 +368,7 @@ export fn Distributor.rotate(edit self) -> Rotation {
     }
   }
 
-  recalls = @recall_unused()
+  recalls = @recall_surplus()
   prove @ages_estimates(old self)
   @begin_rotation()
   proof aging_judges_by_credit(old self, self)

@@ -79,7 +79,7 @@ pub fn Division.within_ceilings(pool: Count, demands: [Demand]) -> Division {
         every each in still_uncut { not division.cuts(each) }
       }
 
-      if demand.ceiling is some(ceiling) and division.share(demand.size) > u64(ceiling) {
+      if demand.ceiling is some(ceiling) and division.share_rounded_up(demand.size) > u64(ceiling) {
         proof can_settle(
           original,
           division,
@@ -106,7 +106,7 @@ pub fn Division.within_ceilings(pool: Count, demands: [Demand]) -> Division {
 
 // Settles a demand at its ceiling, which leaves the rest of its share to the others.
 fn Division.cut(edit self, demand: u64, ceiling: Count) {
-  proved require @share(demand) > ceiling
+  proved require @share_rounded_up(demand) > ceiling
   proved require demand - min(demand, @even_share) <= @unmet
   proved require @rest + min(demand, @even_share) <= Int.max_value()
   claim @gives_no_less_than(old self) and @even_share == old @even_share
@@ -120,7 +120,7 @@ fn Division.cut(edit self, demand: u64, ceiling: Count) {
 
   // It took less than its part of the rest, so there's more for each message that's still unmet.
   prove @has_enough() or before.rest * @unmet <= @rest * before.unmet
-  prove every size: u64 { @share(size) >= before.share(size) } by {
+  prove every size: u64 { @share_rounded_up(size) >= before.share_rounded_up(size) } by {
     higher_rate_never_gives_less(before, self, size)
   }
 }
@@ -128,7 +128,7 @@ fn Division.cut(edit self, demand: u64, ceiling: Count) {
 // Returns the share for one of the demands, before its own ceiling is applied. It's rounded up, so
 // that nobody's share is nothing and no capacity is left idle. The shares can therefore add up to a
 // little more than the pool.
-pub fn Division.share(self, demand: u64) -> u64 {
+pub fn Division.share_rounded_up(self, demand: u64) -> u64 {
   claim result <= demand
   claim if demand > 0 and @rest > 0 { result > 0 }
   claim if @has_enough() { result == demand }
@@ -149,7 +149,7 @@ pub fn Division.share(self, demand: u64) -> u64 {
 // Returns the same share rounded down, or 1 if that's more. Like any share, it's 0 if there's
 // nothing to divide.
 pub fn Division.share_rounded_down(self, demand: u64) -> u64 {
-  claim min(@share(demand), 1) <= result <= @share(demand)
+  claim min(@share_rounded_up(demand), 1) <= result <= @share_rounded_up(demand)
   claim if demand <= @even_share or @has_enough() { result == demand }
   claim if demand > @even_share and not @has_enough() {
     left_over = @rest * (demand - @even_share) - (result - @even_share) * @unmet
@@ -170,7 +170,7 @@ pub spec fn Division.has_enough(self) -> Bool { @unmet <= @rest }
 pub proof fn more_demand_never_gets_less(division: Division, less: u64, more: u64) {
   require less <= more
 
-  claim division.share(less) <= division.share(more)
+  claim division.share_rounded_up(less) <= division.share_rounded_up(more)
 }
 
 // The rest of this file has the terms and the lemmas for the claims about ceilings.
@@ -181,11 +181,11 @@ pub spec fn Demand.allowed(self) -> Int {
 
 // Whether a demand's ceiling is less than its share.
 pub spec fn Division.cuts(self, demand: Demand) -> Bool {
-  demand.ceiling is some(ceiling) and @share(demand.size) > ceiling
+  demand.ceiling is some(ceiling) and @share_rounded_up(demand.size) > ceiling
 }
 
 pub spec fn Division.gives_no_less_than(self, other: Division) -> Bool {
-  every size: u64 { @share(size) >= other.share(size) }
+  every size: u64 { @share_rounded_up(size) >= other.share_rounded_up(size) }
 }
 
 // What a demand asks of the pool: its ceiling if that cuts it, and otherwise all of it.
@@ -212,7 +212,7 @@ proof fn higher_rate_never_gives_less(low: Division, high: Division, size: u64) 
   require low.even_share == high.even_share
   require high.has_enough()
     or (not low.has_enough() and low.rest * high.unmet <= high.rest * low.unmet)
-  claim low.share(size) <= high.share(size)
+  claim low.share_rounded_up(size) <= high.share_rounded_up(size)
 }
 
 // The demands that have ceilings are just those that are settled and those that are uncut.

@@ -4,7 +4,7 @@ fn shares(pool: Count, demands: [u64]) -> List<u64> {
 
 fn capped_shares(pool: Count, demands: [Demand]) -> List<u64> {
   division = Division.within_ceilings(pool, demands)
-  demands.map(demand => demand.capped(division.share(demand.size)))
+  demands.map(demand => demand.capped(division.share_rounded_up(demand.size)))
 }
 
 fn Demand.capped(self, share: u64) -> u64 {

@@ -88,15 +88,15 @@ pub fn Policy.new(
       continue
     }
 
-    held = unfinished.get(id) else 0
-    wanted = broker.within_limit(broker.expected(), held)
+    messages = unfinished.get(id) else 0
+    wanted = broker.within_limit(broker.expected(), messages)
     allowed_credit = if is_unresponsive { min(wanted, broker.credit) } else { wanted }
-    ceiling: Count? = if is_unresponsive { held + allowed_credit } else { broker.limit }
-    demands.push(Demand { size: demand(broker, held), ceiling })
+    ceiling: Count? = if is_unresponsive { messages + allowed_credit } else { broker.limit }
+    demands.push(Demand { size: demand(broker, messages), ceiling })
     spare -= min(allowed_credit, spare)
     spare_without_cuts -= min(broker.expected(), spare_without_cuts)
-    prove busy_unfinished(left, counts) >= held
-    usable += held
+    prove busy_unfinished(left, counts) >= messages
+    usable += messages
   }
 
   reserved = min(usable / quiet_part, room)
@@ -225,7 +225,7 @@ fn Policy.allowance(self, broker: Broker, unfinished: Count, rounding: Rounding)
 
   share = match rounding {
     :down => @busy_shares.share_rounded_down(demand(broker, unfinished))
-    :up => @busy_shares.share(demand(broker, unfinished))
+    :up => @busy_shares.share_rounded_up(demand(broker, unfinished))
   }
 
   if share <= u64(unfinished) { return 0 }
@@ -242,7 +242,10 @@ fn demand(broker: Broker, unfinished: Count) -> u64 { u64(broker.expected()) + u
 
 // The rest of this file defines the terms that the claims use.
 
-spec fn held_by(entry: MapEntry<BrokerId, Broker>, unfinished: [MapEntry<BrokerId, Count>]) -> Int {
+spec fn unfinished_of(
+  entry: MapEntry<BrokerId, Broker>,
+  unfinished: [MapEntry<BrokerId, Count>],
+) -> Int {
   map_get(unfinished, entry.key) else 0
 }
 
@@ -251,7 +254,7 @@ spec fn has_room(
   entry: MapEntry<BrokerId, Broker>,
   unfinished: [MapEntry<BrokerId, Count>],
 ) -> Bool {
-  not entry.value.is_filled_by(held_by(entry, unfinished))
+  not entry.value.is_filled_by(unfinished_of(entry, unfinished))
 }
 
 spec fn total_expected(
@@ -268,8 +271,8 @@ spec fn total_allowed(
   rotation: Size,
 ) -> Int {
   entries.sum(entry => {
-    (broker, held) = (entry.value, held_by(entry, unfinished))
-    allowed = max(broker.capped(broker.expected() + held) - held, 0)
+    (broker, messages) = (entry.value, unfinished_of(entry, unfinished))
+    allowed = max(broker.capped(broker.expected() + messages) - messages, 0)
     if broker.is_unresponsive(rotation) { min(allowed, broker.credit) } else { allowed }
   })
 }
@@ -291,7 +294,7 @@ spec fn busy_unfinished(
 ) -> Int {
   entries.sum(entry => {
     if has_room(entry, unfinished) and not entry.value.is_quiet() {
-      held_by(entry, unfinished)
+      unfinished_of(entry, unfinished)
     } else {
       0
     }
@@ -336,14 +339,14 @@ pub spec fn Policy.share_of(self, expected: Count, unfinished: Count, rounding: 
 
   claim result <= expected + unfinished
   claim if @has_enough() { result == expected + unfinished }
-  claim result <= @busy_shares.share(u64(expected) + u64(unfinished))
+  claim result <= @busy_shares.share_rounded_up(u64(expected) + u64(unfinished))
   claim if rounding is :up {
-    result == @busy_shares.share(u64(expected) + u64(unfinished))
+    result == @busy_shares.share_rounded_up(u64(expected) + u64(unfinished))
   }
 
   match rounding {
     :down => @busy_shares.share_rounded_down(u64(expected) + u64(unfinished))
-    :up => @busy_shares.share(u64(expected) + u64(unfinished))
+    :up => @busy_shares.share_rounded_up(u64(expected) + u64(unfinished))
   }
 }
 

@@ -2,7 +2,8 @@
 
 part of credit
 
-fn Distributor.recall_unused(edit self) -> List<Recall> {
+// Recalls unused credit that a broker may not keep, and any that's over its limit, however new.
+fn Distributor.recall_surplus(edit self) -> List<Recall> {
   claim @keeps_line(old self) and @keeps_recalls(old self) and @keeps_estimates(old self)
   claim every recall in result { @is_new_recall(old self, recall) }
   claim @lists_new_recalls(old self, result)
