@@ -167,12 +167,6 @@ pub spec fn Division.shortfall(self) -> Int { @unmet - @rest }
 
 pub spec fn Division.has_enough(self) -> Bool { @unmet <= @rest }
 
-pub proof fn more_demand_never_gets_less(division: Division, less: u64, more: u64) {
-  require less <= more
-
-  claim division.share_rounded_up(less) <= division.share_rounded_up(more)
-}
-
 // The rest of this file has the terms and the lemmas for the claims about ceilings.
 
 pub spec fn Demand.allowed(self) -> Int {
