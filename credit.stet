@@ -255,10 +255,7 @@ export fn Distributor.confirm(edit self, id: BrokerId, recall: RecallId, returne
 
 // Hands out free credit. The grants count as outstanding at once, so the client has to send them.
 export fn Distributor.refill(edit self) -> List<Grant> {
-  claim every id: BrokerId {
-    @credit_of(id) == (old self).credit_of(id) + granted(result, id)
-  }
-
+  claim @lists_new_grants(old self, [], result)
   claim identical(@unfinished, old @unfinished) and @keeps_recalls(old self)
   claim (old self).holds_back_from_recalled(result)
   claim @follows_shares((old self).with_turn_forced())
@@ -284,10 +281,7 @@ export fn Distributor.refill(edit self) -> List<Grant> {
 // and any that's over a limit. Call it on a timer, with a period of a few round trips to a broker.
 export fn Distributor.rotate(edit self) -> Rotation {
   // A recall frees nothing.
-  claim every id: BrokerId {
-    @credit_of(id) == (old self).credit_of(id) + granted(result.grants, id)
-  }
-
+  claim @lists_new_grants(old self, [], result.grants)
   claim identical(@unfinished, old @unfinished) and @rotation == old @rotation + 1
   claim (old self).holds_back_from_recalled(result.grants)
   claim result.grants.is_empty() or @in_use() <= @capacity

@@ -18,10 +18,7 @@ fn Distributor.policy(self) -> Policy {
 // Hands out free credit by the shares, and adds it to `grants`. It goes down the line twice, since
 // shares that are rounded up can add up to more than there is.
 fn Distributor.share_out(edit self, edit grants: List<Grant>) {
-  claim every id: BrokerId {
-    @credit_of(id) - (old self).credit_of(id) == granted(grants, id) - granted(old grants, id)
-  }
-
+  claim @lists_new_grants(old self, old grants, grants)
   claim @moves_line_up(old self) and @only_grants(old self) and @follows_shares(old self)
   claim every id: BrokerId {
     if @recall_of(id) is not none { @credit_of(id) == (old self).credit_of(id) }
@@ -65,10 +62,7 @@ fn Distributor.go_down_line(
   rounding: Rounding,
   edit grants: List<Grant>,
 ) {
-  claim every id: BrokerId {
-    @credit_of(id) - (old self).credit_of(id) == granted(grants, id) - granted(old grants, id)
-  }
-
+  claim @lists_new_grants(old self, old grants, grants)
   claim @moves_line_up(old self) and @only_grants(old self)
   claim every id, broker in old @brokers {
     due = policy.due_to(broker, @unfinished_of(id), rounding)
@@ -86,10 +80,7 @@ fn Distributor.go_down_line(
 // Meets the requests in order, for as long as there's free credit, and adds them to `grants`.
 fn Distributor.serve(edit self, requests: [(BrokerId, Amount)], edit grants: List<Grant>) {
   proved require is_in_line_order(requests, @brokers)
-  claim every id: BrokerId {
-    @credit_of(id) - (old self).credit_of(id) == granted(grants, id) - granted(old grants, id)
-  }
-
+  claim @lists_new_grants(old self, old grants, grants)
   claim @moves_line_up(old self) and @only_grants(old self)
   claim every id: BrokerId {
     @credit_of(id) == (old self).credit_of(id) or requests.any(request => request.0 == id)
@@ -102,11 +93,7 @@ fn Distributor.serve(edit self, requests: [(BrokerId, Amount)], edit grants: Lis
   }
 
   for at, (id, wanted) in requests {
-    invariant every each: BrokerId {
-      @credit_of(each) - (old self).credit_of(each)
-        == granted(grants, each) - granted(old grants, each)
-    }
-
+    invariant @lists_new_grants(old self, old grants, grants)
     invariant @moves_line_up(old self) and @only_grants(old self)
     invariant every each: BrokerId {
       @credit_of(each) == (old self).credit_of(each) or any k in 0..at { requests[k].0 == each }
@@ -142,6 +129,19 @@ fn Distributor.grant(edit self, id: BrokerId, amount: Amount) -> Grant {
 
 spec fn granted(grants: [Grant], id: BrokerId) -> Int {
   grants.sum(grant => if grant.broker == id { grant.amount } else { 0 })
+}
+
+// Each broker's credit rose by just the grants that were added to the list, which began as
+// `earlier`.
+spec fn Distributor.lists_new_grants(
+  self,
+  before: Distributor,
+  earlier: [Grant],
+  grants: [Grant],
+) -> Bool {
+  every id: BrokerId {
+    @credit_of(id) - before.credit_of(id) == granted(grants, id) - granted(earlier, id)
+  }
 }
 
 // Nothing about any broker has changed but its credit and its ticket.
