@@ -14,6 +14,12 @@ pub type Total = i128 where it >= 0
 // from what it holds if it's unresponsive.
 pub data Demand { size: u64, ceiling: Count? = none }
 
+// Returns as much of its size as its ceiling allows.
+pub fn Demand.within_ceiling(self) -> u64 {
+  ceiling = @ceiling else return @size
+  min(@size, u64(ceiling))
+}
+
 pub type Division { even_share: u64, rest: Count, unmet: Total }
 
 // This goes by the demands' sizes alone.

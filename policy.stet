@@ -4,7 +4,7 @@
 must only panic explicitly
 
 import ./broker { Amount, Broker, BrokerId, Count }
-import ./division { Demand, Division }
+import ./division { Demand, Division, Total }
 
 // Busy brokers can't take the last quarter of the usable capacity from quiet ones that want a turn.
 const quiet_part = 4
@@ -25,6 +25,19 @@ pub type Policy {
   has_extra_places: Bool,
 }
 
+// The part that a broker has in the division. A busy one's demand includes its unfinished messages.
+type Role = left_out | quiet | busy(demand: Demand, unfinished: Count)
+
+// What all of the brokers ask for. Apart from `quiet`, it's about the busy ones.
+data Census {
+  quiet: Count = 0,
+  demands: List<Demand> = [],
+  unfinished: Count = 0,
+  // The demands' total, and their total if each stops at its ceiling.
+  wanted: Total = 0,
+  allowed: Total = 0,
+}
+
 // The credit that a broker lacks, and its place in line.
 data Shortfall { id: BrokerId, amount: Amount, ticket: Size, is_quiet: Bool }
 
@@ -38,9 +51,7 @@ pub fn Policy.new(
   rotation: Size,
 ) -> Policy {
   proved require room + unfinished.values().sum() <= Int.max_value()
-  proved require every id, broker in brokers {
-    broker.credit + (unfinished.get(id) else 0) <= Int.max_value()
-  }
+  proved require fits_in_int(brokers, unfinished)
 
   spec entries = brokers.entry_list()
   spec counts = unfinished.entry_list()
@@ -64,49 +75,91 @@ pub fn Policy.new(
   claim result.quiet_places == min(wanting, max(max(min(quarter, room), room - allowed), 0))
   claim result.has_place_for_all == (result.quiet_places == wanting)
 
-  proof counts_each_message_once(entries, counts)
+  census = Census.new(brokers, unfinished, rotation)
+  usable = room + census.unfinished
 
-  var demands = List<Demand>(), usable = room, quiet: Count = 0
-  var spare: Count = max(room, 0), spare_without_cuts = spare
-  for id, broker in brokers {
-    spec left = _rest.entry_list()
-    spec seen = expected - total_expected(left, counts)
-    spec seen_allowed = allowed - total_allowed(left, counts, rotation)
-
-    invariant usable - room + busy_unfinished(left, counts) == busy_unfinished(entries, counts)
-    invariant quiet + total_quiet(left, counts, rotation) == wanting
-    invariant demands.sum(each => each.size) == seen + usable - room
-    invariant demands.sum(each => each.allowed()) == seen_allowed + usable - room
-    invariant spare == max(room - seen_allowed, 0)
-
-    if is_full(id, broker, unfinished) { continue }
-
-    // An unresponsive broker can't be granted any more, so its share stops at what it holds.
-    is_unresponsive = broker.is_unresponsive(rotation)
-    if broker.is_quiet() {
-      if broker.credit > 0 or not is_unresponsive { quiet += 1 }
-      continue
-    }
-
-    messages = unfinished.get(id) else 0
-    wanted = broker.within_limit(broker.expected(), messages)
-    allowed_credit = if is_unresponsive { min(wanted, broker.credit) } else { wanted }
-    ceiling: Count? = if is_unresponsive { messages + allowed_credit } else { broker.limit }
-    demands.push(Demand { size: demand(broker, messages), ceiling })
-    spare -= min(allowed_credit, spare)
-    spare_without_cuts -= min(broker.expected(), spare_without_cuts)
-    prove busy_unfinished(left, counts) >= messages
-    usable += messages
-  }
-
+  // Quiet brokers may always have their quarter, as far as unfinished messages leave room for it.
   reserved = min(usable / quiet_part, room)
-  quiet_places = min(quiet, max(spare, reserved))
+
+  // They may have more if the busy ones leave it spare, as they don't want it or may not have it.
+  // Places are extra if they're spare only because a ceiling cut a share.
+  spare = left_over(usable, census.allowed)
+  spare_without_cuts = left_over(usable, census.wanted)
+
+  quiet_places = min(census.quiet, max(spare, reserved))
   Policy {
-    busy_shares: Division.within_ceilings(max(usable - quiet_places, 0), demands),
+    busy_shares: Division.within_ceilings(max(usable - quiet_places, 0), census.demands),
     quiet_places,
-    has_place_for_all: quiet_places == quiet,
+    has_place_for_all: quiet_places == census.quiet,
     has_extra_places: quiet_places > max(spare_without_cuts, reserved),
   }
+}
+
+fn left_over(usable: Int, taken: Total) -> Count {
+  if taken < usable { usable - Int(taken) } else { 0 }
+}
+
+fn Census.new(
+  brokers: Map<BrokerId, Broker>,
+  unfinished: Map<BrokerId, Count>,
+  rotation: Size,
+) -> Census {
+  proved require fits_in_int(brokers, unfinished)
+
+  spec entries = brokers.entry_list()
+  spec counts = unfinished.entry_list()
+  claim result.has_counted(entries, [], counts, rotation)
+  claim result.unfinished <= unfinished.values().sum()
+
+  proof counts_each_message_once(entries, counts)
+
+  var census = Census {}
+  for id, broker in brokers {
+    spec left = _rest.entry_list()
+
+    invariant census.has_counted(entries, left, counts, rotation)
+
+    match role_of(id, broker, unfinished, rotation) {
+      :left_out => {}
+      :quiet => census.quiet += 1
+      :busy(demand, messages) => {
+        census.demands.push(demand)
+        prove busy_unfinished(left, counts) >= messages
+        census.unfinished += messages
+        census.wanted += demand.size
+        census.allowed += demand.within_ceiling()
+      }
+    }
+  }
+
+  census
+}
+
+// This is inline because each refill calls it for every broker.
+inline fn role_of(
+  id: BrokerId,
+  broker: Broker,
+  unfinished: Map<BrokerId, Count>,
+  rotation: Size,
+) -> Role {
+  proved require broker.credit + (unfinished.get(id) else 0) <= Int.max_value()
+
+  if is_full(id, broker, unfinished) { return :left_out }
+
+  // An unresponsive broker can't be granted any more, so nothing is kept for it beyond its credit.
+  most_credit: Count? = if broker.is_unresponsive(rotation) { broker.credit } else { none }
+  if broker.is_quiet() {
+    return if most_credit == 0 { :left_out } else { :quiet }
+  }
+
+  messages = unfinished.get(id) else 0
+  ceiling: Count? = if most_credit is some(credit) {
+    broker.within_limit(credit, messages) + messages
+  } else {
+    broker.limit
+  }
+
+  :busy(Demand { size: demand_size(broker, messages), ceiling }, messages)
 }
 
 // Returns the credit that each broker is short of, in the order that they should be served. Quiet
@@ -224,8 +277,8 @@ fn Policy.allowance(self, broker: Broker, unfinished: Count, rounding: Rounding)
     == max(broker.capped(@share_of(broker.expected(), unfinished, rounding)) - unfinished, 0)
 
   share = match rounding {
-    :down => @busy_shares.share_rounded_down(demand(broker, unfinished))
-    :up => @busy_shares.share_rounded_up(demand(broker, unfinished))
+    :down => @busy_shares.share_rounded_down(demand_size(broker, unfinished))
+    :up => @busy_shares.share_rounded_up(demand_size(broker, unfinished))
   }
 
   if share <= u64(unfinished) { return 0 }
@@ -238,9 +291,18 @@ pub fn is_full(id: BrokerId, broker: Broker, unfinished: Map<BrokerId, Count>) -
   broker.limit is some(limit) and (unfinished.get(id) else 0) >= limit
 }
 
-fn demand(broker: Broker, unfinished: Count) -> u64 { u64(broker.expected()) + u64(unfinished) }
+fn demand_size(broker: Broker, unfinished: Count) -> u64 {
+  u64(broker.expected()) + u64(unfinished)
+}
 
 // The rest of this file defines the terms that the claims use.
+
+// The unfinished messages fit in an Int, and so does what each broker holds.
+spec fn fits_in_int(brokers: Map<BrokerId, Broker>, unfinished: Map<BrokerId, Count>) -> Bool {
+  unfinished.values().sum() <= Int.max_value() and every id, broker in brokers {
+    broker.credit + (unfinished.get(id) else 0) <= Int.max_value()
+  }
+}
 
 spec fn unfinished_of(
   entry: MapEntry<BrokerId, Broker>,
@@ -299,6 +361,24 @@ spec fn busy_unfinished(
       0
     }
   })
+}
+
+// It has the totals for all of `entries`, apart from those that are `left`.
+spec fn Census.has_counted(
+  self,
+  entries: [MapEntry<BrokerId, Broker>],
+  left: [MapEntry<BrokerId, Broker>],
+  counts: [MapEntry<BrokerId, Count>],
+  rotation: Size,
+) -> Bool {
+  expected = total_expected(entries, counts) - total_expected(left, counts)
+  allowed = total_allowed(entries, counts, rotation) - total_allowed(left, counts, rotation)
+  @quiet == total_quiet(entries, counts, rotation) - total_quiet(left, counts, rotation)
+    and @unfinished == busy_unfinished(entries, counts) - busy_unfinished(left, counts)
+    and @wanted == expected + @unfinished
+    and @allowed == allowed + @unfinished
+    and @wanted == @demands.sum(each => each.size)
+    and @allowed == @demands.sum(each => each.allowed())
 }
 
 proof fn counts_each_message_once(
