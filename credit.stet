@@ -10,7 +10,7 @@ part proved
 must only panic explicitly
 
 import ./broker { Amount, Broker, BrokerId, Count, RecallId }
-import ./policy { Policy, Rounding, is_full, is_in_line_order, total_need }
+import ./policy { Pass, Policy, Rounding, is_full, is_in_line_order, total_need }
 
 // Tells the client to raise a broker's credit by `amount`.
 pub data Grant { broker: BrokerId, amount: Amount }

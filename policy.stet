@@ -12,6 +12,13 @@ const quiet_part = 4
 // Which way a busy broker's share is rounded. Neither way takes it below 1.
 pub type Rounding = down | up
 
+// Free credit goes down the line twice, since shares that are rounded up can add up to more than
+// there is. Quiet brokers get their places the first time.
+pub table Pass | rounding: Rounding | serves_quiet: Bool {
+  first        | :down              | true
+  second       | :up                | false
+}
+
 // The shares as they stand at one moment. Recalls don't change them, and nor do grants, apart from
 // a forced turn for an unresponsive broker.
 pub type Policy {
@@ -162,50 +169,30 @@ inline fn role_of(
   :busy(Demand { size: demand_size(broker, messages), ceiling }, messages)
 }
 
-// Returns the credit that each broker is short of, in the order that they should be served. Quiet
-// brokers get their places along with the shares rounded down.
+// Returns the credit that each broker should get in one pass, in the order that they're served.
 pub fn Policy.requests(
   self,
   brokers: Map<BrokerId, Broker>,
   unfinished: Map<BrokerId, Count>,
-  rounding: Rounding,
+  pass: Pass,
 ) -> List<(BrokerId, Amount)> {
-  claim every request in result { @fills_shortfall(request, brokers, unfinished, rounding) }
+  claim every request in result {
+    @fills_shortfall(request, brokers, unfinished, pass.rounding)
+  }
+
   claim is_in_line_order(result, brokers)
 
   // No busy broker is left out.
   claim every id, broker in brokers {
-    if @is_short(broker, unfinished.get(id) else 0, rounding) {
+    if @is_short(broker, unfinished.get(id) else 0, pass.rounding) {
       result.any(request => request.0 == id)
     }
   }
 
-  // Few brokers are short at any one moment, so only those are put in order.
-  var line = List<Shortfall>()
-  for id, broker in brokers {
-    invariant every each in line {
-      @is_true_shortfall(each, brokers, unfinished, rounding) and not _rest.has(each.id)
-    }
-
-    // A broker that isn't answering mustn't soak up more credit.
-    if broker.recall is not none { continue }
-    if is_full(id, broker, unfinished) { continue }
-
-    is_quiet = broker.is_quiet()
-    due = if is_quiet { 1 } else { @allowance(broker, unfinished.get(id) else 0, rounding) }
-    if due > broker.credit {
-      line.push(Shortfall { id, amount: due - broker.credit, ticket: broker.ticket, is_quiet })
-    }
-  }
-
-  line.sort_by_int(shortfall => shortfall.ticket)
-  prove has_distinct_ids(line)
-  prove every id, broker in brokers {
-    if @is_short(broker, unfinished.get(id) else 0, rounding) { line.any(each => each.id == id) }
-  }
+  var open_places = if pass.serves_quiet { @open_places(brokers, unfinished) } else { 0 }
+  line = @shortfalls(brokers, unfinished, pass.rounding, includes_quiet: open_places > 0)
 
   var requests = List<(BrokerId, Amount)>()
-  var open_places = if rounding is :down { @open_places(brokers, unfinished) } else { 0 }
   for at, shortfall in line {
     invariant every request in requests {
       every k in at..line.size {
@@ -226,6 +213,50 @@ pub fn Policy.requests(
   }
 
   requests
+}
+
+// Lists the brokers that have less than is due to them, from the front of the line to the back.
+fn Policy.shortfalls(
+  self,
+  brokers: Map<BrokerId, Broker>,
+  unfinished: Map<BrokerId, Count>,
+  rounding: Rounding,
+  includes_quiet: Bool,
+) -> List<Shortfall> {
+  claim every each in result { @is_true_shortfall(each, brokers, unfinished, rounding) }
+  claim every i in 0..result.size {
+    every j in 0..i {
+      result[j].id != result[i].id and result[j].ticket <= result[i].ticket
+    }
+  }
+
+  claim every id, broker in brokers {
+    if @is_short(broker, unfinished.get(id) else 0, rounding) { result.any(each => each.id == id) }
+  }
+
+  // Few brokers are short at any one moment, so only those are put in order.
+  var line = List<Shortfall>()
+  for id, broker in brokers {
+    invariant every each in line {
+      @is_true_shortfall(each, brokers, unfinished, rounding) and not _rest.has(each.id)
+    }
+
+    // A broker that isn't answering mustn't soak up more credit.
+    if broker.recall is not none { continue }
+    if is_full(id, broker, unfinished) { continue }
+
+    is_quiet = broker.is_quiet()
+    if is_quiet and not includes_quiet { continue }
+
+    due = if is_quiet { 1 } else { @allowance(broker, unfinished.get(id) else 0, rounding) }
+    if due > broker.credit {
+      line.push(Shortfall { id, amount: due - broker.credit, ticket: broker.ticket, is_quiet })
+    }
+  }
+
+  line.sort_by_int(shortfall => shortfall.ticket)
+  prove has_distinct_ids(line)
+  line
 }
 
 // Returns how much credit to recall from a broker. `is_any_shut_out` says that some broker that

@@ -15,8 +15,7 @@ fn Distributor.policy(self) -> Policy {
   )
 }
 
-// Hands out free credit by the shares, and adds it to `grants`. It goes down the line twice, since
-// shares that are rounded up can add up to more than there is.
+// Hands out free credit by the shares, and adds it to `grants`.
 fn Distributor.share_out(edit self, edit grants: List<Grant>) {
   claim @lists_new_grants(old self, old grants, grants)
   claim @moves_line_up(old self) and @only_grants(old self) and @follows_shares(old self)
@@ -26,7 +25,7 @@ fn Distributor.share_out(edit self, edit grants: List<Grant>) {
 
   policy = @policy()
   prove every id: BrokerId { @due_to(id, :down) <= @due_to(id, :up) }
-  @go_down_line(policy, :down, edit grants)
+  @go_down_line(policy, :first, edit grants)
   prove every id: BrokerId {
     @credit_of(id) <= max((old self).credit_of(id), (old self).due_to(id, :down))
   }
@@ -38,7 +37,7 @@ fn Distributor.share_out(edit self, edit grants: List<Grant>) {
   if @free == 0 { return }
 
   spec halfway = self
-  @go_down_line(policy, :up, edit grants)
+  @go_down_line(policy, :second, edit grants)
   prove every id: BrokerId {
     @credit_of(id) <= max(halfway.credit_of(id), (old self).due_to(id, :up))
   }
@@ -56,25 +55,20 @@ fn Distributor.share_out(edit self, edit grants: List<Grant>) {
 }
 
 // Brings brokers up to what's due to them, in the order of the line as it now stands.
-fn Distributor.go_down_line(
-  edit self,
-  policy: Policy,
-  rounding: Rounding,
-  edit grants: List<Grant>,
-) {
+fn Distributor.go_down_line(edit self, policy: Policy, pass: Pass, edit grants: List<Grant>) {
   claim @lists_new_grants(old self, old grants, grants)
   claim @moves_line_up(old self) and @only_grants(old self)
   claim every id, broker in old @brokers {
-    due = policy.due_to(broker, @unfinished_of(id), rounding)
+    due = policy.due_to(broker, @unfinished_of(id), pass.rounding)
     most = if broker.recall is none { max(due, broker.credit) } else { broker.credit }
     broker.credit <= @credit_of(id) <= most
   }
 
   claim every id, broker in @brokers {
-    if policy.is_short(broker, @unfinished_of(id), rounding) { @ran_out_at(old self, id) }
+    if policy.is_short(broker, @unfinished_of(id), pass.rounding) { @ran_out_at(old self, id) }
   }
 
-  @serve(policy.requests(@brokers, @unfinished, rounding), edit grants)
+  @serve(policy.requests(@brokers, @unfinished, pass), edit grants)
 }
 
 // Meets the requests in order, for as long as there's free credit, and adds them to `grants`.
