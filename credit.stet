@@ -287,88 +287,27 @@ export fn Distributor.rotate(edit self) -> Rotation {
   claim result.grants.is_empty() or @in_use() <= @capacity
   claim @follows_shares((old self).with_rotation_ended().with_turn_forced())
 
-  // A recall has a new id, can be confirmed, and is for credit that was held for a whole rotation
-  // or is over a limit.
   claim every recall in result.recalls { @is_new_recall(old self, recall) }
-  claim @lists_new_recalls(old self, result.recalls)
+  claim @lists_new_recalls(old self, result.recalls) and @keeps_recalls(old self)
   claim @recalls_all_surplus((old self).with_rotation_granted(), result.recalls)
-  claim every id: BrokerId { @unused_of(id) == @credit_of(id) }
-  claim every _, broker in @brokers { not broker.has_delivered }
-  claim every id: BrokerId { @has_rested(id) == @is_resting(id) }
-  claim @keeps_recalls(old self)
+  claim @recalls_credit_over_limits(old self, result.recalls)
+  claim @recalls_idle_credit(old self, result.recalls)
+  claim @recalls_unearned_credit(old self, result.recalls)
 
-  // Credit that's over a limit is all asked for, unless there's an earlier recall to answer.
-  claim every id: BrokerId {
-    if (old self).over_limit_of(id) > 0 { @recall_of(id) is not none }
-  }
-
-  claim every recall in result.recalls { recall.amount >= (old self).over_limit_of(recall.broker) }
-
-  // Nobody is left to sit on credit while another broker has nothing.
-  claim every id: BrokerId {
-    if @is_any_shut_out() and (old self).sat_on_credit(id) { @recall_of(id) is not none }
-  }
-
-  // It's asked for all of that credit, and not just some.
-  claim every recall in result.recalls {
-    if @is_any_shut_out() and (old self).sat_on_credit(recall.broker) {
-      recall.amount >= (old self).unused_of(recall.broker)
-    }
-  }
-
-  // Nor can a broker keep unused credit by sending a little, whatever it hinted. It's asked for all
-  // of that credit, or for enough to leave it with no more than its deliveries call for.
-  claim every id: BrokerId {
-    if (old self).unused_of(id) > 0 and @recall_of(id) is none {
-      @credit_of(id) <= (old self).earned_by(id)
-    }
-  }
-
-  claim every recall in result.recalls {
-    recall.amount >= (old self).unused_of(recall.broker)
-      or @credit_of(recall.broker) - recall.amount <= (old self).earned_by(recall.broker)
-  }
-
-  // A broker that sat on its credit is quiet. One that had none to spare is no less busy.
-  claim @ages_estimates(old self)
-  claim every id: BrokerId {
-    if (old self).sat_on_credit(id) { @expected_of(id) == 0 }
-  }
-
-  claim every id: BrokerId {
-    if (old self).unused_of(id) == 0 { @expected_of(id) >= (old self).expected_of(id) }
-  }
-
-  // Every waiting broker gets nearer to its turn.
-  claim every id: BrokerId {
-    if (old self).can_advance() and @is_waiting(id) { @wait_left(id) < (old self).wait_left(id) }
-  }
+  claim @ages_estimates(old self) and @judges_by_credit(old self) and @is_at_start_of_rotation()
+  claim @brings_turns_nearer(old self)
 
   @end_rotation()
-  spec ended = self
   grants = @refill()
-  prove @keeps_limits(old self) and @keeps_within_limits(old self)
-
   spec refilled = self
-  prove identical(ended, (old self).with_rotation_ended())
   prove identical(refilled, (old self).with_rotation_granted())
-  prove every id: BrokerId { @over_limit_of(id) == (old self).over_limit_of(id) }
-  proof aging_judges_by_credit(old self, refilled)
-
-  // The refill set nobody back and served any turn that was due, so the countdown below can fall.
-  prove every id: BrokerId {
-    if (old self).can_advance() and @is_waiting(id) {
-      @wait_left(id) <= (old self).wait_left(id) and @rotations_to_turn > 0
-    }
-  }
 
   recalls = @recall_surplus()
-  prove @ages_estimates(old self)
   @begin_rotation()
   proof aging_judges_by_credit(old self, self)
-  prove @recalls_all_surplus(refilled, recalls)
   prove @keeps_line(refilled)
   prove every id: BrokerId { @is_waiting(id) == refilled.is_waiting(id) }
+
   if @rotations_to_turn > 0 { @rotations_to_turn -= 1 }
   Rotation { grants, recalls }
 }

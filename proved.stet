@@ -197,11 +197,7 @@ fn make(edit distributor: Distributor, call: Call) {
       or (call is :set_capacity(_) and (old distributor).free > 0 and distributor.free == 0)
   }
 
-  claim every id: BrokerId {
-    if call is :rotate and (old distributor).can_advance() and distributor.is_waiting(id) {
-      distributor.wait_left(id) < (old distributor).wait_left(id)
-    }
-  }
+  claim if call is :rotate { distributor.brings_turns_nearer(old distributor) }
 
   claim every id: BrokerId {
     has_sent = succeeds and call is :deliver(sender, count) and sender == id and count > 0

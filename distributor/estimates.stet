@@ -17,9 +17,7 @@ fn Distributor.end_rotation(edit self) {
 
 fn Distributor.begin_rotation(edit self) {
   claim @keeps_line(old self) and @has_same_recalls(old self) and @keeps_estimates(old self)
-  claim every id: BrokerId { @unused_of(id) == @credit_of(id) }
-  claim every _, broker in @brokers { not broker.has_delivered }
-  claim every id: BrokerId { @has_rested(id) == @is_resting(id) }
+  claim @is_at_start_of_rotation()
 
   for id, edit broker in @brokers { broker.begin_rotation(is_full(id, broker, @unfinished)) }
 }
@@ -58,16 +56,28 @@ spec fn Distributor.ages_estimates(self, before: Distributor) -> Bool {
   }
 }
 
+// A broker that sat on its credit is quiet. One that had none to spare is no less busy.
+spec fn Distributor.judges_by_credit(self, before: Distributor) -> Bool {
+  are_quiet = every id: BrokerId {
+    if before.sat_on_credit(id) { @expected_of(id) == 0 }
+  }
+
+  are_quiet and every id: BrokerId {
+    if before.unused_of(id) == 0 { @expected_of(id) >= before.expected_of(id) }
+  }
+}
+
+// All credit counts as unused, nobody has delivered, and every resting broker's rest is unbroken.
+spec fn Distributor.is_at_start_of_rotation(self) -> Bool {
+  has_no_deliveries = every _, broker in @brokers { not broker.has_delivered }
+  has_no_deliveries and every id: BrokerId {
+    @unused_of(id) == @credit_of(id) and @has_rested(id) == @is_resting(id)
+  }
+}
+
 proof fn aging_judges_by_credit(before: Distributor, after: Distributor) {
   require after.ages_estimates(before)
-  claim every id: BrokerId {
-    if before.sat_on_credit(id) { after.expected_of(id) == 0 }
-  }
-
-  claim every id: BrokerId {
-    if before.unused_of(id) == 0 { after.expected_of(id) >= before.expected_of(id) }
-  }
-
+  claim after.judges_by_credit(before)
   claim every id: BrokerId {
     if before.unused_of(id) > 0 { after.expected_of(id) <= before.earned_by(id) }
   }

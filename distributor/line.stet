@@ -103,3 +103,10 @@ spec fn Distributor.sets_nobody_back(self, before: Distributor) -> Bool {
     if before.is_waiting(id) and @is_waiting(id) { @wait_left(id) <= before.wait_left(id) }
   }
 }
+
+// Every waiting broker is nearer to its turn, unless the line had to stand still.
+spec fn Distributor.brings_turns_nearer(self, before: Distributor) -> Bool {
+  every id: BrokerId {
+    if before.can_advance() and @is_waiting(id) { @wait_left(id) < before.wait_left(id) }
+  }
+}

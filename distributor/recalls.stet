@@ -55,6 +55,8 @@ spec fn Distributor.has_same_recalls(self, before: Distributor) -> Bool {
   every id: BrokerId { @recall_of(id) == before.recall_of(id) }
 }
 
+// The recall has a new id, can be confirmed, and is for credit that was held for a whole rotation
+// or is over a limit.
 spec fn Distributor.is_new_recall(self, before: Distributor, recall: Recall) -> Bool {
   recall.id == @rotation
     and @recall_of(recall.broker) == recall.id
@@ -110,5 +112,47 @@ spec fn Distributor.recalls_all_surplus(self, before: Distributor, recalls: [Rec
   are_right = every recall in recalls { before.is_right_recall(recall.broker, recall.amount) }
   are_right and every id: BrokerId {
     if before.brokers.has(id) and @recall_of(id) is none { before.is_right_recall(id, 0) }
+  }
+}
+
+// Credit that's over a limit is all asked for, unless there's an earlier recall to answer.
+spec fn Distributor.recalls_credit_over_limits(
+  self,
+  before: Distributor,
+  recalls: [Recall],
+) -> Bool {
+  asks_each = every id: BrokerId {
+    if before.over_limit_of(id) > 0 { @recall_of(id) is not none }
+  }
+
+  asks_each and every recall in recalls { recall.amount >= before.over_limit_of(recall.broker) }
+}
+
+// Nobody is left to sit on credit while another broker has nothing. It's asked for all of that
+// credit, and not just some.
+spec fn Distributor.recalls_idle_credit(self, before: Distributor, recalls: [Recall]) -> Bool {
+  asks_each = every id: BrokerId {
+    if @is_any_shut_out() and before.sat_on_credit(id) { @recall_of(id) is not none }
+  }
+
+  asks_each and every recall in recalls {
+    if @is_any_shut_out() and before.sat_on_credit(recall.broker) {
+      recall.amount >= before.unused_of(recall.broker)
+    }
+  }
+}
+
+// Nor can a broker keep unused credit by sending a little, whatever it hinted. It's asked for all
+// of that credit, or for enough to leave it with no more than its deliveries call for.
+spec fn Distributor.recalls_unearned_credit(self, before: Distributor, recalls: [Recall]) -> Bool {
+  asks_each = every id: BrokerId {
+    if before.unused_of(id) > 0 and @recall_of(id) is none {
+      @credit_of(id) <= before.earned_by(id)
+    }
+  }
+
+  asks_each and every recall in recalls {
+    recall.amount >= before.unused_of(recall.broker)
+      or @credit_of(recall.broker) - recall.amount <= before.earned_by(recall.broker)
   }
 }
