@@ -1,12 +1,5 @@
-// Its brokers have the ids 1 to `brokers`.
-fn connected(capacity: Int, brokers: Int) -> Distributor {
-  var distributor = Distributor.new(capacity)
-  for _ in 0..brokers { _ = distributor.connect() }
-  distributor
-}
-
-fn amounts(grants: [Grant]) -> List<(Int, Int)> {
-  grants.map(grant => (grant.broker, grant.amount))
+import ./tests/helpers {
+  amounts, confirm_all, connected, endless, hinting, nothing, send, send_all,
 }
 
 expect Distributor.new(0) fails :bad_capacity
@@ -73,9 +66,7 @@ fn recalling() -> Distributor {
 
 test "recalled credit is reused only after a confirmation or a disconnect" {
   var distributor = recalling()
-  for _ in 0..20 {
-    expect distributor.rotate() == Rotation { grants: [], recalls: [] }
-  }
+  for _ in 0..20 { expect distributor.rotate() == nothing }
 
   if each(true, false) { distributor.confirm(1, 2, 1) } else { distributor.disconnect(1) }
   expect amounts(distributor.refill()) == [(2, 1)]
@@ -138,7 +129,7 @@ test "each of a thousand brokers is sent its recall, and can confirm it" {
   recalls = distributor.rotate().recalls
   expect recalls == List.filled_by(1000, at => Recall { broker: at + 1, id: 2, amount: 1 })
 
-  for recall in recalls { distributor.confirm(recall.broker, recall.id, recall.amount) }
+  confirm_all(edit distributor, recalls)
   expect amounts(distributor.refill()) == List.filled_by(1000, at => (at + 1001, 1))
 }
 
@@ -152,16 +143,14 @@ test "a turn that begins just before a rotation lasts until the next" {
 test "quiet brokers keep their credit when there's enough for all" {
   var distributor = connected(each(3, 100), 3)
   _ = distributor.rotate()
-  for _ in 0..20 {
-    expect distributor.rotate() == Rotation { grants: [], recalls: [] }
-  }
+  for _ in 0..20 { expect distributor.rotate() == nothing }
 }
 
 test "quiet brokers take turns when there isn't" {
   var distributor = connected(2, 5), turns = List<Grant>()
   for _ in 0..10 {
     rotation = distributor.rotate()
-    for recall in rotation.recalls { distributor.confirm(recall.broker, recall.id, recall.amount) }
+    confirm_all(edit distributor, rotation.recalls)
     turns += rotation.grants + distributor.refill()
   }
 
@@ -182,8 +171,7 @@ test "a busy broker leaves a quarter for the quiet ones" {
 
 // Broker 1 has left `count` unfinished messages, and has either gone or has nothing more to send.
 fn with_leftovers(capacity: Int, count: Int) -> Distributor {
-  var distributor = connected(capacity, 1)
-  distributor.hint(1, count)
+  var distributor = hinting(capacity, [count])
   _ = distributor.refill()
   distributor.deliver(1, count)
   if each(true, false) { distributor.disconnect(1) }
@@ -209,20 +197,17 @@ test "the busier broker is still favored beside leftover messages" {
 }
 
 test "a new burst's credit counts against the quiet ones' places, though that leaves some free" {
-  var distributor = connected(100, 1)
-  distributor.hint(1, 50)
+  var distributor = hinting(100, [50])
   expect amounts(distributor.refill()) == [(1, 50)]
   for _ in 0..60 { _ = distributor.connect() }
   expect distributor.refill().is_empty() and distributor.usage().free == 50
 }
 
 test "a steady broker that has gone quiet takes up one of the quiet ones' places" {
-  var distributor = connected(8, 1)
-  distributor.hint(1, 3)
+  var distributor = hinting(8, [3])
   _ = distributor.rotate()
   for _ in 0..2 {
-    distributor.deliver(1, 1)
-    distributor.finish(1, 1)
+    send(edit distributor, 1, 1)
     _ = distributor.rotate()
   }
 
@@ -237,8 +222,7 @@ test "without hints, credit doubles each time it's used up" {
   var distributor = connected(20, 1)
   for credit in [1, 1, 2, 4, 8, 16, 20, 20] {
     expect amounts(distributor.refill()) == [(1, credit)]
-    distributor.deliver(1, credit)
-    distributor.finish(1, credit)
+    send(edit distributor, 1, credit)
   }
 }
 
@@ -246,8 +230,7 @@ test "without hints, credit halves with each rotation that leaves some of it unu
   var distributor = connected(64, 1)
   for _ in 0..8 {
     sent = distributor.refill()[0].amount
-    distributor.deliver(1, sent)
-    distributor.finish(1, sent)
+    send(edit distributor, 1, sent)
   }
 
   expect amounts(distributor.rotate().grants) == [(1, 64)]
@@ -255,23 +238,20 @@ test "without hints, credit halves with each rotation that leaves some of it unu
   // From now on it sends one message in each rotation. In the end that uses up its credit, which
   // then grows again.
   for credit in [32, 16, 8, 4, 2, 1, 2] {
-    distributor.deliver(1, 1)
-    distributor.finish(1, 1)
-    for recall in distributor.rotate().recalls { distributor.confirm(1, recall.id, recall.amount) }
+    send(edit distributor, 1, 1)
+    confirm_all(edit distributor, distributor.rotate().recalls)
     expect distributor.credit_of(1) == credit
   }
 }
 
 test "a hint of any size is granted, if there's room for it" {
   backlog = 10.pow(each(0..=18)) * each(1, 5)
-  var distributor = connected(Int.max_value(), 1)
-  distributor.hint(1, backlog)
+  var distributor = hinting(Int.max_value(), [backlog])
   expect amounts(distributor.refill()) == [(1, backlog)]
 }
 
 test "a broker that sits on its credit loses all but one, whatever it keeps hinting" {
-  var distributor = connected(10, 1)
-  distributor.hint(1, 500)
+  var distributor = hinting(10, [500])
   expect amounts(distributor.rotate().grants) == [(1, 10)]
   distributor.hint(1, 600)
   expect distributor.rotate().recalls == [Recall { broker: 1, id: 2, amount: 9 }]
@@ -281,42 +261,35 @@ test "a broker that sits on its credit loses all but one, whatever it keeps hint
 
   // It has to earn its share back.
   for credit in [2, 3, 6, 10] {
-    sent = distributor.credit_of(1)
-    distributor.deliver(1, sent)
-    distributor.finish(1, sent)
+    send_all(edit distributor, 1)
     expect amounts(distributor.refill()) == [(1, credit)]
   }
 }
 
 test "a hint is believed again once its broker has delivered as much as the capacity" {
-  var distributor = connected(10, 1)
-  distributor.hint(1, 10_000)
+  var distributor = hinting(10, [10_000])
   _ = distributor.rotate()
   distributor.confirm(1, distributor.rotate().recalls[0].id, 9)
   for sent in 1..=10 {
-    distributor.deliver(1, 1)
-    distributor.finish(1, 1)
+    send(edit distributor, 1, 1)
     _ = distributor.refill()
     expect distributor.brokers[1].expected() == if sent < 10 { max(sent, 2) } else { 9990 }
   }
 }
 
 test "a broker whose messages were only late gets twice the credit, and no more" {
-  var distributor = connected(100, 1)
-  distributor.hint(1, 5)
+  var distributor = hinting(100, [5])
   _ = distributor.rotate()
   distributor.hint(1, 1000)
   expect distributor.rotate().recalls == [Recall { broker: 1, id: 2, amount: 4 }]
 
-  distributor.deliver(1, 5)
-  distributor.finish(1, 5)
+  send(edit distributor, 1, 5)
   distributor.confirm(1, 2, 0)
   expect amounts(distributor.refill()) == [(1, 10)]
 }
 
 test "only a real delivery shows that a broker isn't sitting on its credit" {
-  var distributor = connected(4, 1)
-  distributor.hint(1, 500)
+  var distributor = hinting(4, [500])
   _ = distributor.refill()
   report: Call = each(:hint(1, 0), :hint(1, 9), :deliver(1, 0), :deliver(1, 5), :finish(1, 0))
   expect sits_through_rotation(edit distributor, 1, [:connect, report, :hint(1, 500), :refill])
@@ -327,8 +300,7 @@ test "only a real delivery shows that a broker isn't sitting on its credit" {
 }
 
 test "a moment of being busy or paused is enough to keep a broker's recent deliveries" {
-  var distributor = connected(4, 1)
-  distributor.hint(1, 4)
+  var distributor = hinting(4, [4])
   _ = distributor.refill()
   distributor.deliver(1, 4)
   calls: List<Call> = each([:hint(1, 5), :hint(1, 0)], [:set_limit(1, 0), :remove_limit(1)])
@@ -344,8 +316,7 @@ test "a new backlog wakes a quiet broker" {
 }
 
 test "a slow broker's surplus goes to a newly busy one, apart from what's on its way" {
-  var distributor = connected(100, 1)
-  distributor.hint(1, 1000)
+  var distributor = hinting(100, [1000])
   _ = distributor.rotate()
   distributor.deliver(1, 10)
   distributor.hint(distributor.connect(), 1000)
@@ -362,15 +333,10 @@ test "a broker with a huge backlog can't keep its credit by sending one message 
   distributor.hint(1, 10_000_000)
   distributor.hint(2, 100_000)
   for _ in 0..20 {
-    for recall in distributor.rotate().recalls {
-      distributor.confirm(recall.broker, recall.id, recall.amount)
-    }
+    confirm_all(edit distributor, distributor.rotate().recalls)
 
     _ = distributor.refill()
-    for (id, sent) in [(1, 1), (2, distributor.credit_of(2))] {
-      distributor.deliver(id, sent)
-      distributor.finish(id, sent)
-    }
+    for (id, sent) in [(1, 1), (2, distributor.credit_of(2))] { send(edit distributor, id, sent) }
   }
 
   _ = distributor.refill()
@@ -378,8 +344,7 @@ test "a broker with a huge backlog can't keep its credit by sending one message 
 }
 
 test "a broker that can only drain may give up more than it was asked for" {
-  var distributor = connected(10, 1)
-  distributor.hint(1, 10)
+  var distributor = hinting(10, [10])
   for _ in 0..2 { _ = distributor.rotate() }
   distributor.confirm(1, 2, 10)
   expect amounts(distributor.refill()) == [(1, 1)]
@@ -397,13 +362,11 @@ test "the largest capacity and hints don't overflow" {
 
 test "a busy broker that has the only credit at every rotation can't starve the others" {
   var distributor = connected(1, 4), turns = List<(Int, Int)>()
-  distributor.hint(1, 1_000_000)
+  distributor.hint(1, endless)
   for rotation in 1..=13 {
-    for recall in distributor.rotate().recalls { distributor.confirm(recall.broker, recall.id, 1) }
+    confirm_all(edit distributor, distributor.rotate().recalls)
     for _ in 0..3 {
-      sent = distributor.credit_of(1)
-      distributor.deliver(1, sent)
-      distributor.finish(1, sent)
+      send_all(edit distributor, 1)
       for grant in distributor.refill() {
         if grant.broker != 1 { turns.push((rotation, grant.broker)) }
       }
@@ -415,7 +378,7 @@ test "a busy broker that has the only credit at every rotation can't starve the 
 
 test "the proved bound on a wait counts real rotations, and can nearly be reached" {
   var distributor = connected(1, 4), calls = List<Call>()
-  distributor.hint(1, 1_000_000)
+  distributor.hint(1, endless)
   for _ in 0..20 {
     calls += [:rotate, :deliver(1, 1), :finish(1, 1), :refill]
     for id in 2..=3 {
@@ -429,7 +392,7 @@ test "the proved bound on a wait counts real rotations, and can nearly be reache
 
 test "changes of capacity neither hasten nor put off a turn" {
   var distributor = connected(1, 2), calls = List<Call>()
-  distributor.hint(1, 1_000_000)
+  distributor.hint(1, endless)
   for _ in 0..20 {
     calls += [:rotate, :deliver(1, 1), :set_capacity(3), :set_capacity(1)]
     calls += [:finish(1, 1), :set_capacity(2), :set_capacity(1), :refill]
@@ -440,16 +403,13 @@ test "changes of capacity neither hasten nor put off a turn" {
 }
 
 test "a busy broker with a recall to answer gets only its forced turns" {
-  var distributor = connected(10, 1), grants = List<Grant>()
-  distributor.hint(1, 500)
+  var distributor = hinting(10, [500]), grants = List<Grant>()
   _ = distributor.rotate()
   expect distributor.rotate().recalls == [Recall { broker: 1, id: 2, amount: 9 }]
 
   // It turns out to be busy after all, and uses up whatever it has.
   for _ in 0..9 {
-    sent = distributor.credit_of(1)
-    distributor.deliver(1, sent)
-    distributor.finish(1, sent)
+    send_all(edit distributor, 1)
     grants += distributor.refill() + distributor.rotate().grants
   }
 

@@ -1,10 +1,7 @@
 // What a client sees when it changes the capacity.
 
-import ../credit { Distributor, OpenRecall, Recall, Rotation, Usage }
-import ./helpers { amounts, hinting, send }
-
-const a = 1
-const b = 2
+import ../credit { Distributor, OpenRecall, Recall, Usage }
+import ./helpers { a, amounts, b, confirm_all, connected, endless, hinting, nothing, send }
 
 test "a higher capacity is free at once" {
   var distributor = hinting(10, [500])
@@ -90,7 +87,7 @@ test "a capacity below what's in use turns no message away, and comes into force
   for unfinished in reverse 4..10 {
     distributor.finish(a, 1)
     expect distributor.usage() == Usage { free: 0, outstanding: 0, unfinished }
-    expect distributor.rotate() == Rotation { grants: [], recalls: [] }
+    expect distributor.rotate() == nothing
   }
 
   // The turn that fell due meanwhile is the first thing to be granted.
@@ -99,15 +96,13 @@ test "a capacity below what's in use turns no message away, and comes into force
 }
 
 test "stalled messages beyond a lower capacity hold up every broker, until it's raised" {
-  var distributor = hinting(100, [1_000_000, 1_000_000])
+  var distributor = hinting(100, [endless, endless])
   distributor.set_limit(a, 20)
   expect amounts(distributor.refill()) == [(a, 20), (b, 80)]
   distributor.deliver(a, 20)
   send(edit distributor, b, 80)
   distributor.set_capacity(16)
-  for _ in 0..10 {
-    expect distributor.rotate() == Rotation { grants: [], recalls: [] }
-  }
+  for _ in 0..10 { expect distributor.rotate() == nothing }
 
   expect distributor.usage() == Usage { free: 0, outstanding: 0, unfinished: 20 }
   distributor.set_capacity(30)
@@ -133,8 +128,7 @@ test "a capacity that has yet to come into force gives way to a later one" {
 test "credit beyond a lower capacity is recalled once it has been held for a whole rotation" {
   var distributor = hinting(100, [1000])
   _ = distributor.refill()
-  distributor.deliver(a, 60)
-  distributor.finish(a, 60)
+  send(edit distributor, a, 60)
   _ = distributor.refill()
   distributor.set_capacity(20)
   expect distributor.rotate().recalls.is_empty()
@@ -152,7 +146,7 @@ test "quiet brokers take turns once a lower capacity has no place for all" {
   distributor.set_capacity(2)
   recalls = distributor.rotate().recalls
   expect recalls.size == 5
-  for recall in recalls { distributor.confirm(recall.broker, recall.id, 1) }
+  confirm_all(edit distributor, recalls)
   expect amounts(distributor.refill()) == [(a, 1), (b, 1)]
 }
 
@@ -160,8 +154,7 @@ test "unfinished messages beyond a lower capacity add to nobody's share" {
   var distributor = hinting(100, [1000, 1000])
   expect amounts(distributor.rotate().grants) == [(a, 50), (b, 50)]
   distributor.deliver(a, 50)
-  distributor.deliver(b, 20)
-  distributor.finish(b, 20)
+  send(edit distributor, b, 20)
   has_gone = each(false, true)
   if has_gone { distributor.disconnect(a) }
   distributor.set_capacity(4)
@@ -175,23 +168,20 @@ test "unfinished messages beyond a lower capacity add to nobody's share" {
 fn use_up(edit distributor: Distributor, refills: Int) -> List<Int> {
   List.filled_by(refills, _ => {
     sent = distributor.refill().sum(grant => grant.amount)
-    distributor.deliver(a, sent)
-    distributor.finish(a, sent)
+    send(edit distributor, a, sent)
     sent
   })
 }
 
 // Broker A has no hint, and has delivered as much as the capacity.
 fn at_full_pace(capacity: Int) -> Distributor {
-  var distributor = Distributor.new(capacity)
-  _ = distributor.connect()
+  var distributor = connected(capacity, 1)
   expect use_up(edit distributor, 10).last() == capacity
   distributor
 }
 
 test "without hints, credit doubles up to a higher capacity" {
-  var distributor = Distributor.new(4)
-  _ = distributor.connect()
+  var distributor = connected(4, 1)
   expect use_up(edit distributor, 5) == [1, 1, 2, 4, 4]
   distributor.set_capacity(16)
   expect use_up(edit distributor, 4) == [4, 8, 16, 16]
@@ -204,10 +194,7 @@ test "a broker with no hint is expected to send no more than a lower capacity" {
   is_late = each(false, true)
   if is_late { expect amounts(distributor.refill()) == [(a, 100)] }
   distributor.set_capacity(10)
-  if is_late {
-    distributor.deliver(a, 100)
-    distributor.finish(a, 100)
-  }
+  if is_late { send(edit distributor, a, 100) }
 
   distributor.hint(distributor.connect(), 10)
   expect amounts(distributor.refill()) == [(a, 5), (b, 5)]
@@ -223,8 +210,7 @@ test "a broker with no hint has to earn back what a dip in the capacity took" {
 test "a doubted broker is believed again if it has delivered as much as a lower capacity" {
   var distributor = hinting(100, [1000])
   _ = distributor.rotate()
-  distributor.deliver(a, 20)
-  distributor.finish(a, 20)
+  send(edit distributor, a, 20)
   distributor.confirm(a, distributor.rotate().recalls[0].id, 80)
 
   // The rotation halved its 20 deliveries.

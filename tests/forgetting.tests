@@ -1,9 +1,7 @@
 // When a rotation forgets a broker's recent deliveries.
 
 import ../credit { Distributor, Grant, Recall }
-import ./helpers { amounts, hinting, send }
-
-const a = 1
+import ./helpers { a, amounts, hinting, send }
 
 // Broker A is quiet, and sends the one message that `turn` allows. Returns what it's then granted.
 fn credit_after(edit distributor: Distributor, turn: [Grant]) -> List<(Int, Int)> {

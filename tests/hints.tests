@@ -1,23 +1,13 @@
 // What a client should be handed for any hints at all, without going by the formula for shares.
 
 import ../credit { Distributor, Grant }
+import ./helpers { first_credits }
 
 // The shift spreads the numbers over every size, where plain ones would be tiny or huge.
 data Drawn { bits: u64, shift: Shift }
 type Shift = Int where 1 <= it <= 63
 
 fn Drawn.value(self) -> Int { Int(~@bits >> @shift) }
-
-// Returns the credit that each broker is first handed, by a refill or by a rotation.
-fn first_credits(capacity: Int, hints: [Int]) -> List<Int> {
-  var distributor = Distributor.new(capacity)
-  for hint in hints { distributor.hint(distributor.connect(), hint) }
-
-  var credits = List.filled(hints.size, 0)
-  grants = if each(true, false) { distributor.refill() } else { distributor.rotate().grants }
-  for grant in grants { credits[grant.broker - 1] += grant.amount }
-  credits
-}
 
 // Returns the first grants for these hints, once another broker has left `leftovers` unfinished
 // messages and has nothing more to send.

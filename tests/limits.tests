@@ -2,11 +2,7 @@
 
 import random
 import ../credit { Distributor, Grant, Holding, OpenRecall, Recall, Rotation, Usage }
-import ./helpers { amounts, hinting, send, totals }
-
-const a = 1
-const b = 2
-const nothing = Rotation { grants: [], recalls: [] }
+import ./helpers { a, amounts, b, endless, hinting, nothing, send, totals }
 
 // Its brokers have the ids 1, 2 and so on and these limits, and all give the same hint.
 fn limited(capacity: Int, limits: [Int?], hint: Int? = none) -> Distributor {
@@ -25,12 +21,11 @@ fn limited(capacity: Int, limits: [Int?], hint: Int? = none) -> Distributor {
 }
 
 test "a limited broker whose messages never finish doesn't hold up the other" {
-  var distributor = limited(100, [20, none], hint: 1_000_000)
+  var distributor = limited(100, [20, none], hint: endless)
   expect amounts(distributor.rotate().grants) == [(a, 20), (b, 80)]
   distributor.deliver(a, 20)
   for _ in 0..50 {
-    distributor.deliver(b, 80)
-    distributor.finish(b, 80)
+    send(edit distributor, b, 80)
     expect distributor.rotate()
       == Rotation { grants: [Grant { broker: b, amount: 80 }], recalls: [] }
   }
@@ -51,7 +46,7 @@ expect first_grants([30, 30]) == [(a, 30), (b, 30)]
 
 // Returns what A and B are first granted, beside eight small brokers that each have this limit.
 fn credits_beside_small_brokers(limit: Int?) -> List<Int> {
-  var distributor = hinting(1000, [1_000_000, 1000] + List.filled(8, 2))
+  var distributor = hinting(1000, [endless, 1000] + List.filled(8, 2))
   if limit is some(most) {
     for id in 3..=10 { distributor.set_limit(id, most) }
   }
@@ -154,14 +149,14 @@ test "a limit ends with its connection" {
 }
 
 test "a stalled broker that reconnects with what's left of its limit takes no more room" {
-  var distributor = limited(100, [20, none], hint: 1_000_000), newest = a
+  var distributor = limited(100, [20, none], hint: endless), newest = a
   expect amounts(distributor.refill()) == [(a, 20), (b, 80)]
   distributor.deliver(a, 20)
   for _ in 0..5 {
     distributor.disconnect(newest)
     earlier = distributor.holdings().filter(holding => not holding.is_connected)
     newest = distributor.connect_with_limit(20 - earlier.sum(holding => holding.unfinished))
-    distributor.hint(newest, 1_000_000)
+    distributor.hint(newest, endless)
     send(edit distributor, b, 80)
     expect distributor.rotate()
       == Rotation { grants: [Grant { broker: b, amount: 80 }], recalls: [] }
@@ -186,8 +181,7 @@ test "a negative limit is refused, and then a broker that isn't connected" {
 test "a broker's recent deliveries aren't forgotten while it's paused" {
   var distributor = limited(100, [none], hint: 8)
   _ = distributor.refill()
-  distributor.deliver(a, 8)
-  distributor.finish(a, 8)
+  send(edit distributor, a, 8)
   distributor.set_limit(a, 0)
   for _ in 0..each(0, 1, 20) { expect distributor.rotate() == nothing }
 
@@ -247,7 +241,7 @@ test "no credit is left free that some broker wants and may have" (
 }
 
 test "pausing and resuming the others can't keep a broker from its turn" (others: Few, seed: u64) {
-  var distributor = limited(1, List<Int?>.filled(others, none), hint: 1_000_000)
+  var distributor = limited(1, List<Int?>.filled(others, none), hint: endless)
   var rng = random.new(seed)
   last = distributor.connect()
   for _ in 0..4 * (others + 1) {
@@ -255,8 +249,7 @@ test "pausing and resuming the others can't keep a broker from its turn" (others
     for holding in distributor.holdings()[..others] {
       distributor.set_limit(holding.broker, rng.below(2))
       if holding.recall is some(recall) { distributor.confirm(holding.broker, recall.id, 0) }
-      distributor.deliver(holding.broker, holding.credit)
-      distributor.finish(holding.broker, holding.credit)
+      send(edit distributor, holding.broker, holding.credit)
     }
 
     _ = distributor.refill()

@@ -1,13 +1,6 @@
 // Who gets the credit when the shares aren't whole numbers.
 
-import ./helpers { amounts, hinting, send, totals }
-
-const endless = 1_000_000
-
-fn first_credits(capacity: Int, hints: [Int]) -> List<Int> {
-  var distributor = hinting(capacity, hints)
-  totals(distributor.refill(), hints.size)
-}
+import ./helpers { amounts, confirm_all, endless, first_credits, hinting, send, totals }
 
 test "many small brokers don't take the share of the busiest, though it's last in line" {
   expect first_credits(100, List.filled(49, 2) + [endless]) == [2] + List.filled(48, 1) + [50]
@@ -40,9 +33,7 @@ test "equally busy brokers take turns at the credit that rounding up gives" {
 test "a fast broker has its share beside forty-nine slow ones" {
   var distributor = hinting(100, [endless; 50]), sent = List.filled(50, 0)
   for round in 0..200 {
-    for recall in distributor.rotate().recalls {
-      distributor.confirm(recall.broker, recall.id, recall.amount)
-    }
+    confirm_all(edit distributor, distributor.rotate().recalls)
 
     _ = distributor.refill()
     for id in 1..=50 {

@@ -2,11 +2,7 @@
 
 import random
 import ../credit { Distributor, Holding, Recall }
-import ./helpers { amounts, hinting, send, totals }
-
-const a = 1
-const b = 2
-const endless = 1_000_000
+import ./helpers { a, amounts, b, endless, hinting, send, send_all, totals }
 
 // Each broker has 50 credits, and A, which has sent nothing, has just been asked for 49.
 fn with_new_recall() -> Distributor {
@@ -43,7 +39,7 @@ test "a broker that never answers keeps its forced turns, and the other has all 
     _ = distributor.rotate()
     turns += distributor.credit_of(a)
     expect distributor.credit_of(a) <= 1 and distributor.usage().free == 0
-    for id in [a, b] { send(edit distributor, id, distributor.credit_of(id)) }
+    for id in [a, b] { send_all(edit distributor, id) }
   }
 
   expect turns == 250
@@ -96,7 +92,7 @@ test "free credit is only kept from a broker that wants it for one whose recall 
     // With more unfinished than this, places can be kept for quiet brokers that wait for a turn.
     if distributor.usage().unfinished <= capacity / 2 { expect distributor.usage().free == 0 }
 
-    send(edit distributor, a, distributor.credit_of(a))
+    send_all(edit distributor, a)
     for holding in distributor.holdings()[1..] { act(edit distributor, holding, edit rng) }
     _ = distributor.refill()
 

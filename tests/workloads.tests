@@ -1,9 +1,9 @@
 // How well the credit is used over long, steady runs. A packet takes one tick to arrive.
 
 import ./cloud { Cloud }
+import ./helpers { endless }
 
 const ticks_per_rotation = 10
-const endless = 1_000_000
 
 // The first brokers start with these backlogs, and the rest are empty.
 fn cloud_of(capacity: Int, brokers: Int, backlogs: [Int], sends_hints: Bool) -> Cloud {
