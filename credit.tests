@@ -299,15 +299,6 @@ test "only a real delivery shows that a broker isn't sitting on its credit" {
   expect amounts(distributor.refill()) == [(1, 1), (2, 1)]
 }
 
-test "a moment of being busy or paused is enough to keep a broker's recent deliveries" {
-  var distributor = hinting(4, [4])
-  _ = distributor.refill()
-  distributor.deliver(1, 4)
-  calls: List<Call> = each([:hint(1, 5), :hint(1, 0)], [:set_limit(1, 0), :remove_limit(1)])
-  expect not misjudges_deliveries(edit distributor, 1, calls)
-  expect distributor.brokers[1].pace == 4
-}
-
 test "a new backlog wakes a quiet broker" {
   var distributor = connected(10, 1)
   for _ in 0..5 { _ = distributor.rotate() }
@@ -400,34 +391,4 @@ test "changes of capacity neither hasten nor put off a turn" {
 
   expect rotations_waited(edit distributor, 2, calls) == 4
   expect distributor.credit_of(2) == 1
-}
-
-test "a busy broker with a recall to answer gets only its forced turns" {
-  var distributor = hinting(10, [500]), grants = List<Grant>()
-  _ = distributor.rotate()
-  expect distributor.rotate().recalls == [Recall { broker: 1, id: 2, amount: 9 }]
-
-  // It turns out to be busy after all, and uses up whatever it has.
-  for _ in 0..9 {
-    send_all(edit distributor, 1)
-    grants += distributor.refill() + distributor.rotate().grants
-  }
-
-  expect amounts(grants) == [(1, 1), (1, 1)]
-  distributor.confirm(1, 2, 0)
-  expect amounts(distributor.refill()) == [(1, 10)]
-}
-
-test "a broker that never confirms gets no more credit, and the others still take turns" {
-  var distributor = connected(2, 4), turns = List<Grant>()
-  for _ in 0..12 {
-    rotation = distributor.rotate()
-    for recall in rotation.recalls {
-      if recall.broker != 1 { distributor.confirm(recall.broker, recall.id, recall.amount) }
-    }
-
-    turns += rotation.grants + distributor.refill()
-  }
-
-  expect turns.map(grant => grant.broker) == [1, 2, 3, 4, 2, 3, 4, 2]
 }

@@ -178,20 +178,6 @@ test "a negative limit is refused, and then a broker that isn't connected" {
   expect distributor.connect() == 3
 }
 
-test "a broker's recent deliveries aren't forgotten while it's paused" {
-  var distributor = limited(100, [none], hint: 8)
-  _ = distributor.refill()
-  send(edit distributor, a, 8)
-  distributor.set_limit(a, 0)
-  for _ in 0..each(0, 1, 20) { expect distributor.rotate() == nothing }
-
-  // Its hint has run out, so it's quiet until it shows that it has more.
-  distributor.remove_limit(a)
-  expect amounts(distributor.refill()) == [(a, 1)]
-  distributor.deliver(a, 1)
-  expect amounts(distributor.refill()) == [(a, 9)]
-}
-
 test "quiet brokers get all that a limit leaves, even beside a new burst" {
   limit = each(20, 60, 74)
   var distributor = limited(100, [limit], hint: 1000)

@@ -1,8 +1,8 @@
-// What the other brokers get while one has yet to answer a recall.
+// What a broker gets while it has yet to answer a recall, and what the others do.
 
 import random
-import ../credit { Distributor, Holding, Recall }
-import ./helpers { a, amounts, b, endless, hinting, send, send_all, totals }
+import ../credit { Distributor, Grant, Holding, Recall }
+import ./helpers { a, amounts, b, connected, endless, hinting, send, send_all, totals }
 
 // Each broker has 50 credits, and A, which has sent nothing, has just been asked for 49.
 fn with_new_recall() -> Distributor {
@@ -74,6 +74,36 @@ test "what's cut from its share goes to quiet brokers if no busy one can take it
   for _ in 0..20 { _ = distributor.connect() }
   expect distributor.refill().size == 2
   expect distributor.rotate().grants.size == 6
+}
+
+test "a busy broker with a recall to answer gets only its forced turns" {
+  var distributor = hinting(10, [500]), grants = List<Grant>()
+  _ = distributor.rotate()
+  expect distributor.rotate().recalls == [Recall { broker: 1, id: 2, amount: 9 }]
+
+  // It turns out to be busy after all, and uses up whatever it has.
+  for _ in 0..9 {
+    send_all(edit distributor, 1)
+    grants += distributor.refill() + distributor.rotate().grants
+  }
+
+  expect amounts(grants) == [(1, 1), (1, 1)]
+  distributor.confirm(1, 2, 0)
+  expect amounts(distributor.refill()) == [(1, 10)]
+}
+
+test "a broker that never confirms gets no more credit, and the others still take turns" {
+  var distributor = connected(2, 4), turns = List<Grant>()
+  for _ in 0..12 {
+    rotation = distributor.rotate()
+    for recall in rotation.recalls {
+      if recall.broker != 1 { distributor.confirm(recall.broker, recall.id, recall.amount) }
+    }
+
+    turns += rotation.grants + distributor.refill()
+  }
+
+  expect turns.map(grant => grant.broker) == [1, 2, 3, 4, 2, 3, 4, 2]
 }
 
 type Few = Int where 1 <= it <= 6
