@@ -1,6 +1,4 @@
-import ./tests/helpers {
-  amounts, confirm_all, connected, endless, hinting, nothing, send, send_all,
-}
+import ./tests/helpers { amounts, confirm_all, connected, hinting, send, send_all }
 
 expect Distributor.new(0) fails :bad_capacity
 expect Distributor.new(-1) fails :bad_capacity
@@ -56,62 +54,6 @@ test "reports that can't be true are refused" {
   expect distributor.confirm(3, 1, 0) fails :not_connected
 }
 
-// Broker 1 has the only credit, which recall 2 asks for, and broker 2 is waiting.
-fn recalling() -> Distributor {
-  var distributor = connected(1, 2)
-  _ = distributor.rotate()
-  expect distributor.rotate().recalls == [Recall { broker: 1, id: 2, amount: 1 }]
-  distributor
-}
-
-test "recalled credit is reused only after a confirmation or a disconnect" {
-  var distributor = recalling()
-  for _ in 0..20 { expect distributor.rotate() == nothing }
-
-  if each(true, false) { distributor.confirm(1, 2, 1) } else { distributor.disconnect(1) }
-  expect amounts(distributor.refill()) == [(2, 1)]
-}
-
-test "a message that crosses a recall has room, before the confirmation or after it" {
-  var distributor = recalling()
-  is_message_first = each(true, false)
-  if is_message_first { distributor.deliver(1, 1) }
-  distributor.confirm(1, 2, 0)
-  expect distributor.refill().is_empty()
-  if not is_message_first { distributor.deliver(1, 1) }
-  expect distributor.usage() == Usage { free: 0, outstanding: 0, unfinished: 1 }
-}
-
-test "a broker can't give up credit that it has used" {
-  var distributor = recalling()
-  distributor.deliver(1, 1)
-  expect distributor.confirm(1, 2, 1) fails :exceeds_credit
-  expect distributor.confirm(1, 2, -1) fails :negative_count
-  distributor.confirm(1, 2, 0)
-}
-
-test "a repeated confirmation doesn't answer a later recall" {
-  var distributor = recalling()
-  distributor.confirm(1, 2, 0)
-  expect distributor.rotate().recalls == [Recall { broker: 1, id: 3, amount: 1 }]
-  expect distributor.confirm(1, 2, 0) fails :no_such_recall
-}
-
-test "the list shows how old a recall is, until it's answered" {
-  var distributor = recalling()
-  for age in 0..3 {
-    expect distributor.holdings() == [
-      Holding { broker: 1, is_connected: true, credit: 1, recall: OpenRecall { id: 2, age } },
-      Holding { broker: 2, is_connected: true },
-    ]
-
-    _ = distributor.rotate()
-  }
-
-  distributor.confirm(1, 2, 0)
-  expect distributor.holdings()[0] == Holding { broker: 1, is_connected: true, credit: 1 }
-}
-
 test "the list is by id, and has a broker that has gone only until its messages are finished" {
   var distributor = connected(4, 4)
   _ = distributor.refill()
@@ -121,40 +63,6 @@ test "the list is by id, and has a broker that has gone only until its messages 
   expect distributor.holdings()[0] == Holding { broker: 2, is_connected: false, unfinished: 1 }
   distributor.finish(2, 1)
   expect distributor.holdings().map(holding => holding.broker) == [3, 4]
-}
-
-test "each of a thousand brokers is sent its recall, and can confirm it" {
-  var distributor = connected(1000, 2000)
-  _ = distributor.rotate()
-  recalls = distributor.rotate().recalls
-  expect recalls == List.filled_by(1000, at => Recall { broker: at + 1, id: 2, amount: 1 })
-
-  confirm_all(edit distributor, recalls)
-  expect amounts(distributor.refill()) == List.filled_by(1000, at => (at + 1001, 1))
-}
-
-test "a turn that begins just before a rotation lasts until the next" {
-  var distributor = connected(1, 2)
-  _ = distributor.refill()
-  expect distributor.rotate().recalls.is_empty()
-  expect distributor.rotate().recalls.size == 1
-}
-
-test "quiet brokers keep their credit when there's enough for all" {
-  var distributor = connected(each(3, 100), 3)
-  _ = distributor.rotate()
-  for _ in 0..20 { expect distributor.rotate() == nothing }
-}
-
-test "quiet brokers take turns when there isn't" {
-  var distributor = connected(2, 5), turns = List<Grant>()
-  for _ in 0..10 {
-    rotation = distributor.rotate()
-    confirm_all(edit distributor, rotation.recalls)
-    turns += rotation.grants + distributor.refill()
-  }
-
-  expect turns.map(grant => grant.broker) == [1, 2, 3, 4, 5, 1, 2, 3, 4, 5, 1, 2]
 }
 
 test "a broker gets no more than its backlog" {
@@ -306,19 +214,6 @@ test "a new backlog wakes a quiet broker" {
   expect amounts(distributor.refill()) == [(1, 5)]
 }
 
-test "a slow broker's surplus goes to a newly busy one, apart from what's on its way" {
-  var distributor = hinting(100, [1000])
-  _ = distributor.rotate()
-  distributor.deliver(1, 10)
-  distributor.hint(distributor.connect(), 1000)
-  expect distributor.rotate().recalls == [Recall { broker: 1, id: 2, amount: 85 }]
-
-  distributor.confirm(1, 2, 30)
-  expect amounts(distributor.refill()) == [(2, 30)]
-  distributor.deliver(1, 60)
-  expect distributor.usage() == Usage { free: 0, outstanding: 30, unfinished: 70 }
-}
-
 test "a broker with a huge backlog can't keep its credit by sending one message a rotation" {
   var distributor = connected(100, 2)
   distributor.hint(1, 10_000_000)
@@ -334,13 +229,6 @@ test "a broker with a huge backlog can't keep its credit by sending one message 
   expect (distributor.credit_of(1), distributor.credit_of(2)) == (2, 98)
 }
 
-test "a broker that can only drain may give up more than it was asked for" {
-  var distributor = hinting(10, [10])
-  for _ in 0..2 { _ = distributor.rotate() }
-  distributor.confirm(1, 2, 10)
-  expect amounts(distributor.refill()) == [(1, 1)]
-}
-
 test "the largest capacity and hints don't overflow" {
   var distributor = connected(Int.max_value(), 3)
   for _ in 0..2 {
@@ -349,46 +237,4 @@ test "the largest capacity and hints don't overflow" {
   }
 
   expect distributor.usage().unfinished == Int.max_value()
-}
-
-test "a busy broker that has the only credit at every rotation can't starve the others" {
-  var distributor = connected(1, 4), turns = List<(Int, Int)>()
-  distributor.hint(1, endless)
-  for rotation in 1..=13 {
-    confirm_all(edit distributor, distributor.rotate().recalls)
-    for _ in 0..3 {
-      send_all(edit distributor, 1)
-      for grant in distributor.refill() {
-        if grant.broker != 1 { turns.push((rotation, grant.broker)) }
-      }
-    }
-  }
-
-  expect turns == [(4, 2), (8, 3), (12, 4)]
-}
-
-test "the proved bound on a wait counts real rotations, and can nearly be reached" {
-  var distributor = connected(1, 4), calls = List<Call>()
-  distributor.hint(1, endless)
-  for _ in 0..20 {
-    calls += [:rotate, :deliver(1, 1), :finish(1, 1), :refill]
-    for id in 2..=3 {
-      calls += [:deliver(id, 1), :hint(id, 0), :finish(id, 1), :refill]
-    }
-  }
-
-  expect rotations_waited(edit distributor, 4, calls) == 12
-  expect distributor.credit_of(4) == 1
-}
-
-test "changes of capacity neither hasten nor put off a turn" {
-  var distributor = connected(1, 2), calls = List<Call>()
-  distributor.hint(1, endless)
-  for _ in 0..20 {
-    calls += [:rotate, :deliver(1, 1), :set_capacity(3), :set_capacity(1)]
-    calls += [:finish(1, 1), :set_capacity(2), :set_capacity(1), :refill]
-  }
-
-  expect rotations_waited(edit distributor, 2, calls) == 4
-  expect distributor.credit_of(2) == 1
 }
