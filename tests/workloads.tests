@@ -13,18 +13,23 @@ fn cloud_of(capacity: Int, brokers: Int, backlogs: [Int], sends_hints: Bool) -> 
   cloud
 }
 
-// The consumer finishes up to `speed` messages in each tick.
-fn run(edit cloud: Cloud, rotations: Int, speed: Int = endless) {
+// The packets that are on their way arrive, the consumer finishes up to `speed` messages, and the
+// client refills. The messages of the `stalled` broker never finish.
+fn tick(edit cloud: Cloud, speed: Int = endless, stalled: Int? = none) {
+  arriving = cloud.wire.size
+  for _ in 0..arriving { cloud.receive(0) }
+  for _ in 0..speed {
+    oldest = cloud.memory.find_where(id => id != stalled) else break
+    cloud.finish(oldest)
+  }
+
+  cloud.refill()
+}
+
+fn run(edit cloud: Cloud, rotations: Int, speed: Int = endless, stalled: Int? = none) {
   for _ in 0..rotations {
     cloud.rotate()
-    for _ in 0..ticks_per_rotation {
-      arriving = cloud.wire.size
-      for _ in 0..arriving { cloud.receive(0) }
-      finishing = min(speed, cloud.memory.size)
-      for _ in 0..finishing { cloud.finish(0) }
-      cloud.refill()
-    }
-
+    for _ in 0..ticks_per_rotation { tick(edit cloud, speed, stalled) }
     cloud.audit()
   }
 }
@@ -139,10 +144,7 @@ test "a broker whose round trip outlasts a rotation isn't taken for a slow one" 
   rotations_per_tick = each(1..=3)
   for _ in 0..200 {
     for _ in 0..rotations_per_tick { cloud.rotate() }
-    arriving = cloud.wire.size
-    for _ in 0..arriving { cloud.receive(0) }
-    while cloud.memory.size > 0 { cloud.finish(0) }
-    cloud.refill()
+    tick(edit cloud)
   }
 
   expect percent_used(cloud, 200 / ticks_per_rotation) >= 30
@@ -151,15 +153,7 @@ test "a broker whose round trip outlasts a rotation isn't taken for a slow one" 
 test "a limited broker whose messages never finish leaves the rest of the capacity in use" {
   var cloud = cloud_of(100, each(2, 50), [endless, endless], each(true, false))
   cloud.limit(0, 20)
-  for _ in 0..100 {
-    cloud.rotate()
-    for _ in 0..ticks_per_rotation {
-      arriving = cloud.wire.size
-      for _ in 0..arriving { cloud.receive(0) }
-      while cloud.memory.find_last_where(id => id != 1) is some(at) { cloud.finish(at) }
-      cloud.refill()
-    }
-  }
+  run(edit cloud, 100, stalled: cloud.remotes[0].id)
 
   // Quiet brokers have a quarter of the 80 that's left.
   expect cloud.remotes[0].delivered == 20
