@@ -52,8 +52,7 @@ fn Pair.connect(edit self) {
 fn Pair.change_limit(edit self, at: Int) {
   (id, limit) = (@model.line[at].id, @draw_limit())
   if limit is some(most) { @distributor.set_limit(id, most) } else { @distributor.remove_limit(id) }
-  @model.line[at].limit = limit
-  @model.watch()
+  @model.set_limit(id, limit)
 }
 
 // Sets the same capacity again, one that's near what's in use, a small one, or any up to
@@ -70,7 +69,6 @@ fn Pair.change_capacity(edit self, top_capacity: Int) {
 
   @distributor.set_capacity(capacity)
   @model.set_capacity(capacity)
-  @model.watch()
   expect @distributor.usage() == @model.usage()
 }
 
@@ -80,28 +78,26 @@ fn Pair.report(edit self, at: Int, hint_bits: Int) {
     0..=9 => {
       count = @draw_part(member.credit)
       @distributor.deliver(member.id, count)
-      @model.deliver(at, count)
+      @model.deliver(member.id, count)
     }
     10..=14 if member.recall is some(recall) => {
       returned = @draw_part(member.credit)
       @distributor.confirm(member.id, recall, returned)
-      @model.confirm(at, returned)
+      @model.confirm(member.id, returned)
     }
     // Every third broker sends no hints.
     15..=18 if member.id % 3 != 0 => {
       backlog = @draw(hint_bits)
       @distributor.hint(member.id, backlog)
-      @model.hint(at, backlog)
+      @model.hint(member.id, backlog)
     }
     19 if @rng.below(3) == 0 => {
       @distributor.disconnect(member.id)
-      _ = @model.line.remove(at)
+      @model.disconnect(member.id)
       for _ in 0..@rng.below(2) + if @model.line.size < 3 { 1 } else { 0 } { @connect() }
     }
     else => {}
   }
-
-  @model.watch()
 }
 
 fn Pair.finish_some(edit self) {
@@ -109,10 +105,8 @@ fn Pair.finish_some(edit self) {
     if @rng.below(3) == 0 { continue }
     count = @draw_part(@model.unfinished[at])
     @distributor.finish(at + 1, count)
-    @model.unfinished[at] -= count
+    @model.finish(at + 1, count)
   }
-
-  @model.watch()
 }
 
 // Each broker makes about `reports` reports in a rotation, in two batches.

@@ -65,33 +65,36 @@ pub fn Model.holdings(self) -> List<Holding> {
   holdings
 }
 
-// Looks at every broker. Call this after each change.
-pub fn Model.watch(edit self) {
-  for at in 0..@line.size {
-    if @line[at].expected() > 0 { @line[at].was_busy = true }
-    if @headroom(@line[at]) == 0 and @line[at].credit == 0 {
-      @line[at].was_full_with_no_credit = true
-    }
-  }
-}
-
 pub fn Model.set_capacity(edit self, capacity: Int) {
   @capacity = capacity
   for edit member in @line {
     member.recent = min(member.recent, capacity)
     if member.recent == capacity { member.is_believed = true }
   }
+
+  @watch()
 }
 
 pub fn Model.connect(edit self, limit: Int?) -> Int {
   @unfinished.push(0)
   @line.push(Member { id: @unfinished.size, limit })
+  @watch()
   @unfinished.size
 }
 
-pub fn Model.deliver(edit self, at: Int, count: Int) {
+pub fn Model.set_limit(edit self, id: Int, limit: Int?) {
+  @line[@position_of(id)].limit = limit
+  @watch()
+}
+
+pub fn Model.disconnect(edit self, id: Int) {
+  _ = @line.remove(@position_of(id))
+  @watch()
+}
+
+pub fn Model.deliver(edit self, id: Int, count: Int) {
   if count == 0 { return }
-  edit member = @line[at]
+  edit member = @line[@position_of(id)]
   member.credit -= count
   member.sent += count
   var recent = i128(member.recent) + count
@@ -102,20 +105,28 @@ pub fn Model.deliver(edit self, at: Int, count: Int) {
     member.hint = if count > hint { none } else { hint - count }
   }
 
-  @unfinished[member.id - 1] += count
+  @unfinished[id - 1] += count
+  @watch()
 }
 
-pub fn Model.hint(edit self, at: Int, backlog: Int) {
-  edit member = @line[at]
+pub fn Model.finish(edit self, id: Int, count: Int) {
+  @unfinished[id - 1] -= count
+  @watch()
+}
+
+pub fn Model.hint(edit self, id: Int, backlog: Int) {
+  edit member = @line[@position_of(id)]
   if (member.hint else 0) == 0 and backlog > 0 { member.is_believed = true }
   member.hint = backlog
+  @watch()
 }
 
-pub fn Model.confirm(edit self, at: Int, returned: Int) {
-  edit member = @line[at]
+pub fn Model.confirm(edit self, id: Int, returned: Int) {
+  edit member = @line[@position_of(id)]
   member.credit -= returned
   member.returned += returned
   member.recall = none
+  @watch()
 }
 
 pub fn Model.refill(edit self) -> List<Grant> {
@@ -194,8 +205,22 @@ pub fn Model.rotate(edit self) -> Rotation {
   Rotation { grants, recalls: recalls.sorted_by(recall => recall.broker) }
 }
 
+// Looks at every broker, which each report and each rotation ends by doing.
+fn Model.watch(edit self) {
+  for at in 0..@line.size {
+    if @line[at].expected() > 0 { @line[at].was_busy = true }
+    if @headroom(@line[at]) == 0 and @line[at].credit == 0 {
+      @line[at].was_full_with_no_credit = true
+    }
+  }
+}
+
+fn Model.position_of(self, id: Int) -> Int {
+  @line.find_where(member => member.id == id) else panic("not in line")
+}
+
 fn Model.grant(edit self, id: Int, amount: Int) -> Grant {
-  member = @line.remove(@line.find_where(each => each.id == id) else panic("not in line"))
+  member = @line.remove(@position_of(id))
   @line.push(Member { ..member, credit: member.credit + amount })
   Grant { broker: id, amount }
 }
