@@ -1,19 +1,12 @@
 package main
 
-import (
-	"time"
+import "credit"
 
-	"credit"
-)
-
-// A broker is simulated, along with the work on its messages.
+// A broker is a simulated remote server.
 type broker struct {
 	backlog int
 	// Whether its next connection ignores recalls.
 	isDeaf bool
-	// The rotations for which work on its messages is stuck, from when the first one arrives.
-	stall int
-	stuck []job
 }
 
 // A message comes with a hint of how many more are waiting.
@@ -71,26 +64,4 @@ func (b *broker) dial(id credit.BrokerID, received int, frames chan<- any) chan<
 		}
 	}()
 	return commands
-}
-
-// work starts on a message, and sends its job to finished when it's done.
-func (b *broker) work(job job, finished chan<- job) {
-	if b.stall > 0 {
-		b.stuck = append(b.stuck, job)
-		return
-	}
-	time.AfterFunc(workTime, func() { finished <- job })
-}
-
-// tick counts one rotation of a stall, and restarts the work at its end.
-func (b *broker) tick(finished chan<- job) {
-	if len(b.stuck) == 0 {
-		return
-	}
-	if b.stall--; b.stall == 0 {
-		for _, job := range b.stuck {
-			b.work(job, finished)
-		}
-		b.stuck = nil
-	}
 }

@@ -18,7 +18,7 @@ type rig struct {
 }
 
 func newRig(t *testing.T, capacity, count int) rig {
-	brokers := make([]broker, count)
+	brokers := make([]profile, count)
 	for number := range brokers {
 		brokers[number].stall = math.MaxInt
 	}
@@ -63,9 +63,9 @@ func (r rig) send(number int) {
 }
 
 func (r rig) finishOne(number, at int) {
-	broker := &r.brokers[number]
-	r.check(r.finish(broker.stuck[at]))
-	broker.stuck = slices.Delete(broker.stuck, at, at+1)
+	worker := &r.workers[number]
+	r.check(r.finish(worker.stuck[at]))
+	worker.stuck = slices.Delete(worker.stuck, at, at+1)
 }
 
 func (r rig) rotate() {
@@ -110,8 +110,8 @@ func TestALimitCoversAllOfABrokersConnections(t *testing.T) {
 			number := random.IntN(brokers)
 			switch draw := random.IntN(10); {
 			case draw < 4:
-				for each, broker := range r.brokers {
-					if len(broker.stuck) > 0 {
+				for each, worker := range r.workers {
+					if len(worker.stuck) > 0 {
 						stalledFor[each]++
 					}
 					isLimited[each] = stalledFor[each] >= stallTimeout
@@ -121,8 +121,8 @@ func TestALimitCoversAllOfABrokersConnections(t *testing.T) {
 				r.send(number)
 			case draw < 8:
 				r.check(r.reconnect(r.idOf(number)))
-			case len(r.brokers[number].stuck) > 0:
-				r.finishOne(number, random.IntN(len(r.brokers[number].stuck)))
+			case len(r.workers[number].stuck) > 0:
+				r.finishOne(number, random.IntN(len(r.workers[number].stuck)))
 				stalledFor[number] = 0
 			}
 			must(r.d.Refill())
@@ -137,7 +137,7 @@ func TestALimitCoversAllOfABrokersConnections(t *testing.T) {
 					got = fmt.Sprint(*holding.Limit)
 				}
 				if isLimited[number] {
-					earlier := len(r.brokers[number].stuck) - holding.Unfinished
+					earlier := len(r.workers[number].stuck) - holding.Unfinished
 					want = fmt.Sprint(max(capacity/4-earlier, 0))
 				}
 				if got != want {

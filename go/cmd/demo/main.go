@@ -13,7 +13,6 @@ import (
 
 const (
 	rotationPeriod = 5 * time.Millisecond
-	workTime       = 200 * time.Microsecond
 
 	// These are in rotations.
 	stallTimeout  = 4
@@ -22,7 +21,7 @@ const (
 
 func main() {
 	const capacity = 16
-	brokers := []broker{
+	brokers := []profile{
 		0:  {backlog: 4000},
 		1:  {backlog: 1000, stall: 60},
 		7:  {isDeaf: true},
@@ -45,6 +44,13 @@ func main() {
 	fmt.Println("Closed for an overdue recall:", result.closed)
 }
 
+// A profile says how one simulated broker behaves, and the work on its messages.
+type profile struct {
+	backlog int
+	isDeaf  bool // Its first connection ignores recalls.
+	stall   int  // Work on its messages is at first stuck for this many rotations.
+}
+
 type summary struct {
 	received []int
 	recalls  int
@@ -58,6 +64,7 @@ type client struct {
 	capacity    int
 	d           *credit.Distributor
 	brokers     []broker
+	workers     []worker
 	accounts    []account
 	connections map[credit.BrokerID]*connection
 	frames      chan any
@@ -87,7 +94,7 @@ type job struct {
 }
 
 // consume connects to each broker, and runs until all of their messages are finished.
-func consume(capacity int, brokers []broker) (summary, error) {
+func consume(capacity int, brokers []profile) (summary, error) {
 	c, err := newClient(capacity, brokers)
 	if err != nil {
 		return summary{}, err
@@ -97,21 +104,25 @@ func consume(capacity int, brokers []broker) (summary, error) {
 	return c.summary, err
 }
 
-func newClient(capacity int, brokers []broker) (*client, error) {
+func newClient(capacity int, brokers []profile) (*client, error) {
 	d, err := credit.New(capacity)
 	if err != nil {
 		return nil, err
 	}
-	return &client{
+	c := &client{
 		summary:     summary{received: make([]int, len(brokers))},
 		capacity:    capacity,
 		d:           d,
-		brokers:     brokers,
 		accounts:    make([]account, len(brokers)),
 		connections: map[credit.BrokerID]*connection{},
 		frames:      make(chan any),
 		finished:    make(chan job, capacity),
-	}, nil
+	}
+	for _, profile := range brokers {
+		c.brokers = append(c.brokers, broker{backlog: profile.backlog, isDeaf: profile.isDeaf})
+		c.workers = append(c.workers, worker{stall: profile.stall})
+	}
+	return c, nil
 }
 
 func (c *client) close() {
@@ -147,7 +158,7 @@ func (c *client) run() error {
 			err = c.finish(job)
 		case <-ticker.C:
 			for number := range c.brokers {
-				c.brokers[number].tick(c.finished)
+				c.workers[number].tick(c.finished)
 			}
 			if err = c.inspect(); err == nil {
 				rotation, err = c.d.Rotate()
@@ -200,7 +211,7 @@ func (c *client) receive(frame any) error {
 			return err
 		}
 		number := c.connections[frame.from].number
-		c.brokers[number].work(job{number: number, from: frame.from}, c.finished)
+		c.workers[number].start(job{number: number, from: frame.from}, c.finished)
 		c.accounts[number].unfinished++
 		c.held++
 		c.mostHeld = max(c.mostHeld, c.held)
