@@ -14,8 +14,7 @@ import (
 const (
 	rotationPeriod = 5 * time.Millisecond
 
-	// These are in rotations.
-	stallTimeout  = 4
+	// A connection is closed once its recall is this many rotations old.
 	recallTimeout = 20
 )
 
@@ -75,16 +74,6 @@ type client struct {
 type connection struct {
 	number   int
 	commands chan<- any
-}
-
-// An account covers all of one broker's connections, which the library can't tell are the same.
-type account struct {
-	open credit.BrokerID
-	// Its unfinished messages, and how many of those came by connections that are now closed.
-	unfinished, earlier int
-	// The rotations for which it has had unfinished messages, and none has finished.
-	stalledFor int
-	isLimited  bool
 }
 
 // A job is the work on one message.
@@ -186,19 +175,10 @@ func (c *client) run() error {
 
 func (c *client) connect(number int) error {
 	account := &c.accounts[number]
-	account.earlier = account.unfinished
-
-	var id credit.BrokerID
-	var err error
-	if account.isLimited {
-		id, err = c.d.ConnectWithLimit(c.limitFor(account))
-	} else {
-		id, err = c.d.Connect()
-	}
-	if err != nil {
+	if err := c.openAccount(account); err != nil {
 		return err
 	}
-	account.open = id
+	id := account.open
 	commands := c.brokers[number].dial(id, c.received[number], c.frames)
 	c.connections[id] = &connection{number: number, commands: commands}
 	return nil
@@ -228,19 +208,7 @@ func (c *client) finish(job job) error {
 		return err
 	}
 	c.held--
-	account := &c.accounts[job.number]
-	account.unfinished--
-	account.stalledFor = 0
-	if job.from == account.open {
-		return nil
-	}
-
-	// It came by a closed connection, so the open one may now have its room.
-	account.earlier--
-	if account.isLimited {
-		return c.d.SetLimit(account.open, c.limitFor(account))
-	}
-	return nil
+	return c.settle(job)
 }
 
 // inspect looks for brokers that are holding up the rest.
@@ -274,29 +242,4 @@ func (c *client) reconnect(id credit.BrokerID) error {
 		return err
 	}
 	return c.connect(connection.number)
-}
-
-// limitWhileStalled keeps a broker to a quarter of the capacity until its work moves again. If it
-// already holds more, it keeps that, so a client that can't risk it should use ConnectWithLimit.
-func (c *client) limitWhileStalled(number int) error {
-	account := &c.accounts[number]
-	if account.unfinished > 0 {
-		account.stalledFor++
-	}
-	switch isStalled := account.stalledFor >= stallTimeout; {
-	case isStalled && !account.isLimited:
-		account.isLimited = true
-		c.limited = append(c.limited, number)
-		return c.d.SetLimit(account.open, c.limitFor(account))
-	case account.isLimited && !isStalled:
-		account.isLimited = false
-		return c.d.RemoveLimit(account.open)
-	}
-	return nil
-}
-
-// limitFor returns the limit for a stalled broker's open connection. A limit covers only that one,
-// so the unfinished messages of its earlier ones have to come off it.
-func (c *client) limitFor(account *account) int {
-	return max(c.capacity/4-account.earlier, 0)
 }
