@@ -9,18 +9,6 @@ type broker struct {
 	isDeaf bool
 }
 
-// A message comes with a hint of how many more are waiting.
-type message struct {
-	from    credit.BrokerID
-	backlog int
-}
-
-type confirmation struct {
-	from     credit.BrokerID
-	recall   credit.RecallID
-	returned int
-}
-
 // dial opens a connection, which takes grants and recalls until its channel is closed. It sends the
 // messages that the client has yet to receive.
 func (b *broker) dial(id credit.BrokerID, received int, frames chan<- any) chan<- any {

@@ -14,18 +14,20 @@ import (
 // their messages are finished only when the test says so.
 type rig struct {
 	*client
-	t *testing.T
+	sim *simulation
+	t   *testing.T
 }
 
-func newRig(t *testing.T, capacity, count int) rig {
-	brokers := make([]profile, count)
-	for number := range brokers {
-		brokers[number].stall = math.MaxInt
+func newRig(t *testing.T, capacity, brokers int) rig {
+	profiles := make([]profile, brokers)
+	for address := range profiles {
+		profiles[address].stall = math.MaxInt
 	}
-	r := rig{must(newClient(capacity, brokers)), t}
+	sim := must(newSimulation(capacity, profiles))
+	r := rig{sim.client, sim, t}
 	t.Cleanup(r.close)
-	for number := range brokers {
-		r.check(r.connect(number))
+	for address := range address(brokers) {
+		r.check(r.connect(address))
 	}
 	must(r.d.Refill())
 	return r
@@ -45,9 +47,9 @@ func (r rig) check(err error) {
 	}
 }
 
-func (r rig) idOf(number int) credit.BrokerID {
-	for id, connection := range r.connections {
-		if connection.number == number {
+func (r rig) idOf(address address) credit.BrokerID {
+	for id, each := range r.addresses {
+		if each == address {
 			return id
 		}
 	}
@@ -55,15 +57,15 @@ func (r rig) idOf(number int) credit.BrokerID {
 }
 
 // send has a broker use all of its credit.
-func (r rig) send(number int) {
-	id := r.idOf(number)
+func (r rig) send(address address) {
+	id := r.idOf(address)
 	for range must(r.d.CreditOf(id)) {
 		r.check(r.receive(message{from: id, backlog: 1000}))
 	}
 }
 
-func (r rig) finishOne(number, at int) {
-	worker := &r.workers[number]
+func (r rig) finishOne(address address, at int) {
+	worker := &r.sim.workers[address]
 	r.check(r.finish(worker.stuck[at]))
 	worker.stuck = slices.Delete(worker.stuck, at, at+1)
 }
@@ -82,16 +84,16 @@ func TestAStalledBrokerStaysWithinItsLimitWhenItReconnects(t *testing.T) {
 	for range recallTimeout + 3 {
 		r.rotate()
 	}
-	if len(r.limited) != 1 || len(r.closed) != 1 {
-		t.Fatalf("got %+v", r.summary)
+	if len(r.sim.limited) != 1 || len(r.sim.closed) != 1 {
+		t.Fatalf("got %+v", r.sim.summary)
 	}
 
 	for range 10 {
 		r.send(0)
 		r.rotate()
 	}
-	if r.held != limit {
-		t.Errorf("it has %d unfinished messages, want %d", r.held, limit)
+	if r.sim.unfinished() != limit {
+		t.Errorf("it has %d unfinished messages, want %d", r.sim.unfinished(), limit)
 	}
 }
 
@@ -107,10 +109,10 @@ func TestALimitCoversAllOfABrokersConnections(t *testing.T) {
 		var isLimited [brokers]bool
 
 		for step := range 200 {
-			number := random.IntN(brokers)
+			address := address(random.IntN(brokers))
 			switch draw := random.IntN(10); {
 			case draw < 4:
-				for each, worker := range r.workers {
+				for each, worker := range r.sim.workers {
 					if len(worker.stuck) > 0 {
 						stalledFor[each]++
 					}
@@ -118,12 +120,12 @@ func TestALimitCoversAllOfABrokersConnections(t *testing.T) {
 				}
 				r.rotate()
 			case draw < 7:
-				r.send(number)
+				r.send(address)
 			case draw < 8:
-				r.check(r.reconnect(r.idOf(number)))
-			case len(r.workers[number].stuck) > 0:
-				r.finishOne(number, random.IntN(len(r.workers[number].stuck)))
-				stalledFor[number] = 0
+				r.check(r.reconnect(r.idOf(address)))
+			case len(r.sim.workers[address].stuck) > 0:
+				r.finishOne(address, random.IntN(len(r.sim.workers[address].stuck)))
+				stalledFor[address] = 0
 			}
 			must(r.d.Refill())
 
@@ -131,17 +133,17 @@ func TestALimitCoversAllOfABrokersConnections(t *testing.T) {
 				if !holding.IsConnected {
 					continue
 				}
-				number := r.connections[holding.Broker].number
+				address := r.addresses[holding.Broker]
 				got, want := "none", "none"
 				if holding.Limit != nil {
 					got = fmt.Sprint(*holding.Limit)
 				}
-				if isLimited[number] {
-					earlier := len(r.workers[number].stuck) - holding.Unfinished
+				if isLimited[address] {
+					earlier := len(r.sim.workers[address].stuck) - holding.Unfinished
 					want = fmt.Sprint(max(capacity/4-earlier, 0))
 				}
 				if got != want {
-					t.Fatalf("seed %d, step %d: broker %d's limit is %s, want %s", seed, step, number, got, want)
+					t.Fatalf("seed %d, step %d: broker %d's limit is %s, want %s", seed, step, address, got, want)
 				}
 			}
 		}

@@ -13,7 +13,7 @@ func consumeAll(t *testing.T, capacity int, brokers []profile) summary {
 		t.Fatal(err)
 	}
 	isBacklog := func(count int, b profile) bool { return count == b.backlog }
-	if !slices.EqualFunc(result.received, brokers, isBacklog) || result.mostHeld > capacity {
+	if !slices.EqualFunc(result.received, brokers, isBacklog) || result.mostUnfinished > capacity {
 		t.Errorf("with capacity %d, got %+v", capacity, result)
 	}
 	return result

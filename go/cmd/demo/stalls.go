@@ -31,7 +31,7 @@ func (c *client) openAccount(account *account) (err error) {
 
 // settle takes a finished job off its broker's account.
 func (c *client) settle(job job) error {
-	account := &c.accounts[job.number]
+	account := &c.accounts[job.address]
 	account.unfinished--
 	account.stalledFor = 0
 	if job.from == account.open {
@@ -48,15 +48,15 @@ func (c *client) settle(job job) error {
 
 // limitWhileStalled keeps a broker to a quarter of the capacity until its work moves again. If it
 // already holds more, it keeps that, so a client that can't risk it should use ConnectWithLimit.
-func (c *client) limitWhileStalled(number int) error {
-	account := &c.accounts[number]
+func (c *client) limitWhileStalled(address address) error {
+	account := &c.accounts[address]
 	if account.unfinished > 0 {
 		account.stalledFor++
 	}
 	switch isStalled := account.stalledFor >= stallTimeout; {
 	case isStalled && !account.isLimited:
 		account.isLimited = true
-		c.limited = append(c.limited, number)
+		c.world.onStall(address)
 		return c.d.SetLimit(account.open, c.limitFor(account))
 	case account.isLimited && !isStalled:
 		account.isLimited = false
