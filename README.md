@@ -1,8 +1,28 @@
 # credit
 
-Divides a consumer's limited room for messages among many brokers, each of which sends only when granted credit. It favors busy brokers, rotates credit through quiet ones when there isn't enough for all, and reclaims unused credit without being flooded by deliveries that are already on their way. The client can limit or pause any one broker, so that it can't hold up the rest, and can change the capacity without reconnecting.
+A messaging client may read from dozens of brokers, the servers that hold queued messages, but it can keep only so many messages in memory. This library divides that room among the brokers. It favors the busy ones, gives the quiet ones turns, and takes back room that isn't being used, without being flooded by messages that are already on their way.
 
-It's a library written in Stet, for a Go client. The client owns the connections and the clock: it reports what happens, and sends the grants and recalls that it's handed.
+It's written in Stet, for a Go client. The client owns the connections and the clock. It reports what happens, and the library tells it what to send to each broker.
+
+## How it works
+The **capacity** is the number of messages that the client has room for. A broker may send only when it has **credit**, and each message uses up one credit. A message is **unfinished** from when it arrives until it leaves memory. Credit and unfinished messages are **in use**, and the rest of the capacity is **free**.
+
+The library hands the client two kinds of instruction. A **grant** gives a broker more credit. A **recall** asks a broker to give some back, and the broker **confirms** it by saying how much it gave up. That may be less than was asked for, since it may have just sent messages.
+
+The client calls `Refill` after its reports, to grant the room that's free. It also calls `Rotate` on a timer, which both grants and recalls. The time from one `Rotate` to the next is a **rotation**, and is the library's only measure of time.
+
+The client may also give a broker a **limit**, which is the most that its credit and unfinished messages may add up to. A limit of 0 is a **pause**. A broker is **full** while its unfinished messages are at or above its limit, so a paused one always is.
+
+## What you can rely on
+These five promises are proved for any calls, in any order. The library can only count what it's told, so they depend on the client's reports being true.
+
+1. **The client is never flooded.** What's in use never exceeds the capacity, unless the client itself sets a capacity below it.
+2. **Recalled credit isn't reused early.** It's free only once the broker confirms the recall, or disconnects.
+3. **A message that was sent on credit is never turned away** while its broker is connected, even after a recall.
+4. **No broker is starved.** While credit keeps becoming free, a connected broker that has none and isn't full gets some within 4 × n rotations, where n is the number of brokers.
+5. **No grant takes a broker over its limit.**
+
+[What's proved](#whats-proved) has the details, and says what is only tested.
 
 ## Build it
 You need Stet, Go 1.22 or later, and a C compiler for cgo.
@@ -19,7 +39,7 @@ To use it in your own Go module, where DIR is this folder:
 If you vendor your dependencies, build the library first, and run `go mod vendor` again after each rebuild. The vendored copy then needs neither this folder nor Stet.
 
 ## Use it
-This follows one recall. For a client to start from, with its event loop and its errors, see [go/cmd/demo/main.go](go/cmd/demo/main.go). It also limits a broker whose work stalls, closes a connection whose recall is overdue, and keeps the limit across that reconnection.
+This program follows one recall. Save it as main.go in a module that's set up as above, and run it with `go run .`. Its comments show the three lines that it prints.
 
 ```go
 package main
@@ -72,100 +92,91 @@ func must[T any](value T, err error) T { check(err); return value }
 | After any of those, or a batch of them | `Refill()`, and send its grants |
 | On a timer, every few round trips to the farthest broker | `Rotate()`, and send its grants and recalls |
 
-`Usage()` and `CreditOf(broker)` read the books, and `Holdings()` lists what each broker holds, with the age of any recall that it has yet to answer. Any goroutine may make any call. A broker that never answers a recall keeps that credit, which may be most of it, so close its connection once that age is too high. If it has a limit, reconnect it as below.
+`Usage()` says how much is free, out with brokers as credit, and unfinished. `CreditOf(broker)` gives one broker's credit. `Holdings()` lists what each broker holds, with the age in rotations of any recall that it has yet to answer. Any goroutine may make any call.
 
-A limit is the most that a broker's credit and unfinished messages may add up to. Setting one frees nothing: the next rotation recalls any credit that's over it, and messages that the broker has already sent keep their room until they're finished. So if a broker's work may stall, limit it before it does.
+For a whole client to start from, copy the demo's [client.go](go/cmd/demo/client.go), which has the event loop and closes a connection whose recall is overdue, and [stalls.go](go/cmd/demo/stalls.go), which limits a broker whose work stalls. The demo's other files simulate the world around them, and print what happened.
 
+With 50 brokers, a message's `Deliver`, `Finish` and `Refill` take about 2 µs together (`go test -bench .`). `Refill` and `Rotate` look at every broker, so with 1,000 that's about 25 µs.
+
+## What to watch out for
+### Lowering the capacity
+Call `SetCapacity` *after* you add room, and *before* you take any away. You can call it at any time, and the latest call stands. It hands back nothing, so follow it with `Refill` as you would a report.
+
+If the new capacity covers what's in use, it's **in force** at once. Otherwise the call succeeds, but brokers may still send on the credit that they have. So **keep the old room until `Usage`'s three figures add up to the new capacity.** Until then nothing is free and nobody is granted anything, and that sum falls as messages finish and as brokers give up credit or disconnect.
+
+Credit that no longer fits is recalled once it has been unused for a whole rotation, so expect those recalls from the first or second `Rotate`. Messages that never finish, or a recall that's never answered, can keep a lower capacity from coming into force, and so hold up every broker. `Holdings` shows whose they are, and setting a higher capacity ends the wait.
+
+### Unanswered recalls
+A recall is never repeated. A broker that doesn't answer one keeps that credit, which may be most of the capacity, and if the recall or its answer was lost, that broker may never get another turn. So **close the connection once its recall is too old,** going by the age in `Holdings`. If the broker has a limit, reconnect it as below.
+
+### Stalled work
+A broker with no limit goes on getting turns even if its messages never finish, so in the end they fill the capacity. Setting a limit frees nothing. The next `Rotate` recalls any credit that's over it, but messages that were already sent keep their room until they're finished. So **if a broker's work may stall, limit it before it does.**
+
+### Reconnecting with a limit
 **A limit covers one connection,** since only the client knows that two connections are one broker. Unfinished messages outlast their connection, so a stalled broker that reconnects with the same limit takes that much room again each time, until the others have none. To keep it within its limit:
 1. After `Disconnect`, count the unfinished messages of all its earlier connections. `Holdings` lists them by their old ids.
 2. Call `ConnectWithLimit` with its limit less that count, or with 0 if they fill it.
 3. As those messages finish, raise the new connection's limit to match, with `SetLimit`.
 
-With 50 brokers, a message's `Deliver`, `Finish` and `Refill` take about 2 µs together (`go test -bench .`). `Refill` and `Rotate` look at every broker, so with 1,000 that's about 25 µs.
-
-## Change the capacity
-Call `SetCapacity` *after* you add room, and *before* you take any away. You can call it at any time, and the latest call stands. It hands back nothing, so follow it with `Refill` as you would a report. Connections, limits, hints, places in line and unanswered recalls all carry on.
-
-- **If the new capacity covers what's in use,** which is the outstanding credit and the unfinished messages, it's in force at once, and `Usage` shows the rest as free. A broker with no hint grows into a higher one by doubling.
-- **If it doesn't, it isn't in force yet,** though the call succeeds. Brokers may still send on the credit that they have, so **keep the old room until `Usage`'s three figures add up to the new capacity.** Until then nothing is free, nobody is granted anything, and their sum falls with each finish, confirmation and disconnect.
-
-Rotations recall the credit that's beyond the new shares once it has been unused for a whole rotation, so expect those recalls from the first or second `Rotate`. Messages that never finish, or a recall that's never answered, can keep a lower capacity from coming into force, and so hold up every broker. `Holdings` shows whose they are, and setting a higher capacity ends the wait.
-
 ## How credit is divided
-- A broker is **busy** if it has hinted at a backlog or has been delivering, and otherwise **quiet**. Without hints, its credit doubles each time it's used up.
-- A broker that leaves credit unused for a whole rotation is judged by what it delivers, however large its backlog, until it shows that it can use more.
-- A broker is **full** while its unfinished messages are at or above its limit. It's then passed over, and counts as neither busy nor quiet, but keeps its place in line.
-- Unfinished messages from brokers that are quiet, full or gone come first off the capacity that was last set, which leaves the **usable** capacity.
-- Quiet brokers get one credit each, called a **place**. They may have a quarter of the usable capacity, rounded down, or more if the busy ones don't need it. If that isn't enough for all, they take turns.
-- Busy brokers share the rest: half evenly, and the remainder in proportion to what they still want. A **share** covers a broker's unfinished messages as well as its credit.
-- A share stops at its broker's limit. What that cuts goes to the other busy brokers, in the same proportions, and to quiet ones if the busy ones can't take it.
-- A broker is **unresponsive** from the rotation that makes its recall one rotation old, until it answers. Its share then stops at the credit and unfinished messages that it holds, and what that cuts goes to the others in the same way.
-- Brokers are served in a **line**, and each grant sends its broker to the back. If the first one with no credit has waited there for four rotations, it gets the next free credit, whatever the shares say. That's a **forced turn**.
-- Other free credit goes down the line twice: first for quiet places and for shares rounded down, though not below 1, and then for shares rounded up. So one list may have two grants for a broker. Recalls go by shares rounded up.
+**Busy and quiet brokers.** The library estimates how many messages each broker would send, from its hint and from its **recent deliveries**, a count of what it has sent lately. A broker is **busy** if that estimate is above 0, and otherwise **quiet**. Without hints, its credit doubles each time it's used up. A broker that leaves credit unused for a whole rotation is judged by what it delivers, however large its backlog, until it shows that it can use more. A full broker counts as neither busy nor quiet, and is passed over.
+
+**Places.** The unfinished messages of brokers that are quiet, full or gone come first off the capacity that was last set, which leaves the **usable** capacity. Quiet brokers get one credit each, called a **place**. They may have a quarter of the usable capacity, rounded down, or more if the busy ones don't need it. If that isn't enough for all of them, they take turns.
+
+**Shares.** Each busy broker gets a **share** of the rest, which covers its unfinished messages as well as its credit. Its **demand** is its estimate plus those messages. Half of the room goes evenly, and the remainder goes in proportion to the demand that's still unmet.
+
+**Cuts.** A share stops at its broker's limit. What that cuts goes to the other busy brokers in the same proportions, and to quiet ones if the busy ones can't take it. So a limit shrinks no other share, unless its broker is paused or full. The shares are then worked out without that broker, which can shrink another's.
+
+A broker is **unresponsive** from the `Rotate` that makes its recall one rotation old, until it answers. Its share stops at the credit and unfinished messages that it holds, and what that cuts goes to the others in the same way.
+
+**The line.** Brokers are served in a **line**, and each grant sends its broker to the back. If the first one with no credit has waited there for four rotations, it gets the next free credit, whatever the shares say. That's a **forced turn**.
+
+Other free credit goes down the line twice. The first time is for places and for shares rounded down, though not below 1, and the second is for shares rounded up. So one list may have two grants for a broker, and both count. Recalls go by shares rounded up.
+
+[NOTES.md](NOTES.md) has the finer rules.
 
 ## What's proved
-For any calls, in any order:
+Besides the five promises, all of this is proved for any calls, in any order.
 
-**The books**
-- What's in use, which is the outstanding credit plus the unfinished messages, never exceeds the capacity, unless the client sets a capacity below it.
-- A recall frees nothing. A broker's credit rises by just the grants that the client is handed, and falls only by its deliveries, what it gives up in a confirmation, or a disconnect.
-- A delivery within a connected broker's credit is always accepted, recall or not. A refused report changes nothing, and gets the error that NOTES.md gives for its fault.
-- `Holdings` lists each broker that's connected or has unfinished messages, once and by id, with just what the books have for it.
+**No credit is lost or invented.** A broker's credit rises by just the grants that the client is handed. It falls only by its deliveries, by what it gives up in a confirmation, or by a disconnect. A refused call changes nothing, and gets the error that NOTES.md gives for its fault. `Holdings` lists each broker that's connected or has unfinished messages, once and by id, with just what it holds.
 
-**Changing the capacity**
-- No grant takes what's in use over the capacity that was last set.
-- While more than that is in use, nothing is free, nothing is granted, and what's in use never rises.
-- Setting the capacity changes no broker's connection, credit, unfinished messages, limit, hint, place in line or recall, and isn't a rotation.
-- Only a capacity below 1 is refused. A refused call changes nothing, and nor does setting the same capacity again.
+**The capacity can be changed safely.** No grant takes what's in use over the capacity that was last set. While more than that is in use, nothing is free and what's in use never rises. Setting the capacity changes no broker's connection, credit, unfinished messages, limit, hint, place in line or recall. Only a capacity below 1 is refused, and setting the same one again changes nothing.
 
-**Limits**
-- No grant takes a broker's credit plus its unfinished messages over its limit, so a full broker gets none.
-- Setting or removing a limit changes nothing else, except to note if it leaves its broker full with no credit. A limit lasts until it's changed or its connection ends.
-- After a rotation, every broker with credit over its limit has a recall to answer. If that recall is new, it's for at least that credit.
+**Limits are kept.** A limit lasts until it's changed or its connection ends, and setting one moves no credit. After a `Rotate`, every broker with credit over its limit has a recall to answer. If that recall is new, it's for at least that credit.
 
-**Recalls**
-- The client is handed every recall that the library waits for, once. It can be confirmed only once.
-- A broker has at most one recall to answer. Until it answers, it's granted nothing but forced turns.
-- Credit isn't recalled until its broker has had it for a whole rotation, unless it's over the limit. A broker may still give up newer credit of its own accord.
-- Idle credit is recalled when another broker has nothing. Suppose that a broker that isn't paused has neither credit nor unfinished messages after a `Rotate`. Then every broker that held credit for the whole rotation and sent nothing has a recall to answer, whatever it hinted. If that recall is new, it's for all of that credit.
-- A broker that leaves credit unused for a whole rotation is asked for that credit, unless it already has a recall to answer. It's spared some only if that leaves it with at most half of its recent deliveries, or at most 2 credits. With 2 each, many slow brokers can still hold most of the capacity.
+**Recalls are orderly.** The client is handed each recall once, and it can be confirmed only once. A broker has at most one to answer, and until it does, it's granted nothing but forced turns. Credit isn't recalled until its broker has had it for a whole rotation, unless it's over the limit.
 
-**Turns**
-- A connected broker that has no credit and isn't full waits at most **4 × n** rotations for some, whatever is done to other brokers' limits. Here n is the number of brokers connected when its wait began, or when it stopped being full.
-- A rotation counts toward that only if some credit was free during it, even for a moment, and lowering the capacity didn't take the last of it. So there's no bound while stalled messages or unanswered recalls hold all of the room, or while more is in use than a lowered capacity allows, even if messages are finishing.
+**Unused credit is asked for.** A broker that has no recall to answer, and leaves credit unused for a whole rotation, is asked for that credit. It's spared some only if that leaves it with at most half of its recent deliveries, or at most 2 credits. With 2 each, many slow brokers can still hold most of the capacity. If it sent nothing at all, it's spared none while another broker that isn't paused has neither credit nor unfinished messages.
 
-**Shares**
-- The number of messages that a broker is expected to send follows its hints, its deliveries and the capacity as NOTES.md says, for a hint of any size. A busy broker's demand is that number plus its unfinished messages.
-- If a broker left no credit unused for a whole rotation, that rotation forgets its recent deliveries just if it sent nothing, was quiet from start to end, and was at no moment full with no credit. Otherwise it leaves them as they are.
-- Of the busy brokers that aren't unresponsive, one with a larger demand never has a smaller share, unless that share is its whole limit. If the usable capacity covers every demand and a credit for each quiet broker, each of their shares is the whole demand, or the limit if that's less.
-- The room that's set aside for quiet brokers is at most a quarter of the usable capacity, or what the busy ones can't take if that's more. While no limit is below its broker's demand and no broker is unresponsive, the pool that busy brokers divide is all of the rest.
-- Apart from a forced turn, no grant takes a busy broker beyond its share rounded up, or a quiet one beyond one credit.
-- `Refill` and `Rotate` bring each busy broker up to its share rounded up, unless it has a recall to answer or the free credit runs out. Each time down the line, if it runs out, none of that time's credit went to a broker behind one that's left short.
-- While a busy broker with no recall to answer is left short of its share rounded down, no broker is granted a credit that only rounding up gives it, beyond its first and forced turns aside.
-- A rotation asks each busy broker that has no recall to answer for just the unused credit that's beyond its share rounded up, or for the credit that's over its limit if that's more.
+**The wait for a turn is bounded,** whatever is done to other brokers' limits. In the 4 × n rotations, n is the number of brokers that were connected when the wait began, or when the broker stopped being full. A rotation counts only if some credit was free during it, even for a moment, and lowering the capacity didn't take the last of it. So there's no bound while stalled messages or unanswered recalls hold all of the room. Nor is there while more is in use than a lowered capacity allows, even if messages are finishing.
 
-The rules that span several calls are in proved.stet, and the rest are claims on the calls in credit.stet.
+**Busy brokers are favored.** Each estimate follows its broker's hints and deliveries as NOTES.md says, including when recent deliveries are forgotten. Of the busy brokers that aren't unresponsive, one with a larger demand never has a smaller share, unless that share is its whole limit. If the usable capacity covers every demand and a place for each quiet broker, each of those shares is the whole demand, or the limit if that's less. The room that's set aside for quiet brokers is at most their quarter, or what the busy ones can't take if that's more.
 
-### Only tested
-- **The size of a share when there isn't enough for all.** The formula is proved to give half evenly and the rest in proportion, and the demands that it's given to have the right total, but that each is its own broker's is only tested.
-- **Where the cut goes, for a limit or an unresponsive broker.** For a given pool and demands, the formula is proved to shrink no other share, to take just the limit from the pool for a share that's cut, and to change nothing if none is. That leaves out a broker that's paused or full: the shares are worked out without it, which can shrink another's. That the formula is given the right pool and limits, including what an unresponsive broker holds, that nothing is left free while a broker wants it, and that a limit that's never reached changes no grant or recall, are only tested.
-- **How many quiet brokers get a credit, and which,** other than by a forced turn. A quarter of the usable capacity is proved to be set aside, as far as they need it and unfinished messages leave room. That they're handed that much, and no more, is only tested.
-- **That the list's totals match `Usage`,** though each of its entries is proved.
-- **Throughput, fairness over time, and how soon a lower capacity comes into force,** on simulated workloads. A share is a target: while credit is short, a busier broker can hold less than one that was ahead of it in line.
-- **The Go wrapper,** its use of memory, and its locking, with the race detector. The example above is run from a module of its own, with and without vendoring.
-- **The demo,** including that it keeps a stalled broker's limit across reconnections.
+**Grants and recalls follow the shares.** Apart from a forced turn, no grant takes a busy broker beyond its share rounded up, or a quiet one beyond one credit. Busy brokers with no recall to answer are brought up to their shares, in the order of the line, until the free credit runs out. While one of them is short of its share rounded down, nobody gets a credit from rounding up, beyond its first. A `Rotate` asks each of them for just the unused credit that's beyond its share, or for the credit that's over its limit if that's more.
 
-For the first three, every grant and recall is compared with a plain model's, for drawn capacities, changes of capacity, hints, limits and reports.
+### What's only tested
+Three parts of the division are tested by comparing every grant and recall with a plain model's, for random capacities, hints, limits and reports.
+- **The size of a share is only tested when there isn't enough for all.** The formula is proved to give half evenly and the rest in proportion, and the demands that it's given are proved to have the right total. That each demand is its own broker's is only tested.
+- **Where a cut goes is only tested.** For given room and demands, the formula is proved to shrink no other share, and to change nothing if no share is cut. It isn't proved that the formula is given the right room and limits, or what an unresponsive broker holds. Nor is it proved that nothing is left free while a broker wants it, or that a limit that's never reached changes no grant or recall.
+- **Which quiet brokers get a place is only tested.** Their quarter is proved to be set aside, as far as they need it and unfinished messages leave room. That they're handed that much, and no more, is only tested.
 
-That a grant goes to a connected broker is also checked on every call. If that check failed, or memory ran out, the call would return `ErrLost`. The library can only count what it's told, so all of this depends on the client's reports being true.
+Simulated workloads test throughput, fairness over time, and how soon a lower capacity comes into force. A share is only a target, so while credit is short, a busier broker can hold less than one that was ahead of it in line.
+
+Tests also cover that the totals of `Holdings` match `Usage`, the Go wrapper with its memory and its locking, and the demo. The example above is run from a module of its own, with and without vendoring.
+
+That a grant goes to a connected broker is checked on every call. If that check failed, or memory ran out, the call would return `ErrLost`.
 
 ## Where things are
 | File | What it has |
 |-|-|
-| credit.stet | The calls, the books and the guaranteed turn |
+| credit.stet | The public calls, and what each one claims |
+| distributor/ | The rest of that module: the books, the line, grants, recalls, estimates and limits, each with the terms for its claims |
 | broker.stet | One broker's credit and limit, and the estimate of how busy it is |
 | policy.stet, division.stet | Who should have more or less |
 | proved.stet | The proofs over whole runs of calls |
-| tests/ | A plain model of the rules, cases for each part of the policy, and simulated brokers with reordered packets and steady loads |
+| credit.tests, division.tests | The tests of the books, and of the formula for shares |
+| tests/ | A file of tests for each other topic, a plain model of the rules, and simulated brokers with reordered packets and steady loads |
 | go/ | The Go package, its tests and the demo |
-| test/ | Scripts that run the Go tests, and the example above with and without vendoring |
+| test/ | Scripts that run the Go tests, and the example above |
+
+To check a change, run `stet prove --thorough`, and then `stet test --thorough --scripts`.
