@@ -270,6 +270,7 @@ export fn Distributor.refill(edit self) -> List<Grant> {
   var grants = List<Grant>()
   next = @next_in_line()
   @force_turn(next, edit grants)
+  prove (old self).holds_back_from_recalled(grants)
   @share_out(edit grants)
 
   is_still_waiting = next is some(id) and @credit_of(id) == 0
@@ -298,17 +299,25 @@ export fn Distributor.rotate(edit self) -> Rotation {
   claim @brings_turns_nearer(old self)
 
   @end_rotation()
+  spec ended = self
   grants = @refill()
   spec refilled = self
-  prove identical(refilled, (old self).with_rotation_granted())
-
   recalls = @recall_surplus()
   @begin_rotation()
+  if @rotations_to_turn > 0 { @rotations_to_turn -= 1 }
+
+  // The rest only guides the proof.
+  prove refilled.keeps_limits(old self) and refilled.keeps_within_limits(old self)
+  prove identical(ended, (old self).with_rotation_ended())
+  prove every id: BrokerId { refilled.over_limit_of(id) == (old self).over_limit_of(id) }
+  proof aging_judges_by_credit(old self, refilled)
+  prove refilled.may_count_down(old self)
   proof aging_judges_by_credit(old self, self)
+  proof recalls_carry_over(refilled, (old self).with_rotation_granted(), self, recalls)
   prove @keeps_line(refilled)
   prove every id: BrokerId { @is_waiting(id) == refilled.is_waiting(id) }
+  prove @is_any_shut_out() == refilled.is_any_shut_out()
 
-  if @rotations_to_turn > 0 { @rotations_to_turn -= 1 }
   Rotation { grants, recalls }
 }
 

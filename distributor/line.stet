@@ -37,6 +37,7 @@ fn Distributor.next_in_line(self) -> BrokerId? {
 // Gives one credit to the broker that's next in line, if it has waited long enough.
 fn Distributor.force_turn(edit self, next: BrokerId?, edit grants: List<Grant>) {
   require @free > 0
+  claim @lists_new_grants(old self, old grants, grants) and @only_grants(old self)
 
   if next is some(id) and @rotations_to_turn == 0 { grants.push(@grant(id, 1)) }
 }
@@ -101,6 +102,15 @@ spec fn Distributor.moves_line_up(self, before: Distributor) -> Bool {
 spec fn Distributor.sets_nobody_back(self, before: Distributor) -> Bool {
   every id: BrokerId {
     if before.is_waiting(id) and @is_waiting(id) { @wait_left(id) <= before.wait_left(id) }
+  }
+}
+
+// Nobody was set back and any turn that was due was served, so the countdown can fall.
+spec fn Distributor.may_count_down(self, before: Distributor) -> Bool {
+  every id: BrokerId {
+    if before.can_advance() and @is_waiting(id) {
+      @wait_left(id) <= before.wait_left(id) and @rotations_to_turn > 0
+    }
   }
 }
 

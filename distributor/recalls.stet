@@ -8,6 +8,7 @@ fn Distributor.recall_surplus(edit self) -> List<Recall> {
   claim every recall in result { @is_new_recall(old self, recall) }
   claim @lists_new_recalls(old self, result)
   claim @recalls_all_surplus(old self, result)
+  claim @recalls_credit_over_limits(old self, result)
   claim every recall in result {
     (old self).leaves_little_unused(recall.broker, recall.amount)
   }
@@ -31,6 +32,22 @@ fn Distributor.recall_surplus(edit self) -> List<Recall> {
 
   var recalls = List<Recall>()
   for id, edit broker in @brokers {
+    invariant every recall in recalls {
+      (old @brokers).get(recall.broker) is some(was)
+        and policy.is_right_recall(
+          was,
+          (old self).unfinished_of(recall.broker),
+          is_any_shut_out,
+          recall.amount,
+        )
+    }
+
+    invariant every seen, was in old @brokers {
+      if not _rest.has(seen) and @brokers.get(seen) is some(now) and now.recall is none {
+        policy.is_right_recall(was, (old self).unfinished_of(seen), is_any_shut_out, 0)
+      }
+    }
+
     if broker.recall is not none { continue }
     amount = policy.surplus(broker, @unfinished.get(id) else 0, is_any_shut_out)
     if amount == 0 { continue }

@@ -28,24 +28,19 @@ fn Distributor.with_rotation_ended(self) -> Distributor {
 
 // The state from which a rotation works out its recalls.
 fn Distributor.with_rotation_granted(self) -> Distributor {
-  // The proof of `rotate` starts from these.
-  claim result.follows_shares(@with_rotation_ended().with_turn_forced())
-  claim result.keeps_limits(self) and result.keeps_within_limits(self)
-  claim every id: BrokerId { result.over_limit_of(id) == @over_limit_of(id) }
-  claim result.ages_estimates(self) and result.judges_by_credit(self)
-  claim every id: BrokerId {
-    if @unused_of(id) > 0 { result.expected_of(id) <= @earned_by(id) }
-  }
-
-  // The refill set nobody back and served any turn that was due, so the countdown can fall.
-  claim every id: BrokerId {
-    if @can_advance() and result.is_waiting(id) {
-      result.wait_left(id) <= @wait_left(id) and result.rotations_to_turn > 0
-    }
-  }
-
   var refilled = @with_rotation_ended()
   _ = refilled.refill()
-  proof aging_judges_by_credit(self, refilled)
   refilled
+}
+
+// Recalls that are right for the real state are right for the stage that stands for it. The prover
+// only finds that reliably away from the rest of `rotate`.
+proof fn recalls_carry_over(
+  refilled: Distributor,
+  stage: Distributor,
+  after: Distributor,
+  recalls: [Recall],
+) {
+  require identical(refilled, stage), after.recalls_all_surplus(refilled, recalls)
+  claim after.recalls_all_surplus(stage, recalls)
 }
