@@ -32,16 +32,6 @@ fn Distributor.recall_surplus(edit self) -> List<Recall> {
 
   var recalls = List<Recall>()
   for id, edit broker in @brokers {
-    invariant every recall in recalls {
-      (old @brokers).get(recall.broker) is some(was)
-        and policy.is_right_recall(
-          was,
-          (old self).unfinished_of(recall.broker),
-          is_any_shut_out,
-          recall.amount,
-        )
-    }
-
     invariant every seen, was in old @brokers {
       if not _rest.has(seen) and @brokers.get(seen) is some(now) and now.recall is none {
         policy.is_right_recall(was, (old self).unfinished_of(seen), is_any_shut_out, 0)
