@@ -5,7 +5,7 @@ A messaging client may read from dozens of brokers, the servers that hold queued
 It's written in Stet, for a Go client. The client owns the connections and the clock. It reports what happens, and the library tells it what to send to each broker.
 
 ## How it works
-The **capacity** is the number of messages that the client has room for. A broker may send only when it has **credit**, and each message uses up one credit. A message is **unfinished** from when it arrives until it leaves memory. Credit and unfinished messages are **in use**, and the rest of the capacity is **free**.
+The **capacity** is the number of messages that the client has room for. A broker may send only when it has **credit**, and each message uses up one credit. A message is **unfinished** from when it arrives until it leaves memory. Credit and unfinished messages are **in use**, and the rest of the capacity is **free**. If a broker says how many messages it has waiting, the client can pass that on as a **hint**.
 
 The library hands the client two kinds of instruction. A **grant** gives a broker more credit. A **recall** asks a broker to give some back, and the broker **confirms** it by saying how much it gave up. That may be less than was asked for, since it may have just sent messages.
 
@@ -19,7 +19,7 @@ These five promises are proved for any calls, in any order. The library can only
 1. **The client is never flooded.** What's in use never exceeds the capacity, unless the client itself sets a capacity below it.
 2. **Recalled credit isn't reused early.** It's free only once the broker confirms the recall, or disconnects.
 3. **A message that was sent on credit is never turned away** while its broker is connected, even after a recall.
-4. **No broker is starved.** While credit keeps becoming free, a connected broker that has none and isn't full gets some within 4 × n rotations, where n is the number of brokers.
+4. **No broker is starved.** As long as some credit is free during each rotation, a connected broker that has none and isn't full gets some within 4 × n rotations, where n is the number of brokers.
 5. **No grant takes a broker over its limit.**
 
 [What's proved](#whats-proved) has the details, and says what is only tested.
@@ -102,7 +102,7 @@ With 50 brokers, a message's `Deliver`, `Finish` and `Refill` take about 2 µs t
 ### Lowering the capacity
 Call `SetCapacity` *after* you add room, and *before* you take any away. You can call it at any time, and the latest call stands. It hands back nothing, so follow it with `Refill` as you would a report.
 
-If the new capacity covers what's in use, it's **in force** at once. Otherwise the call succeeds, but brokers may still send on the credit that they have. So **keep the old room until `Usage`'s three figures add up to the new capacity.** Until then nothing is free and nobody is granted anything, and that sum falls as messages finish and as brokers give up credit or disconnect.
+If the new capacity covers what's in use, it's **in force** at once. Otherwise the call succeeds, but the capacity in force is whatever is in use, since brokers may still send on the credit that they have. So **keep the old room until `Usage`'s three figures add up to the new capacity.** Until then nothing is free and nobody is granted anything, and that sum falls as messages finish and as brokers give up credit or disconnect.
 
 Credit that no longer fits is recalled once it has been unused for a whole rotation, so expect those recalls from the first or second `Rotate`. Messages that never finish, or a recall that's never answered, can keep a lower capacity from coming into force, and so hold up every broker. `Holdings` shows whose they are, and setting a higher capacity ends the wait.
 
@@ -140,7 +140,7 @@ Besides the five promises, all of this is proved for any calls, in any order.
 
 **No credit is lost or invented.** A broker's credit rises by just the grants that the client is handed. It falls only by its deliveries, by what it gives up in a confirmation, or by a disconnect. A refused call changes nothing, and gets the error that NOTES.md gives for its fault. `Holdings` lists each broker that's connected or has unfinished messages, once and by id, with just what it holds.
 
-**The capacity can be changed safely.** No grant takes what's in use over the capacity that was last set. While more than that is in use, nothing is free and what's in use never rises. Setting the capacity changes no broker's connection, credit, unfinished messages, limit, hint, place in line or recall. Only a capacity below 1 is refused, and setting the same one again changes nothing.
+**The capacity can be changed safely.** No grant takes what's in use over the capacity that was last set. While more than that is in use, nothing is free and what's in use never rises. Setting the capacity starts no rotation, and changes no broker's connection, credit, unfinished messages, limit, hint, place in line or recall. Only a capacity below 1 is refused, and setting the same one again changes nothing.
 
 **Limits are kept.** A limit lasts until it's changed or its connection ends, and setting one moves no credit. After a `Rotate`, every broker with credit over its limit has a recall to answer. If that recall is new, it's for at least that credit.
 
